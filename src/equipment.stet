@@ -1,0 +1,69 @@
+// The figures from the datasheets and the site, and the voltages that follow from them.
+import json { Json }
+
+// These ranges are wider than any real equipment's. They catch a slipped sign or unit, and keep
+// every corrected voltage above zero.
+pub type Volts = Decimal(2) where 0 < it <= 10_000
+pub type PercentPerDegree = Decimal(3) where -1 <= it <= 0
+pub type Celsius = Decimal(1) where -100 <= it <= 120
+pub type Count = Int where 1 <= it <= 1_000_000
+
+// It has enough places to hold a corrected voltage with no rounding.
+pub type ExactVolts = Decimal(8)
+
+const rated_temperature: Celsius = 25
+
+pub data PanelModel is Json {
+  voc: Volts,  // with the circuit open
+  vmp: Volts,  // at maximum power
+  voc_coefficient: PercentPerDegree,
+  vmp_coefficient: PercentPerDegree,
+} where vmp <= voc, "vmp is above voc"
+
+pub data Inverter is Json {
+  min_volts: Volts,
+  max_volts: Volts,
+  inputs: Count,
+  strings_per_input: Count,
+} where min_volts <= max_volts, "min_volts is above max_volts"
+
+pub data CellTemperatures is Json { coldest: Celsius, hottest: Celsius }
+  where coldest <= hottest, "coldest is above hottest"
+
+pub data Equipment is Json {
+  panel: PanelModel,
+  inverter: Inverter,
+  cell_temperatures: CellTemperatures,
+}
+
+fn volts_at(rated: Volts, coefficient: PercentPerDegree, temperature: Celsius) -> ExactVolts {
+  claim result > 0
+
+  // A thousandth of a percent for a tenth of a degree is a millionth.
+  millionths = 1_000_000 + coefficient.units * (temperature.units - rated_temperature.units)
+  ExactVolts.units(rated.units * millionths)
+}
+
+// The most that one panel gives, which is with the circuit open on the coldest day.
+pub fn Equipment.cold_voc(self) -> ExactVolts {
+  volts_at(@panel.voc, @panel.voc_coefficient, @cell_temperatures.coldest)
+}
+
+// The least that one working panel gives, which is on the hottest day.
+pub fn Equipment.hot_vmp(self) -> ExactVolts {
+  volts_at(@panel.vmp, @panel.vmp_coefficient, @cell_temperatures.hottest)
+}
+
+// No day between the two extremes is worse than they are.
+pub proof fn extremes_are_worst(equipment: Equipment, temperature: Celsius) {
+  require equipment.cell_temperatures.coldest <= temperature <= equipment.cell_temperatures.hottest
+
+  spec panel = equipment.panel
+  claim volts_at(panel.voc, panel.voc_coefficient, temperature) <= equipment.cold_voc()
+  claim volts_at(panel.vmp, panel.vmp_coefficient, temperature) >= equipment.hot_vmp()
+}
+
+expect volts_at(50, -0.3, 25) == 50
+expect volts_at(50, -0.3, -10) == 55.25
+expect volts_at(40, -0.4, 70) == 32.8
+expect volts_at(49.53, -0.271, -12.3) == 54.53664099

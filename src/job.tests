@@ -1,0 +1,44 @@
+const shed: Str = embed "../examples/shed.json"
+
+// Returns the message for the shed's job file with one change.
+fn complaint(from: Str, to: Str) -> Text {
+  _ = Job.parse(shed.replace(from, to)) catch e { return "{e}" }
+  "accepted"
+}
+
+test "each panel knows its face" {
+  job = Job.parse(shed)
+  expect job.roof.faces.map(face => face.name) == ["Front", "Back"]
+  expect job.roof.panels_on(1) == [6, 7]
+  expect job.roof.panels[5]
+    == Panel { id: "F6", face: 0, center: Point { x: 1.5, y: 5 }, shade: 40 }
+  expect job.equipment.cold_voc() == 55.25 and job.equipment.hot_vmp() == 32.8
+}
+
+test "names have to tell things apart" {
+  expect complaint("B2", "F1") == "two panels have the id F1"
+  expect complaint("Back", "Front") == "two faces are named Front"
+  expect complaint("B2", " ").contains("can't be blank")
+}
+
+test "panels may touch but not overlap" {
+  expect complaint(`"B2", "x": 1.5`, `"B2", "x": 1.500`) == "accepted"
+  expect complaint(`"B2", "x": 1.5`, `"B2", "x": 1.499`) == "panels B1 and B2 overlap"
+  expect complaint(`"y": 5`, `"y": 4.999`) == "panels F3 and F5 overlap"
+}
+
+test "a figure that can't be right is refused by name" {
+  expect complaint("-0.3", "0.3").contains("voc_coefficient")
+  expect complaint(`"shade": 40`, `"shade": 101`).contains("faces[0].panels[1].shade")
+  expect complaint(`"voc": 50`, `"voc": 39`).contains("vmp is above voc")
+  expect complaint(`"voc": 50`, `"voc": 50.001`).contains("panel.voc")
+  expect complaint(`"coldest": -10`, `"coldest": 71`).contains("coldest is above hottest")
+  expect complaint(`"inputs": 2`, `"inputs": 0`).contains("inverter.inputs")
+  expect complaint(`"inputs": 2`, `"inputs": 2, "amps": 9`)
+    .contains("line 5: the name at column 66")
+}
+
+test "a roof needs panels" {
+  (start, _) = shed.cut_text(`"faces"`)
+  expect Job.parse(start + `"faces": []}`) fails Mistake.no_panels
+}
