@@ -1,0 +1,167 @@
+// The rules of a wiring plan. Nothing is proved about the Python or the search that propose
+// strings, so they're checked here, and the claims say that no Plan can skip the check.
+import ./equipment { Equipment, Inverter }
+import ./roof { Panel, PanelIndex, Roof }
+
+// The allowed numbers of panels in a string, and the equipment that they're for.
+pub type Limits {
+  pub readonly equipment: Equipment,
+  pub readonly shortest: Int,
+  pub readonly longest: Int,
+}
+  claim 1 <= @shortest <= @longest
+  claim is_safe_length(@equipment, @shortest) and is_safe_length(@equipment, @longest)
+
+spec fn is_safe_length(figures: Equipment, length: Int) -> Bool {
+  // ExactVolts has six more places than Volts.
+  figures.cold_voc().units * length <= figures.inverter.max_volts.units * 1_000_000
+    and figures.hot_vmp().units * length >= figures.inverter.min_volts.units * 1_000_000
+}
+
+// Returns none if the range is empty, or has a length that's outside the inverter's voltages.
+pub fn Limits.checked(figures: Equipment, shortest: Int, longest: Int) -> Limits? {
+  claim (result is not none)
+    == (shortest <= longest
+      and is_safe_length(figures, shortest)
+      and is_safe_length(figures, longest))
+  claim if result is some(limits) {
+    limits.equipment == figures and limits.shortest == shortest and limits.longest == longest
+  }
+
+  highest = i128(figures.cold_voc().units) * longest
+  lowest = i128(figures.hot_vmp().units) * shortest
+  if shortest > longest
+      or highest > figures.inverter.max_volts.units * 1_000_000
+      or lowest < figures.inverter.min_volts.units * 1_000_000 {
+    return none
+  }
+
+  Limits { equipment: figures, shortest, longest }
+}
+
+pub fn Limits.allows(self, length: Int) -> Bool { @shortest <= length <= @longest }
+
+// Panels in series, from the negative end to the positive. Inputs count from 0.
+pub data PanelString { input: Size, panels: List<PanelIndex> }
+
+pub type Plan {
+  pub readonly roof: Roof,
+  pub readonly limits: Limits,
+  pub readonly strings: List<PanelString>,
+}
+  claim has_each_panel_once(@strings, @roof.panels.size)
+  claim keeps_faces_apart(@strings, @roof.panels)
+  claim has_allowed_lengths(@strings, @limits)
+  claim has_even_inputs(@strings)
+
+spec fn has_each_panel_once(strings: [PanelString], panel_count: Int) -> Bool {
+  (every string in strings {
+    every panel in string.panels { panel < panel_count }
+  }) and every panel in 0..panel_count { times_wired(strings, panel) == 1 }
+}
+
+spec fn times_wired(strings: [PanelString], panel: Int) -> Int {
+  strings.sum(string => string.panels.count(wired => wired == panel))
+}
+
+spec fn keeps_faces_apart(strings: [PanelString], panels: [Panel]) -> Bool {
+  every string in strings {
+    every a in string.panels {
+      every b in string.panels { panels.get(a)?.face == panels.get(b)?.face }
+    }
+  }
+}
+
+spec fn has_allowed_lengths(strings: [PanelString], limits: Limits) -> Bool {
+  every string in strings { limits.shortest <= string.panels.size <= limits.longest }
+}
+
+spec fn has_even_inputs(strings: [PanelString]) -> Bool {
+  every a in strings {
+    every b in strings {
+      if a.input == b.input { a.panels.size == b.panels.size }
+    }
+  }
+}
+
+pub table Violation | message: LogLine {
+  not_once          | "it doesn't have each of the roof's panels in exactly one string"
+  mixed_faces       | "a string mixes roof faces"
+  bad_length        | "a string is outside the allowed lengths"
+  uneven_input      | "strings of different lengths share an input"
+}
+
+pub fn Plan.checked(layout: Roof, limits: Limits, strings: [PanelString]) -> Plan {
+  claim succeeds
+    == (has_each_panel_once(strings, layout.panels.size)
+      and keeps_faces_apart(strings, layout.panels)
+      and has_allowed_lengths(strings, limits)
+      and has_even_inputs(strings))
+  claim if succeeds {
+    result.roof == layout and result.limits == limits and result.strings == strings
+  }
+
+  if not wires_each_once(strings, layout.panels.size) { fail Violation.not_once }
+  if not strings.all(string => is_on_one_face(string, layout.panels)) { fail Violation.mixed_faces }
+  if not strings.all(string => limits.allows(string.panels.size)) { fail Violation.bad_length }
+  if strings.any(a => strings.any(b => a.input == b.input and a.panels.size != b.panels.size)) {
+    fail Violation.uneven_input
+  }
+
+  Plan { roof: layout, limits, strings }
+}
+
+fn wires_each_once(strings: [PanelString], panel_count: Size) -> Bool {
+  claim result == has_each_panel_once(strings, panel_count)
+
+  var tally = List.filled(panel_count, 0)
+  for done, string in strings {
+    invariant tally.size == panel_count
+    invariant every earlier in strings[..done] {
+      every panel in earlier.panels { panel < panel_count }
+    }
+
+    invariant every panel in 0..panel_count { tally[panel] == times_wired(strings[..done], panel) }
+
+    for at, next in string.panels {
+      invariant tally.size == panel_count
+      invariant every panel in string.panels[..at] { panel < panel_count }
+      invariant every panel in 0..panel_count {
+        tally[panel]
+          == times_wired(strings[..done], panel)
+            + string.panels[..at].count(wired => wired == panel)
+      }
+
+      if next >= panel_count { return false }
+      tally[next] += 1
+    }
+  }
+
+  tally.all(times => times == 1)
+}
+
+fn is_on_one_face(string: PanelString, panels: [Panel]) -> Bool {
+  string.panels.all(panel => panels[panel].face == panels[string.panels[0]].face)
+}
+
+// This isn't a rule of Plan, since an old plan that needs too many inputs is still measured.
+pub fn Plan.fits_inverter(self) -> Bool {
+  claim result == every string in @strings {
+    string.input < @limits.equipment.inverter.inputs
+      and @strings.count(other => other.input == string.input)
+        <= @limits.equipment.inverter.strings_per_input
+  }
+
+  Inverter { inputs, strings_per_input, .. } = @limits.equipment.inverter
+  @strings.all(
+    string => string.input < inputs
+      and @strings.count(other => other.input == string.input) <= strings_per_input
+  )
+}
+
+// No string can damage the inverter on the coldest day, or stall it on the hottest.
+pub proof fn every_string_is_safe(wiring: Plan) {
+  claim every string in wiring.strings {
+    is_safe_length(wiring.limits.equipment, string.panels.size)
+  }
+}
