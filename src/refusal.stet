@@ -1,0 +1,20 @@
+// The reasons why a job that was read correctly gets no plan.
+import ./plan { Violation }
+
+pub type Refusal =
+  | no_length(shortest: Int, longest: Int)
+  | unwirable_face(name: Text, panel_count: Int, shortest: Int, longest: Int)
+  | unsafe_lengths(shortest: Int, longest: Int)
+  | bad_old_plan(Violation)
+
+pub Refusal is Shown {
+  fn text(self) -> LogLine {
+    match self {
+      :no_length(shortest, longest) => "no string length suits the inverter: the heat needs at least {shortest}, and the cold allows at most {longest}"
+      :unwirable_face(name, panel_count, shortest, longest) =>
+        "strings of {shortest} to {longest} panels can't add up to the {panel_count} on face {name}"
+      :unsafe_lengths(shortest, longest) => "the old module allows {shortest} to {longest} panels, which is outside the inverter's voltages"
+      :bad_old_plan(violation) => "the old module's plan is wrong: {violation.message}"
+    }
+  }
+}
