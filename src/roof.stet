@@ -30,3 +30,5 @@ pub fn Roof.panels_on(self, face: Int) -> List<PanelIndex> {
 
   found
 }
+
+pub fn Roof.face_of(self, panel: PanelIndex) -> read Face { @faces[@panels[panel].face] }

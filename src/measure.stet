@@ -1,0 +1,51 @@
+// What a string costs, in cable and in shade.
+import ./plan { PanelString }
+import ./roof { Meters, PanelIndex, Point, Roof }
+
+// The cable that's worth laying to save one point of shade penalty.
+pub type ShadeWeight = Meters where 0 <= it <= 10_000
+
+// Cable follows the rails, so it runs along and across the rows and never diagonally.
+pub fn distance(a: Point, b: Point) -> Meters { (a.x - b.x).abs() + (a.y - b.y).abs() }
+
+// From the face's junction box, through each panel's center, and back.
+pub fn cable(layout: Roof, string: [PanelIndex]) -> Meters {
+  junction_box = layout.face_of(string[0]).junction_box
+  var length: Meters = 0, previous = junction_box
+  for panel in string {
+    center = layout.panels[panel].center
+    length += distance(previous, center)
+    previous = center
+  }
+
+  length + distance(previous, junction_box)
+}
+
+pub fn worst_shade(layout: Roof, string: [PanelIndex]) -> Int {
+  var worst = 0
+  for panel in string { worst = max(worst, layout.panels[panel].shade) }
+  worst
+}
+
+// Panels in series carry one current, so the most shaded holds the rest back to its own level.
+// This adds up what they lose, in percentage points, so 100 is one unshaded panel's output.
+pub fn shade_penalty(layout: Roof, string: [PanelIndex]) -> Int {
+  worst = worst_shade(layout, string)
+  string.sum(panel => worst - layout.panels[panel].shade)
+}
+
+pub data Totals { cable: Meters, shade_penalty: Int }
+
+pub fn Totals.of_string(layout: Roof, string: [PanelIndex]) -> Totals {
+  Totals { cable: cable(layout, string), shade_penalty: shade_penalty(layout, string) }
+}
+
+pub fn Totals.of(layout: Roof, strings: [PanelString]) -> Totals {
+  Totals {
+    cable: strings.sum(string => cable(layout, string.panels)),
+    shade_penalty: strings.sum(string => shade_penalty(layout, string.panels)),
+  }
+}
+
+// The one number by which plans are compared.
+pub fn Totals.cost(self, weight: ShadeWeight) -> Meters { @cable + weight * @shade_penalty }

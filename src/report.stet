@@ -1,0 +1,117 @@
+// The tables that go with a plan.
+import unicode { Align }
+import ./equipment { ExactVolts }
+import ./measure { Totals }
+import ./plan { Plan }
+import ./roof { Meters }
+
+pub data Column { heading: Text, align: Align }
+pub data Table { title: Text, columns: List<Column>, rows: List<List<Text>>, notes: List<Text> }
+
+fn left(heading: Str) -> Column { Column { heading, align: :left } }
+fn right(heading: Str) -> Column { Column { heading, align: :right } }
+
+pub fn string_name(index: Int) -> Text { "S{index + 1}" }
+
+// Each voltage is rounded toward the limit that it's checked against, so a string never looks safer
+// than it is.
+fn volts_up(volts: ExactVolts) -> Text { "{Hundredths.units(volts.units.ceil_div(1_000_000))} V" }
+fn volts_down(volts: ExactVolts) -> Text { "{Hundredths.units(volts.units / 1_000_000)} V" }
+fn meters(length: Meters) -> Text { "{Hundredths.units((length.units + 5) / 10)} m" }
+
+type Hundredths = Decimal(2)
+
+pub fn voltages(wiring: Plan) -> Table {
+  figures = wiring.limits.equipment
+  var rows = List<List<Text>>()
+  for index, string in wiring.strings {
+    length = string.panels.size
+    rows.push([
+      string_name(index),
+      wiring.roof.face_of(string.panels[0]).name,
+      "{string.input + 1}",
+      "{length}",
+      "{figures.panel.voc * length} V",
+      volts_up(figures.cold_voc() * length),
+      "{figures.panel.vmp * length} V",
+      volts_down(figures.hot_vmp() * length),
+    ])
+  }
+
+  Table {
+    title: "Voltages",
+    columns: [
+      left("String"),
+      left("Face"),
+      right("Input"),
+      right("Panels"),
+      right("Rated Voc"),
+      right("Voc at {figures.cell_temperatures.coldest} °C"),
+      right("Rated Vmp"),
+      right("Vmp at {figures.cell_temperatures.hottest} °C"),
+    ],
+    rows,
+    notes: [
+      "The inverter takes {figures.inverter.min_volts} V to {figures.inverter.max_volts} V, "
+        + "which allows strings of {wiring.limits.shortest} to {wiring.limits.longest} panels.",
+    ],
+  }
+}
+
+pub fn wiring_order(wiring: Plan) -> Table {
+  var rows = List<List<Text>>()
+  for index, string in wiring.strings {
+    totals = Totals.of_string(wiring.roof, string.panels)
+    ids = string.panels.map(panel => wiring.roof.panels[panel].id[..]).join(", ")
+    rows.push([string_name(index), meters(totals.cable), "{totals.shade_penalty}", ids])
+  }
+
+  Table {
+    title: "Wiring order",
+    columns: [left("String"), right("Cable"), right("Shade penalty"), left("Panels, from - to +")],
+    rows,
+    notes: [],
+  }
+}
+
+pub fn comparison(before: Plan, after: Plan) -> Table {
+  var notes: List<Text> = [
+    "A shade penalty of 100 is one panel's output, lost to shadier panels in series.",
+  ]
+  if not before.fits_inverter() {
+    inputs = before.limits.equipment.inverter.inputs.with_noun("input", "inputs")
+    notes.push("The old plan can't be built, since the inverter has only {inputs}.")
+  }
+
+  Table {
+    title: "Comparison",
+    columns: [
+      left("Plan"),
+      right("Strings"),
+      right("Inputs"),
+      right("Cable"),
+      right("Shade penalty"),
+    ],
+    rows: [summary("Old (row by row)", before), summary("New", after)],
+    notes,
+  }
+}
+
+fn summary(name: Str, wiring: Plan) -> List<Text> {
+  totals = Totals.of(wiring.roof, wiring.strings)
+  inputs = Set.of(wiring.strings.map(string => string.input))
+  [name, "{wiring.strings.size}", "{inputs.size}", meters(totals.cable), "{totals.shade_penalty}"]
+}
+
+fn Table.plain_text(self) -> Text {
+  var lines: List<List<Text>> = [@columns.map(column => column.heading)]
+  lines.extend(@rows)
+  body = unicode.format_table(lines, @columns.map(column => column.align))
+  "{@title}\n{body}" + @notes.map(note => "{note}\n").join("")
+}
+
+pub fn text(before: Plan, after: Plan) -> Text {
+  [voltages(after), wiring_order(after), comparison(before, after)]
+    .map(part => part.plain_text())
+    .join("\n")
+}
