@@ -2,6 +2,7 @@
 import ./equipment { CellTemperatures, Count, Equipment, Inverter, PanelModel, Volts }
 import ./job { Job }
 import ./plan { Limits }
+import ./roof { Face, Meters, Panel, Point, Roof, Shade }
 
 pub const shed_file: Str = embed "../examples/shed.json"
 
@@ -27,4 +28,28 @@ pub fn limits(
   }
 
   Limits.checked(figures, shortest, longest) else panic("the voltages were made to fit")
+}
+
+// Each face is given as its panels' shades. The panels are a meter square, in rows of `columns`.
+pub fn grid_roof(faces: [List<Shade>], columns: Int = 4) -> Roof {
+  var layout = Roof { faces: [], panels: [] }
+  for face, shades in faces {
+    layout.faces.push(Face {
+      name: "F{face}",
+      panel_width: 1,
+      panel_height: 1,
+      junction_box: Point { x: 0, y: -1 },
+    })
+
+    for index, shade in shades {
+      center = Point {
+        x: Meters.units(index % columns * 1000),
+        y: Meters.units(index / columns * 1000),
+      }
+
+      layout.panels.push(Panel { id: "P{layout.panels.size}", face, center, shade })
+    }
+  }
+
+  layout
 }

@@ -1,0 +1,86 @@
+// Decides which strings share an inverter input.
+import ./equipment { Count, Inverter }
+import ./measure
+import ./plan { PanelString }
+import ./roof { PanelIndex, Roof }
+
+// Counts the inputs that some strings need, given that only equal strings may share one.
+pub type Demand { per_input: Count, by_length: Map<Int, Int> = Map(), pub readonly inputs: Int = 0 }
+
+pub fn Demand.new(per_input: Count) -> Demand { Demand { per_input } }
+pub fn Demand.add(edit self, length: Int) { @change(length, 1) }
+pub fn Demand.remove(edit self, length: Int) { @change(length, -1) }
+
+fn Demand.change(edit self, length: Int, difference: Int) {
+  edit count = @by_length.get_or_insert(length, 0)
+  @inputs += (count + difference).ceil_div(@per_input) - count.ceil_div(@per_input)
+  count += difference
+}
+
+// What matters about a string when choosing its partners.
+data Member { index: Int, length: Int, face: Int, shade: Int }
+
+// The strings on one input.
+type Bundle = List<Member>
+
+// An input tracks one operating point, so strings share only when they have to, and then with the
+// same face and like shade if they can. If the inverter has too few inputs, this uses more.
+pub fn assign(layout: Roof, inverter: Inverter, strings: [List<PanelIndex>]) -> List<PanelString> {
+  var members = List.filled_by(strings.size, index => Member {
+    index,
+    length: strings[index].size,
+    face: layout.panels[strings[index][0]].face,
+    shade: measure.worst_shade(layout, strings[index]),
+  })
+
+  members.sort_by(member => (member.length, member.face, member.shade))
+
+  var bundles = pack(members, inverter)
+  spread(edit bundles, inverter.inputs)
+  bundles.sort_by(bundle => bundle.map(member => member.index).sorted())
+
+  var assigned = strings.map(panels => PanelString { input: 0, panels })
+  for input, bundle in bundles {
+    for member in bundle { assigned[member.index].input = input }
+  }
+
+  assigned
+}
+
+// Fills inputs a face at a time, and then mixes faces for as long as there are too many.
+fn pack(members: [Member], inverter: Inverter) -> List<Bundle> {
+  per_input = inverter.strings_per_input
+  var bundles = List<Bundle>(), unfilled = List<Bundle>()
+  for alike in members.chunks_by(member => (member.length, member.face)) {
+    for bundle in alike.chunks(per_input) {
+      if bundle.size == per_input { bundles.push(bundle) } else { unfilled.push(bundle) }
+    }
+  }
+
+  var excess = bundles.size + unfilled.size - inverter.inputs
+  for apart in unfilled.chunks_by(bundle => bundle[0].length) {
+    pooled = apart.flat_map(bundle => bundle)
+    saving = apart.size - pooled.size.ceil_div(per_input)
+    if excess > 0 and saving > 0 {
+      for bundle in pooled.chunks(per_input) { bundles.push(bundle) }
+      excess -= saving
+    } else {
+      bundles.extend(apart)
+    }
+  }
+
+  bundles
+}
+
+// Uses up spare inputs by halving bundles, starting with those that mix faces.
+fn spread(edit bundles: List<Bundle>, input_count: Int) {
+  while bundles.size < input_count {
+    worst = bundles.find_max_by(
+      bundle => (bundle.any(member => member.face != bundle[0].face), bundle.size)
+    ) else return
+    size = bundles[worst].size
+    if size == 1 { return }
+    half = bundles[worst].split_off(size / 2)
+    bundles.push(half)
+  }
+}

@@ -1,0 +1,42 @@
+import ./samples
+
+// Each panel is a string by itself.
+fn inputs_for(faces: [List<roof.Shade>], input_count: Count) -> List<Int> {
+  layout = samples.grid_roof(faces)
+  strings: List<List<PanelIndex>> = List.filled_by(layout.panels.size, panel => [panel])
+  inverter = samples.limits(1, 1, input_count).equipment.inverter
+  assign(layout, inverter, strings).map(string => Int(string.input))
+}
+
+test "strings don't share while inputs are spare" { expect inputs_for([[0, 0, 0]], 4) == [0, 1, 2] }
+
+test "strings with like shade share" { expect inputs_for([[0, 50, 5, 45]], 2) == [0, 1, 0, 1] }
+
+test "faces are mixed only when they have to be" {
+  expect inputs_for([[0], [0, 50], [0]], 3) == [0, 1, 1, 2]
+  expect inputs_for([[0], [0, 50], [0]], 2) == [0, 1, 1, 0]
+}
+
+type Few = Int where 1 <= it <= 3
+
+test "any strings fit the inputs that they demand" (
+  shapes: List<(Few, Few)>,
+  per_input: Few,
+  spare: Bool,
+) {
+  // Only a string's face and length matter here, so each repeats its face's one panel.
+  strings = shapes.map(((face, length)) => List.filled(length, Size(face - 1)))
+  var demand = Demand(per_input)
+  for string in strings { demand.add(string.size) }
+  expect demand.inputs
+    == [1, 2, 3].sum(length => strings.count(string => string.size == length).ceil_div(per_input))
+
+  input_count = max(demand.inputs, 1) + if spare { 1 } else { 0 }
+  inverter = samples.limits(1, 3, input_count, per_input).equipment.inverter
+  assigned = assign(samples.grid_roof([[0], [0], [0]]), inverter, strings)
+  expect assigned.map(string => string.panels) == strings
+  for input, sharing in assigned.group_by(string => string.input) {
+    expect input < input_count and sharing.size <= per_input
+    expect sharing.all(string => string.panels.size == sharing[0].panels.size)
+  }
+}
