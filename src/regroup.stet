@@ -1,0 +1,214 @@
+// Regroups panels by shade and distance, with a kind of simulated annealing. Each step changes a
+// few strings on one face, and keeps the change if it costs less than a falling allowance.
+import parallel
+import random { Rng }
+import ./inputs { Demand }
+import ./measure { ShadeWeight, Totals }
+import ./plan { Limits }
+import ./roof { Meters, Panel, PanelIndex, Roof }
+import ./route
+
+// The attempts have fixed seeds and lengths, so a job gets the same plan on any machine.
+const attempts = 4
+const default_steps_per_panel = 500
+
+// A step's work grows with the square of a string's length, so longer strings than this, which real
+// equipment hardly allows, get fewer steps.
+const usual_longest = 24
+
+// The panels that each one may trade with: the nearest, and the closest in shade.
+const near_partners = 8
+const shade_partners = 4
+
+// A string's panels in wiring order, before it has an input.
+pub type Chain = List<PanelIndex>
+
+// Returns chains that cost no more than `start`, which has to keep the rules and fit the inverter.
+pub fn improved(
+  layout: Roof,
+  limits: Limits,
+  weight: ShadeWeight,
+  start: [Chain],
+  steps_per_panel: Int = default_steps_per_panel,
+) -> List<Chain> {
+  tidied = start.map(chain => route.shortened(layout, chain))
+  partners = parallel.filled_by(layout.panels.size, panel => partners_of(layout, panel))
+  length = max(layout.panels.size / start.size, usual_longest)
+  steps = layout.panels.size * steps_per_panel * usual_longest.pow(2) / length.pow(2)
+
+  annealed = parallel.filled_by(attempts, seed => {
+    var annealer = Annealer(layout, limits, weight, tidied, seed)
+    annealer.run(partners, steps)
+    annealer.chains
+  })
+
+  candidates = [tidied] + annealed
+  candidates.min_by(chains => cost(layout, chains, weight)) else panic("the start is a candidate")
+}
+
+fn cost(layout: Roof, chains: [Chain], weight: ShadeWeight) -> Meters {
+  chains.sum(chain => Totals.of_string(layout, chain).cost(weight))
+}
+
+fn partners_of(layout: Roof, index: PanelIndex) -> List<PanelIndex> {
+  panel = layout.panels[index]
+  var nearest = layout.panels_on(panel.face)
+  nearest.sort_by_int(other => measure.distance(panel.center, layout.panels[other].center).units)
+
+  // A panel is its own nearest partner, which lets its string be split.
+  var others = nearest.split_off(min(near_partners + 1, nearest.size))
+  others.sort_by_int(other => (layout.panels[other].shade - panel.shade).abs())
+  nearest + others.first_items(shade_partners)
+}
+
+type Annealer {
+  layout: read Roof,
+  limits: Limits,
+  weight: ShadeWeight,
+  rng: Rng,
+  chains: List<Chain>,
+  owners: List<Int>,  // the index of each panel's chain
+  demand: Demand,
+}
+
+// Replaces the chains at some indexes with others that have the same panels between them.
+data Change { removed: List<Int>, added: List<Chain> }
+
+fn Annealer.new(
+  layout: Roof,
+  limits: Limits,
+  weight: ShadeWeight,
+  start: [Chain],
+  seed: Int,
+) -> Annealer {
+  var annealer = Annealer {
+    layout,
+    limits,
+    weight,
+    rng: random.new(seed),
+    chains: [],
+    owners: List.filled(layout.panels.size, 0),
+    demand: Demand(limits.equipment.inverter.strings_per_input),
+  }
+
+  for chain in start { annealer.add(chain) }
+  annealer
+}
+
+fn Annealer.add(edit self, take chain: Chain) {
+  for panel in chain { @owners[panel] = @chains.size }
+  @demand.add(chain.size)
+  @chains.push(chain)
+}
+
+// The last chain takes the removed one's index.
+fn Annealer.remove(edit self, index: Int) {
+  @demand.remove(@chains.swap_remove(index).size)
+  for panel in @chains.get(index) else return { @owners[panel] = index }
+}
+
+fn Annealer.run(edit self, partners: [List<PanelIndex>], steps: Int) {
+  for steps_left in reverse 0..steps {
+    panel = @rng.below(@owners.size)
+    change = @propose(panel, partners[panel]) else continue
+
+    // At first, a change may cost a short detour and a few panels' worth of light shade.
+    face = @layout.face_of(panel)
+    most = (face.panel_width + face.panel_height) * 2 + @weight * 50
+    heat = F64(steps_left) / F64(steps)
+    @consider(change, F64(most.units) * heat * heat * @rng.float())
+  }
+}
+
+fn Annealer.consider(edit self, take change: Change, allowed_millimeters: F64) {
+  if not @is_allowed(change) { return }
+  added = change.added.map(chain => route.shortened(@layout, chain))
+  before = change.removed.sum(index => cost(@layout, @chains[index..index + 1], @weight))
+  if F64((cost(@layout, added, @weight) - before).units) > allowed_millimeters { return }
+
+  for index in reverse change.removed.sorted() { @remove(index) }
+  for chain in take added { @add(chain) }
+}
+
+fn Annealer.is_allowed(self, change: Change) -> Bool {
+  if not change.added.all(chain => @limits.allows(chain.size)) { return false }
+  var demand = copy @demand
+  for index in change.removed { demand.remove(@chains[index].size) }
+  for chain in change.added { demand.add(chain.size) }
+  demand.inputs <= @limits.equipment.inverter.inputs
+}
+
+fn Annealer.propose(edit self, panel: PanelIndex, partners: [PanelIndex]) -> Change? {
+  partner = partners[@rng.below(partners.size)]
+  (from, to) = (@owners[panel], @owners[partner])
+  if from == to or @rng.chance(0.4) {
+    var pooled: List<Int> = [from]
+    pooled.push_unique(to)
+    if @rng.chance(0.5) {
+      pooled.push_unique(@owners[partners[@rng.below(partners.size)]])
+    }
+
+    return @recut(pooled, panel)
+  }
+
+  // The panel joins its partner's chain, and the partner may go the other way.
+  var source = @chains[from], target = @chains[to]
+  leaving = source.find(panel) else panic("a panel is in its owner")
+  joining = target.find(partner) else panic("a panel is in its owner")
+  if @rng.chance(0.6) {
+    swap(edit source[leaving], edit target[joining])
+  } else {
+    target.insert(joining, source.remove(leaving))
+  }
+
+  Change { removed: [from, to], added: [source, target] }
+}
+
+type Ordering = as_wired | across | down | nearest | by_shade | shadier_apart
+
+fn Ordering.key(self, panel: Panel, pivot: Panel) -> (Int, Meters) {
+  distance = measure.distance(panel.center, pivot.center)
+  match self {
+    :as_wired => (0, 0)
+    :across => (panel.center.x.units, distance)
+    :down => (panel.center.y.units, distance)
+    :nearest => (0, distance)
+    :by_shade => (panel.shade, distance)
+    :shadier_apart => (if panel.shade > pivot.shade { 1 } else { 0 }, distance)
+  }
+}
+
+// Lines up the panels of some chains and cuts them again. A string's penalty only drops when all of
+// its shaded panels leave, which trading one at a time would seldom achieve.
+fn Annealer.recut(edit self, take removed: List<Int>, pivot: PanelIndex) -> Change? {
+  var pool = removed.flat_map(index => @chains[index])
+  var lengths = if @rng.chance(0.3) {
+    removed.map(index => @chains[index].size)
+  } else {
+    try @draw_lengths(pool.size, removed.size + @rng.between(-1, 1))
+  }
+
+  @rng.shuffle(edit lengths)
+  ordering = Ordering.all[@rng.below(Ordering.all.size)]
+  pool.sort_by(panel => ordering.key(@layout.panels[panel], @layout.panels[pivot]))
+
+  var added = List<Chain>()
+  for length in lengths { added.push(pool.split_off(pool.size - length)) }
+  Change { removed, added }
+}
+
+// Draws `count` allowed lengths that add up to `total`, if there are any.
+fn Annealer.draw_lengths(edit self, total: Int, count: Int) -> List<Int>? {
+  (shortest, longest) = (@limits.shortest, @limits.longest)
+  if not (count * shortest <= total <= count * longest) { return none }
+
+  var lengths = List<Int>(), left = total
+  for later in reverse 0..count {
+    length =
+      @rng.between(max(shortest, left - later * longest), min(longest, left - later * shortest))
+    lengths.push(length)
+    left -= length
+  }
+
+  lengths
+}

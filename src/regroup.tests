@@ -1,0 +1,56 @@
+import ./samples
+
+fn groups(chains: [Chain]) -> List<Chain> { chains.map(chain => chain.sorted()).sorted() }
+
+test "the weight decides between shade and cable" {
+  layout = samples.grid_roof([[0, 50, 0, 50]])
+  start: List<Chain> = [[0, 3], [1, 2]]
+  expect groups(improved(layout, samples.limits(2, 2), 1, start)) == [[0, 2], [1, 3]]
+  expect groups(improved(layout, samples.limits(2, 2), 0, start)) == [[0, 1], [2, 3]]
+}
+
+test "lengths change to suit the shade only if there are inputs for them" {
+  layout = samples.grid_roof([[60, 60, 0, 0, 0, 0]], columns: 6)
+  start: List<Chain> = [[0, 1, 2], [3, 4, 5]]
+  expect groups(improved(layout, samples.limits(2, 4, inputs: 2), 1, start))
+    == [[0, 1], [2, 3, 4, 5]]
+  expect groups(improved(layout, samples.limits(2, 4, inputs: 1), 1, start)) == start
+}
+
+// Tries panel `next`, and each after it, at every place in every chain.
+fn least_cost(layout: Roof, limits: Limits, edit chains: List<Chain>, next: PanelIndex) -> Meters? {
+  inverter = limits.equipment.inverter
+  if next == layout.panels.size {
+    var needed = 0
+    for length in limits.shortest..=limits.longest {
+      needed += chains.count(chain => chain.size == length).ceil_div(inverter.strings_per_input)
+    }
+
+    if needed > inverter.inputs or chains.any(chain => chain.size < limits.shortest) { return none }
+    return cost(layout, chains, 0.1)
+  }
+
+  var costs = List<Meters?>()
+  for index in 0..chains.size {
+    if chains[index].size == limits.longest { continue }
+    for place in 0..=chains[index].size {
+      chains[index].insert(place, next)
+      costs.push(least_cost(layout, limits, edit chains, next + 1))
+      _ = chains[index].remove(place)
+    }
+  }
+
+  chains.push([next])
+  costs.push(least_cost(layout, limits, edit chains, next + 1))
+  _ = chains.pop()
+  costs.filter_map(found => found).min()
+}
+
+test "a small roof gets the best plan that there is" {
+  var rng = random.new(each(0..20))
+  layout = samples.grid_roof([List.filled_by(8, _ => roof.Shade(rng.below(60)))])
+  limits = samples.limits(2, rng.between(4, 8), inputs: rng.between(1, 3))
+  var chains = List<Chain>()
+  found = improved(layout, limits, 0.1, [[0, 1, 2, 3], [4, 5, 6, 7]])
+  expect least_cost(layout, limits, edit chains, 0) == cost(layout, found, 0.1)
+}
