@@ -4,6 +4,8 @@ import ./plan { Violation }
 pub type Refusal =
   | no_length(shortest: Int, longest: Int)
   | unwirable_face(name: Text, panel_count: Int, shortest: Int, longest: Int)
+  | too_few_inputs(inputs: Int, strings_per_input: Int)
+  | gave_up
   | unsafe_lengths(shortest: Int, longest: Int)
   | bad_old_plan(Violation)
 
@@ -13,6 +15,8 @@ pub Refusal is Shown {
       :no_length(shortest, longest) => "no string length suits the inverter: the heat needs at least {shortest}, and the cold allows at most {longest}"
       :unwirable_face(name, panel_count, shortest, longest) =>
         "strings of {shortest} to {longest} panels can't add up to the {panel_count} on face {name}"
+      :too_few_inputs(inputs, strings_per_input) => "no allowed strings fit the inverter (inputs: {inputs}, equal strings per input: {strings_per_input})"
+      :gave_up => "the search for strings that fit the inverter gave up. A plan may exist, and more inputs would make one easier to find"
       :unsafe_lengths(shortest, longest) => "the old module allows {shortest} to {longest} panels, which is outside the inverter's voltages"
       :bad_old_plan(violation) => "the old module's plan is wrong: {violation.message}"
     }

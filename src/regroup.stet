@@ -10,7 +10,7 @@ import ./route
 
 // The attempts have fixed seeds and lengths, so a job gets the same plan on any machine.
 const attempts = 4
-const default_steps_per_panel = 500
+pub const default_steps_per_panel = 500
 
 // A step's work grows with the square of a string's length, so longer strings than this, which real
 // equipment hardly allows, get fewer steps.
@@ -31,10 +31,11 @@ pub fn improved(
   start: [Chain],
   steps_per_panel: Int = default_steps_per_panel,
 ) -> List<Chain> {
+  longest = start.map(chain => chain.size).max() else return []
   tidied = start.map(chain => route.shortened(layout, chain))
   partners = parallel.filled_by(layout.panels.size, panel => partners_of(layout, panel))
-  length = max(layout.panels.size / start.size, usual_longest)
-  steps = layout.panels.size * steps_per_panel * usual_longest.pow(2) / length.pow(2)
+  steps =
+    layout.panels.size * steps_per_panel * usual_longest.pow(2) / max(longest, usual_longest).pow(2)
 
   annealed = parallel.filled_by(attempts, seed => {
     var annealer = Annealer(layout, limits, weight, tidied, seed)
