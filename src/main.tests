@@ -1,0 +1,44 @@
+// These tests run the real main, and the real Python, on a simulated machine.
+import server/scenarios { CommandResult, run_command }
+import ./samples { shed_file }
+
+fn with_job(contents: Str, scene: fn()) {
+  scenarios.run(main, autostart: false, files: [("job", contents)], scene)
+}
+
+test "both plans are compared" with scenarios {
+  with_job(shed_file, () => {
+    outcome = run_command("job")
+    expect outcome.exit_code == 0 and outcome.stdout.starts_with("Voltages\n")
+    expect outcome.stdout.contains("""
+      Plan              Strings  Inputs    Cable  Shade penalty
+      Old (row by row)        3       2  27.00 m            127
+      New                     3       2  29.00 m              7
+      """)
+  })
+}
+
+test "with no weight on shade, only cable counts" with scenarios {
+  with_job(shed_file, () => {
+    expect run_command("job --shade-weight 0").stdout
+      .contains("New                     3       2  27.00 m")
+  })
+}
+
+test "a refused plan prints only the reason" with scenarios {
+  with_job(shed_file.replace(`"min_volts": 60`, `"min_volts": 70`), () => {
+    expect run_command("job") == CommandResult {
+      exit_code: 1,
+      stderr: "stringer: the plan is refused: strings of 3 to 3 panels can't add up to the 2 on face Back\n",
+    }
+  })
+}
+
+test "bad input exits with 2" with scenarios {
+  with_job(shed_file.replace("B2", "B1"), () => {
+    expect run_command("job")
+      == CommandResult { exit_code: 2, stderr: "stringer: job: two panels have the id B1\n" }
+    expect run_command("absent").exit_code == 2
+    expect run_command("job --shade-weight -1").stderr.contains("--shade-weight")
+  })
+}
