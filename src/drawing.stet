@@ -1,0 +1,79 @@
+// Pieces of SVG that know their size, so that they can be stacked on a sheet. Sizes are in pixels.
+import markup
+import unicode
+
+const margin = 32
+
+pub data Block { width: Int, height: Int, svg: Html }
+pub data Pixel { x: Int, y: Int }
+pub type Anchor = start | middle | end
+
+pub table Style | size: Int | weight: Str {
+  title         | 24        | "bold"
+  heading       | 17        | "bold"
+  strong        | 13        | "bold"
+  body          | 13        | "normal"
+  label         | 11        | "bold"
+  small         | 11        | "normal"
+}
+
+// The viewer chooses the font, so this is a generous estimate.
+pub fn Style.width_of(self, words: Str) -> Int {
+  (unicode.display_width(words) * @size * 2).ceil_div(3)
+}
+
+// `at` is on the baseline.
+pub fn text(words: Str, at: Pixel, style: Style, anchor: Anchor = :start) -> Html {
+  // XML has no way to write some characters, even with an escape.
+  var printable = ""
+  for char in words.chars {
+    is_unwritable = char.is_unsafe_to_print() or char is '\u{fffe}' | '\u{ffff}'
+    printable.push_char(if is_unwritable { '\u{fffd}' } else { char })
+  }
+
+  """
+    <text x="{at.x}" y="{at.y}" font-size="{style.size}" font-weight="{style.weight}" text-anchor="{anchor.name}">{printable}</text>
+
+    """
+}
+
+pub fn line_of_text(words: Str, style: Style) -> Block {
+  svg = text(words, Pixel { x: 0, y: style.size }, style)
+  Block { width: style.width_of(words), height: style.size * 3 / 2, svg }
+}
+
+pub fn stack(blocks: [Block], gap: Int) -> Block {
+  var parts = List<Html>(), width = 0, height = 0
+  for index, block in blocks {
+    if index > 0 { height += gap }
+    parts.push("<g transform='translate(0 {height})'>\n{block.svg}</g>\n")
+    width = max(width, block.width)
+    height += block.height
+  }
+
+  Block { width, height, svg: "{parts}" }
+}
+
+// Returns a whole SVG file.
+pub fn Block.sheet(self) -> Text {
+  (width, height) = (@width + 2 * margin, @height + 2 * margin)
+  document: Html = """
+    <svg xmlns="http://www.w3.org/2000/svg" width="{width}" height="{height}" viewBox="0 0 {width} {height}" font-family="Helvetica, Arial, sans-serif">
+    <rect width="{width}" height="{height}" fill="white"/>
+    <g transform="translate({margin} {margin})">
+    {@svg}</g>
+    </svg>
+
+    """
+  document.text()
+}
+
+test "blocks stack with gaps between them" {
+  stacked =
+    stack([Block { width: 5, height: 10, svg: "" }, Block { width: 3, height: 20, svg: "" }], 4)
+  expect stacked.width == 5 and stacked.height == 34 and stacked.sheet().contains("translate(0 14)")
+}
+
+expect line_of_text("<a> & \0\u{ffff}", :body)
+  .sheet()
+  .contains(">&lt;a&gt; &amp; \u{fffd}\u{fffd}<")

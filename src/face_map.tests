@@ -1,0 +1,21 @@
+import ./old_plan
+import ./samples { shed }
+
+test "a face shows its own strings, in wiring order" {
+  [string] = traces_on(old_plan.make(shed()), 1) else panic("the back has one string")
+  expect string.stops.map(stop => "{stop.label} {stop.panel.id}") == ["S3-1 B1", "S3-2 B2"]
+}
+
+test "wires join the panels' centers, to scale" {
+  front = try draw(old_plan.make(shed()), 0)
+
+  // A meter is 76 pixels, and the top is a half panel above the junction box.
+  expect front.width == 152 and front.height == 570
+  expect front.sheet().contains(`"M 38 190 L 114 190 L 114 342"`)
+  expect front.sheet().contains(`"M 38 342 L 38 494 L 114 494"`)
+}
+
+test "a wire that skips a panel bows around it" {
+  expect hop(Pixel { x: 0, y: 50 }, Pixel { x: 160, y: 50 }, Pixel { x: 80, y: 100 })
+    == " C 20 29 140 29 160 50"
+}
