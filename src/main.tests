@@ -1,5 +1,5 @@
 // These tests run the real main, and the real Python, on a simulated machine.
-import server/scenarios { CommandResult, run_command }
+import server/scenarios { CommandResult, check_all_or_nothing, read_file, run_command }
 import ./samples { shed_file }
 
 fn with_job(contents: Str, scene: fn()) {
@@ -8,7 +8,7 @@ fn with_job(contents: Str, scene: fn()) {
 
 test "both plans are compared" with scenarios {
   with_job(shed_file, () => {
-    outcome = run_command("job")
+    outcome = run_command("job plan.svg")
     expect outcome.exit_code == 0 and outcome.stdout.starts_with("Voltages\n")
     expect outcome.stdout.contains("""
       Plan              Strings  Inputs    Cable  Shade penalty
@@ -20,25 +20,61 @@ test "both plans are compared" with scenarios {
 
 test "with no weight on shade, only cable counts" with scenarios {
   with_job(shed_file, () => {
-    expect run_command("job --shade-weight 0").stdout
+    expect run_command("job plan.svg --shade-weight 0").stdout
       .contains("New                     3       2  27.00 m")
   })
 }
 
 test "a refused plan prints only the reason" with scenarios {
   with_job(shed_file.replace(`"min_volts": 60`, `"min_volts": 70`), () => {
-    expect run_command("job") == CommandResult {
+    expect run_command("job plan.svg") == CommandResult {
       exit_code: 1,
       stderr: "stringer: the plan is refused: strings of 3 to 3 panels can't add up to the 2 on face Back\n",
     }
+
+    expect read_file("plan.svg") is none
   })
 }
 
 test "bad input exits with 2" with scenarios {
   with_job(shed_file.replace("B2", "B1"), () => {
-    expect run_command("job")
+    expect run_command("job plan.svg")
       == CommandResult { exit_code: 2, stderr: "stringer: job: two panels have the id B1\n" }
-    expect run_command("absent").exit_code == 2
-    expect run_command("job --shade-weight -1").stderr.contains("--shade-weight")
+    expect run_command("absent plan.svg").exit_code == 2
+    expect run_command("job plan.svg --shade-weight -1").stderr.contains("--shade-weight")
   })
+}
+
+test "the diagram shows the new plan and the tables" with scenarios {
+  with_job(shed_file, () => {
+    expect run_command("job plan.svg").exit_code == 0
+    svg = read_file("plan.svg") else panic("no diagram was saved")
+    for words in [
+      "String diagram: Garden shed",
+      "Face: Back",
+      "S3-2",
+      "F6",
+      "110.50 V",
+      "29.00 m",
+    ] {
+      expect svg.count(">{words}<") == 1
+    }
+  })
+}
+
+test "the diagram can't replace the job" with scenarios {
+  with_job(shed_file, () => {
+    expect run_command("job ./job").exit_code == 2 and read_file("job") == shed_file
+  })
+}
+
+test "a diagram that can't be saved exits with 3" with scenarios {
+  with_job(shed_file, () => {
+    outcome = run_command("job absent/plan.svg")
+    expect outcome.exit_code == 3 and outcome.stdout == ""
+  })
+}
+
+test "a crash never leaves part of a diagram" with scenarios {
+  with_job(shed_file, () => check_all_or_nothing("job plan.svg"))
 }

@@ -21,7 +21,7 @@ fn meters(length: Meters) -> Text { "{Hundredths.units((length.units + 5) / 10)}
 
 type Hundredths = Decimal(2)
 
-pub fn voltages(wiring: Plan) -> Table {
+fn voltages(wiring: Plan) -> Table {
   figures = wiring.limits.equipment
   var rows = List<List<Text>>()
   for index, string in wiring.strings {
@@ -58,7 +58,7 @@ pub fn voltages(wiring: Plan) -> Table {
   }
 }
 
-pub fn wiring_order(wiring: Plan) -> Table {
+fn wiring_order(wiring: Plan) -> Table {
   var rows = List<List<Text>>()
   for index, string in wiring.strings {
     totals = Totals.of_string(wiring.roof, string.panels)
@@ -74,7 +74,7 @@ pub fn wiring_order(wiring: Plan) -> Table {
   }
 }
 
-pub fn comparison(before: Plan, after: Plan) -> Table {
+fn comparison(before: Plan, after: Plan) -> Table {
   var notes: List<Text> = [
     "A shade penalty of 100 is one panel's output, lost to shadier panels in series.",
   ]
@@ -103,15 +103,19 @@ fn summary(name: Str, wiring: Plan) -> List<Text> {
   [name, "{wiring.strings.size}", "{inputs.size}", meters(totals.cable), "{totals.shade_penalty}"]
 }
 
+pub fn Table.headings(self) -> List<Text> { @columns.map(column => column.heading) }
+
 fn Table.plain_text(self) -> Text {
-  var lines: List<List<Text>> = [@columns.map(column => column.heading)]
+  var lines: List<List<Text>> = [@headings()]
   lines.extend(@rows)
   body = unicode.format_table(lines, @columns.map(column => column.align))
   "{@title}\n{body}" + @notes.map(note => "{note}\n").join("")
 }
 
-pub fn text(before: Plan, after: Plan) -> Text {
+pub fn tables(before: Plan, after: Plan) -> List<Table> {
   [voltages(after), wiring_order(after), comparison(before, after)]
-    .map(part => part.plain_text())
-    .join("\n")
+}
+
+pub fn text(before: Plan, after: Plan) -> Text {
+  tables(before, after).map(part => part.plain_text()).join("\n")
 }
