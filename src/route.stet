@@ -5,6 +5,9 @@ import ./roof { PanelIndex, Point, Roof }
 // The longest run of panels that's moved in one piece.
 const max_run = 3
 
+// A millimeter of cable outweighs the squares of all the hops that one move can change.
+const cable_priority = 1 << 60
+
 // A string's cable as a loop. `stops` has the junction box at both ends, so `panels[i]` is at
 // `stops[i + 1]`.
 type Route { panels: List<PanelIndex>, stops: List<Point> }
@@ -19,7 +22,13 @@ pub fn shortened(layout: Roof, take panels: List<PanelIndex>) -> List<PanelIndex
   route.panels
 }
 
-fn Route.span(self, from: Int, to: Int) -> Int { distance(@stops[from], @stops[to]).units }
+// The cost of joining two stops. On a grid, many orders take the same cable, so the squares of the
+// hops between panels break ties. That favors joining neighbors, which is easier to follow.
+fn Route.span(self, from: Int, to: Int) -> i128 {
+  length = distance(@stops[from], @stops[to]).units
+  is_home_run = min(from, to) == 0 or max(from, to) == @stops.size - 1
+  i128(length) * cable_priority + if is_home_run { 0 } else { length * length }
+}
 
 // Reverses the stops from `first` to `last`, including both.
 fn Route.flip(edit self, first: Int, last: Int) {
@@ -27,7 +36,7 @@ fn Route.flip(edit self, first: Int, last: Int) {
   @panels[first - 1..last].reverse()
 }
 
-// Returns whether it saved any cable.
+// Returns whether it improved the route.
 fn Route.reverse_runs(edit self) -> Bool {
   var improved = false
   for first in 1..@panels.size {
@@ -43,7 +52,7 @@ fn Route.reverse_runs(edit self) -> Bool {
   improved
 }
 
-// Returns whether it saved any cable.
+// Returns whether it improved the route.
 fn Route.move_runs(edit self) -> Bool {
   var improved = false
   for first in 1..=@panels.size {
@@ -55,7 +64,7 @@ fn Route.move_runs(edit self) -> Bool {
   improved
 }
 
-// Moves a run, reversed, into the first gap where that saves cable, if there is one.
+// Moves a run, reversed, into the first gap where that helps, if there is one.
 fn Route.move_run(edit self, first: Int, last: Int) -> Bool {
   saving = @span(first - 1, first) + @span(last, last + 1) - @span(first - 1, last + 1)
   for gap in 0..=@panels.size {

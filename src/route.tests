@@ -5,6 +5,12 @@ test "a tangled string becomes a loop" {
   expect measure.cable(layout, shortened(layout, [3, 4, 2, 5, 7, 0, 6, 1])) == 10
 }
 
+test "of two orders with the same cable, the one that joins neighbors wins" {
+  layout = samples.grid_roof([List.filled(4, 0)])
+  expect measure.cable(layout, [0, 1, 3, 2]) == measure.cable(layout, [0, 1, 2, 3])
+  expect shortened(layout, [0, 1, 3, 2]) == [0, 1, 2, 3]
+}
+
 type Spot = PanelIndex where it < 24
 
 test "a string keeps its panels and never gets longer" (first: Spot, rest: List<Spot>) {
