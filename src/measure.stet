@@ -21,6 +21,19 @@ pub fn cable(layout: Roof, string: [PanelIndex]) -> Meters {
   length + distance(previous, junction_box)
 }
 
+// No order of these panels takes less cable than the way around them and their junction box.
+pub fn least_cable(layout: Roof, string: [PanelIndex]) -> Meters {
+  junction_box = layout.face_of(string[0]).junction_box
+  var low = junction_box, high = junction_box
+  for panel in string {
+    center = layout.panels[panel].center
+    low = Point { x: min(low.x, center.x), y: min(low.y, center.y) }
+    high = Point { x: max(high.x, center.x), y: max(high.y, center.y) }
+  }
+
+  distance(low, high) * 2
+}
+
 pub fn worst_shade(layout: Roof, string: [PanelIndex]) -> Int {
   var worst = 0
   for panel in string { worst = max(worst, layout.panels[panel].shade) }

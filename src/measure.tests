@@ -16,3 +16,13 @@ test "a plan's cost weighs its shade against its cable" {
   totals = Totals.of(shed().roof, strings)
   expect totals == Totals { cable: 14, shade_penalty: 47 } and totals.cost(0.5) == 37.5
 }
+
+type FrontPanel = PanelIndex where it < 6
+
+test "no order beats the least cable" (first: FrontPanel, rest: List<FrontPanel>) {
+  var panels: List<PanelIndex> = [first]
+  for panel in rest { panels.push_unique(panel) }
+  expect least_cable(shed().roof, panels) <= cable(shed().roof, panels)
+}
+
+expect least_cable(shed().roof, [0, 5, 1, 4]) == 13

@@ -123,12 +123,22 @@ fn Annealer.run(edit self, partners: [List<PanelIndex>], steps: Int) {
 
 fn Annealer.consider(edit self, take change: Change, allowed_millimeters: F64) {
   if not @is_allowed(change) { return }
-  added = change.added.map(chain => route.shortened(@layout, chain))
   before = change.removed.sum(index => cost(@layout, @chains[index..index + 1], @weight))
+
+  // Routing is the slow part, and most changes cost too much however they're routed.
+  at_best = change.added.sum(chain => @best_possible_cost(chain))
+  if F64((at_best - before).units) > allowed_millimeters { return }
+
+  added = change.added.map(chain => route.shortened(@layout, chain))
   if F64((cost(@layout, added, @weight) - before).units) > allowed_millimeters { return }
 
   for index in reverse change.removed.sorted() { @remove(index) }
   for chain in take added { @add(chain) }
+}
+
+fn Annealer.best_possible_cost(self, chain: Chain) -> Meters {
+  cable = measure.least_cable(@layout, chain)
+  Totals { cable, shade_penalty: measure.shade_penalty(@layout, chain) }.cost(@weight)
 }
 
 fn Annealer.is_allowed(self, change: Change) -> Bool {
