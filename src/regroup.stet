@@ -53,13 +53,15 @@ fn cost(layout: Roof, chains: [Chain], weight: ShadeWeight) -> Meters {
 
 fn partners_of(layout: Roof, index: PanelIndex) -> List<PanelIndex> {
   panel = layout.panels[index]
-  var nearest = layout.panels_on(panel.face)
-  nearest.sort_by_int(other => measure.distance(panel.center, layout.panels[other].center).units)
+  var others = layout.panels_on(panel.face)
+  others.sort_by_int(other => measure.distance(panel.center, layout.panels[other].center).units)
 
   // A panel is its own nearest partner, which lets its string be split.
-  var others = nearest.split_off(min(near_partners + 1, nearest.size))
-  others.sort_by_int(other => (layout.panels[other].shade - panel.shade).abs())
-  nearest + others.first_items(shade_partners)
+  near_count = min(near_partners + 1, others.size)
+  others[near_count..].sort_by_int(other => (layout.panels[other].shade - panel.shade).abs())
+
+  // Returning a copy frees the room for the whole face, which truncating would keep.
+  copy others.first_items(near_count + shade_partners)
 }
 
 type Annealer {
