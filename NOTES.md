@@ -13,3 +13,14 @@
 5. No string can exceed the inverter's maximum voltage on the coldest day, or fall below its minimum on the hottest.
 6. The plan never needs more inputs, or more strings on an input, than the inverter has.
 7. The new plan is never worse than an old plan that fits the inverter, counting cable and shade together.
+
+## Other rules
+- A job has one panel model and one inverter. For several identical inverters, add up their inputs.
+- The same job and weight always give the same plan.
+- A string may land exactly on a voltage limit. In the table, cold voltages are rounded up and hot ones down.
+- The old module doesn't know how many inputs the inverter has. If it uses too many, its plan is still compared, with a note, and the new plan may then cost more.
+- The search for lengths that fit the inputs can give up, as it may with dozens of faces and no input to spare. The refusal then says that a plan may exist.
+- Strings share an input only when there are more strings than inputs.
+- A refused job prints no tables, and leaves any earlier diagram as it was. A diagram is replaced whole, and never replaces the job file.
+- A job file is rejected for an unknown field, a repeated panel id or face name, panels that overlap, or no panels at all. A face with no panels is left off the diagram.
+- It's also rejected for a figure that no real equipment has, such as a positive temperature coefficient, or one with too many decimal places. Volts may have two, temperatures one, and lengths and coefficients three.
