@@ -116,16 +116,9 @@ fn wires_each_once(strings: [PanelString], panel_count: Size) -> Bool {
 
   var tally = List.filled(panel_count, 0)
   for done, string in strings {
-    invariant tally.size == panel_count
-    invariant every earlier in strings[..done] {
-      every panel in earlier.panels { panel < panel_count }
-    }
-
     invariant every panel in 0..panel_count { tally[panel] == times_wired(strings[..done], panel) }
 
     for at, next in string.panels {
-      invariant tally.size == panel_count
-      invariant every panel in string.panels[..at] { panel < panel_count }
       invariant every panel in 0..panel_count {
         tally[panel]
           == times_wired(strings[..done], panel)
