@@ -36,8 +36,17 @@ pub data Equipment is Json {
   cell_temperatures: CellTemperatures,
 }
 
+// The datasheet's rule, in hundred-millionths of a volt: for each degree above 25 °C, the voltage
+// changes by the coefficient's percentage of the rated one. It shares nothing with `volts_at`.
+pub spec fn datasheet_volts(rated: Volts, coefficient: PercentPerDegree, cell: Celsius) -> Int {
+  at_25_degrees = rated.units * 1_000_000
+  change_per_degree = at_25_degrees / 100 * coefficient.units / 1000
+  at_25_degrees + change_per_degree / 10 * (cell.units - 250)
+}
+
 fn volts_at(rated: Volts, coefficient: PercentPerDegree, temperature: Celsius) -> ExactVolts {
   claim result > 0
+  claim result.units == datasheet_volts(rated, coefficient, temperature)
 
   // A thousandth of a percent for a tenth of a degree is a millionth.
   millionths = 1_000_000 + coefficient.units * (temperature.units - rated_temperature.units)
@@ -46,11 +55,17 @@ fn volts_at(rated: Volts, coefficient: PercentPerDegree, temperature: Celsius) -
 
 // The most that one panel gives, which is with the circuit open on the coldest day.
 pub fn Equipment.cold_voc(self) -> ExactVolts {
+  claim result.units
+    == datasheet_volts(@panel.voc, @panel.voc_coefficient, @cell_temperatures.coldest)
+
   volts_at(@panel.voc, @panel.voc_coefficient, @cell_temperatures.coldest)
 }
 
 // The least that one working panel gives, which is on the hottest day.
 pub fn Equipment.hot_vmp(self) -> ExactVolts {
+  claim result.units
+    == datasheet_volts(@panel.vmp, @panel.vmp_coefficient, @cell_temperatures.hottest)
+
   volts_at(@panel.vmp, @panel.vmp_coefficient, @cell_temperatures.hottest)
 }
 
@@ -59,8 +74,8 @@ pub proof fn extremes_are_worst(equipment: Equipment, temperature: Celsius) {
   require equipment.cell_temperatures.coldest <= temperature <= equipment.cell_temperatures.hottest
 
   spec panel = equipment.panel
-  claim volts_at(panel.voc, panel.voc_coefficient, temperature) <= equipment.cold_voc()
-  claim volts_at(panel.vmp, panel.vmp_coefficient, temperature) >= equipment.hot_vmp()
+  claim datasheet_volts(panel.voc, panel.voc_coefficient, temperature) <= equipment.cold_voc().units
+  claim datasheet_volts(panel.vmp, panel.vmp_coefficient, temperature) >= equipment.hot_vmp().units
 }
 
 expect volts_at(50, -0.3, 25) == 50

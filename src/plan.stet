@@ -1,6 +1,6 @@
 // The rules of a wiring plan. Nothing is proved about the Python or the search that propose
 // strings, so they're checked here, and the claims say that no Plan can skip the check.
-import ./equipment { Equipment, Inverter }
+import ./equipment { Celsius, Equipment, Inverter, datasheet_volts }
 import ./roof { Panel, PanelIndex, Roof }
 
 // The allowed numbers of panels in a string, and the equipment that they're for.
@@ -157,4 +157,23 @@ pub proof fn every_string_is_safe(wiring: Plan) {
   claim every string in wiring.strings {
     is_safe_length(wiring.limits.equipment, string.panels.size)
   }
+}
+
+// The harm, from the job's own figures: on no day does a string overload the inverter, or stall it.
+pub proof fn no_day_is_unsafe(wiring: Plan, index: Size, cell: Celsius) {
+  spec figures = wiring.limits.equipment
+
+  require index < wiring.strings.size
+  require figures.cell_temperatures.coldest <= cell <= figures.cell_temperatures.hottest
+
+  spec panel = figures.panel
+  spec length = wiring.strings[index].panels.size
+  claim length * datasheet_volts(panel.voc, panel.voc_coefficient, cell)
+    <= figures.inverter.max_volts.units * 1_000_000
+  claim length * datasheet_volts(panel.vmp, panel.vmp_coefficient, cell)
+    >= figures.inverter.min_volts.units * 1_000_000
+
+  equipment.extremes_are_worst(figures, cell)
+  prove datasheet_volts(panel.vmp, panel.vmp_coefficient, cell) >= figures.hot_vmp().units
+  prove is_safe_length(figures, length)
 }

@@ -15,11 +15,23 @@ pub fn string_name(index: Int) -> Text { "S{index + 1}" }
 
 // Each voltage is rounded toward the limit that it's checked against, so a string never looks safer
 // than it is.
-fn volts_up(volts: ExactVolts) -> Text { "{Hundredths.units(volts.units.ceil_div(1_000_000))} V" }
-fn volts_down(volts: ExactVolts) -> Text { "{Hundredths.units(volts.units / 1_000_000)} V" }
+fn volts_up(volts: ExactVolts) -> Text { "{rounded_up(volts)} V" }
+fn volts_down(volts: ExactVolts) -> Text { "{rounded_down(volts)} V" }
 fn meters(length: Meters) -> Text { "{Hundredths.units((length.units + 5) / 10)} m" }
 
 type Hundredths = Decimal(2)
+
+fn rounded_up(volts: ExactVolts) -> Hundredths {
+  claim 0 <= result.units * 1_000_000 - volts.units < 1_000_000
+
+  Hundredths.units(volts.units.ceil_div(1_000_000))
+}
+
+fn rounded_down(volts: ExactVolts) -> Hundredths {
+  claim 0 <= volts.units - result.units * 1_000_000 < 1_000_000
+
+  Hundredths.units(volts.units.floor_div(1_000_000))
+}
 
 fn voltages(wiring: Plan) -> Table {
   figures = wiring.limits.equipment
