@@ -4,6 +4,7 @@
 - **May strings from different roof faces share an inverter input?** SPEC.md only asks that they have the same number of panels, so they may. It happens only when the plan's strings wouldn't fit the inputs otherwise.
 - **What is a shade penalty, and how much cable is it worth?** SPEC.md doesn't say. README.md gives the definition and the default weight that were chosen.
 - **Should current be checked too?** SPEC.md only speaks of voltage. The job says how many strings an input takes, and that figure is taken on trust.
+- **Is any real panel's temperature coefficient nearer zero than -0.15 percent per °C?** Such a figure is rejected as a slipped unit, since it would allow strings that overload the inverter. That catches every fraction, such as -0.003. It catches volts per °C only for panels of up to about 50 V, and above that they look like a percentage.
 
 ## Rules that must always hold
 1. Every panel is in exactly one string, or the plan is refused.
@@ -23,4 +24,5 @@
 - Strings share an input only when there are more strings than inputs.
 - A refused job prints no tables, and leaves any earlier diagram as it was. A diagram is replaced whole, and never replaces the job file.
 - A job file is rejected for an unknown field, a repeated panel id or face name, panels that overlap, or no panels at all. A face with no panels is left off the diagram.
-- It's also rejected for a figure that no real equipment has, such as a positive temperature coefficient, or one with too many decimal places. Volts may have two, temperatures one, and lengths and coefficients three.
+- It's also rejected for a temperature coefficient outside -1 to -0.15 percent per °C, a voltage above 2,000, a `vmp` that isn't below `voc`, or a temperature outside -100 to 120 °C. A wrong figure inside those ranges is taken on trust.
+- A figure with too many decimal places is rejected. Volts may have two, temperatures one, and lengths and coefficients three.

@@ -21,7 +21,7 @@ examples/shed.json is a small one to start from. Every field is required.
 | Field | Meaning |
 |-|-|
 | `title` | The diagram's heading |
-| `equipment.panel` | `voc` and `vmp`, the open-circuit and maximum-power volts at 25 °C, and `voc_coefficient` and `vmp_coefficient`, in percent per °C |
+| `equipment.panel` | `voc` and `vmp`, the open-circuit and maximum-power volts at 25 °C, and `voc_coefficient` and `vmp_coefficient`, in percent per °C, such as -0.27 |
 | `equipment.inverter` | `min_volts`, `max_volts`, the number of `inputs`, and `strings_per_input` |
 | `equipment.cell_temperatures` | `coldest` and `hottest`, in °C. These are the cells' temperatures, which in sunlight are well above the air's |
 | `faces` | Each has a `name`, `panel_width`, `panel_height`, a `junction_box` with `x` and `y`, and `panels` |

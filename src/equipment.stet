@@ -1,11 +1,16 @@
 // The figures from the datasheets and the site, and the voltages that follow from them.
 import json { Json }
 
-// These ranges are wider than any real equipment's. They catch a slipped sign or unit, and keep
-// every corrected voltage above zero.
-pub type Volts = Decimal(2) where 0 < it <= 10_000
-pub type PercentPerDegree = Decimal(3) where -1 <= it <= 0
+// These ranges keep every corrected voltage above zero, and reject a slip that takes a figure
+// beyond any real equipment's. They can't catch one that lands on a figure that could be real.
+pub type Volts = Decimal(2) where 0 < it <= 2000
 pub type Celsius = Decimal(1) where -100 <= it <= 120
+
+// Panels lose about 0.2 to 0.5 percent a degree. A figure that's too near zero, as a fraction is,
+// would hide the rise on a cold day and allow strings that overload the inverter.
+pub type PercentPerDegree = Decimal(3)
+  where -1 <= it <= -0.15, "must be in percent per °C, from -1 to -0.15, such as -0.27"
+
 pub type Count = Int where 1 <= it <= 1_000_000
 
 // It has enough places to hold a corrected voltage with no rounding.
@@ -18,7 +23,7 @@ pub data PanelModel is Json {
   vmp: Volts,  // at maximum power
   voc_coefficient: PercentPerDegree,
   vmp_coefficient: PercentPerDegree,
-} where vmp <= voc, "vmp is above voc"
+} where vmp < voc, "vmp must be below voc"
 
 pub data Inverter is Json {
   min_volts: Volts,

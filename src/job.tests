@@ -30,12 +30,32 @@ test "panels may touch but not overlap" {
 test "a figure that can't be right is refused by name" {
   expect complaint("-0.3", "0.3").contains("voc_coefficient")
   expect complaint(`"shade": 40`, `"shade": 101`).contains("faces[0].panels[1].shade")
-  expect complaint(`"voc": 50`, `"voc": 39`).contains("vmp is above voc")
+  expect complaint(`"voc": 50`, `"voc": 39`).contains("vmp must be below voc")
   expect complaint(`"voc": 50`, `"voc": 50.001`).contains("panel.voc")
   expect complaint(`"coldest": -10`, `"coldest": 71`).contains("coldest is above hottest")
   expect complaint(`"inputs": 2`, `"inputs": 0`).contains("inverter.inputs")
   expect complaint(`"inputs": 2`, `"inputs": 2, "amps": 9`)
     .contains("line 5: the name at column 66")
+}
+
+test "a coefficient in the wrong unit is refused" {
+  (field, typed) = each(("voc_coefficient", "-0.3"), ("vmp_coefficient", "-0.4"))
+
+  // These are a fraction, volts a degree, millivolts a degree, and a blank that was filled with 0.
+  slip = each("-0.003", "-0.134", "-134", "0")
+  message = complaint(typed, slip)
+  expect message.contains(field) and message.contains("must be in percent per °C")
+}
+
+test "a coefficient may be at either end of its range" {
+  expect complaint("-0.3", each("-0.15", "-1")) == "accepted"
+  expect complaint("-0.3", each("-0.149", "-1.001")).contains("voc_coefficient")
+}
+
+test "other slips that would overload the inverter are refused" {
+  expect complaint(`"voc": 50`, `"voc": 40`).contains("vmp must be below voc")
+  expect complaint(`"max_volts": 200`, `"max_volts": 2000`) == "accepted"
+  expect complaint(`"max_volts": 200`, `"max_volts": 2000.01`).contains("inverter.max_volts")
 }
 
 test "a roof needs panels" {

@@ -45,6 +45,17 @@ test "bad input exits with 2" with scenarios {
   })
 }
 
+const house_file: Str = embed "../examples/house.json"
+
+// This once got a string of 12, which would put over 653 V on the 600 V inverter.
+test "a coefficient that's typed as a fraction gets no plan" with scenarios {
+  with_job(house_file.replace("-0.27", "-0.003"), () => {
+    outcome = run_command("job plan.svg")
+    expect outcome.exit_code == 2 and outcome.stdout == "" and read_file("plan.svg") is none
+    expect outcome.stderr.contains("equipment.panel.voc_coefficient")
+  })
+}
+
 test "the diagram shows the new plan and the tables" with scenarios {
   with_job(shed_file, () => {
     expect run_command("job plan.svg").exit_code == 0

@@ -17,14 +17,14 @@ pub fn limits(
   strings_per_input: Count = 2,
 ) -> Limits {
   figures = Equipment {
-    panel: PanelModel { voc: 50, vmp: 40, voc_coefficient: 0, vmp_coefficient: 0 },
+    panel: PanelModel { voc: 50, vmp: 40, voc_coefficient: -0.3, vmp_coefficient: -0.4 },
     inverter: Inverter {
       min_volts: Volts.units(4000 * shortest),
       max_volts: Volts.units(5000 * longest),
       inputs,
       strings_per_input,
     },
-    cell_temperatures: CellTemperatures { coldest: -10, hottest: 70 },
+    cell_temperatures: CellTemperatures { coldest: 25, hottest: 25 },
   }
 
   Limits.checked(figures, shortest, longest) else panic("the voltages were made to fit")
