@@ -8,13 +8,16 @@ import json
 import os
 import re
 import subprocess
+import sys
 from collections import defaultdict
 from decimal import ROUND_DOWN, ROUND_UP, Decimal
 from pathlib import Path
-from xml.etree import ElementTree
+
+sys.dont_write_bytecode = True
+
+from diagram_audit import audit_diagram
 
 EXAMPLES = Path(__file__).resolve().parent.parent / "examples"
-SVG = "{http://www.w3.org/2000/svg}"
 HUNDREDTH = Decimal("0.01")
 
 
@@ -39,30 +42,12 @@ def measure(face, panels):
     return cable, max(shades) * len(shades) - sum(shades)
 
 
-def audit_diagram(strings):
-    """Each string's labels name its panels, and one wire runs through their centers in order."""
-    drawn = {}
-    for group in ElementTree.parse("plan.svg").iter(SVG + "g"):
-        outlines = [rect for rect in group.findall(SVG + "rect") if rect.get("stroke") == "#777"]
-        texts = [text.text for text in group.findall(SVG + "text")]
-        at = {}
-        for rect, label, panel_id in zip(outlines, texts[1::3], texts[2::3]):
-            x, y, width, height = (int(rect.get(name)) for name in ["x", "y", "width", "height"])
-            at[f"{x + width // 2} {y + height // 2}"] = (label, panel_id)
-        for wire in group.findall(SVG + "path[@stroke-width='3']"):
-            stops = [at[point] for point in re.findall(r"(\d+ \d+)(?= [LC]|$)", wire.get("d"))]
-            drawn[stops[0][0].split("-")[0]] = stops
-
-    assert drawn == {
-        name: [(f"{name}-{place}", panel_id) for place, panel_id in enumerate(ids, 1)]
-        for name, ids in strings.items()
-    }
-
-
 def audit(path):
+    """Returns the old plan's shade penalty and the new one's."""
     job = json.loads(path.read_text(), parse_float=Decimal)
     output = subprocess.check_output([os.environ["PROGRAM"], path, "plan.svg"], encoding="utf-8")
-    voltages, orders, (old, new) = map(rows_of, output.split("\n\n"))
+    tables = output.split("\n\n")
+    voltages, orders, (old, new) = map(rows_of, tables)
     faces = {face["name"]: face for face in job["faces"]}
 
     strings, inputs, total_cable, total_penalty = {}, defaultdict(list), 0, 0
@@ -84,8 +69,8 @@ def audit(path):
         assert len(set(lengths)) == 1
 
     assert new == ["New", str(len(strings)), str(len(inputs)), f"{total_cable:.2f} m", str(total_penalty)]
-    assert total_penalty < int(old[4]) / 4, "these roofs have shade that regrouping can mostly avoid"
-    audit_diagram(strings)
+    audit_diagram("plan.svg", job, strings, tables)
+    return int(old[4]), total_penalty
 
 
 def write_warehouse():
@@ -107,5 +92,27 @@ def write_warehouse():
     return path
 
 
-for job_path in [EXAMPLES / "shed.json", EXAMPLES / "house.json", write_warehouse()]:
-    audit(job_path)
+def write_odd_roof():
+    """Empty faces, lone panels, full shade, negative coordinates, and names that look like markup."""
+    job = json.loads((EXAMPLES / "shed.json").read_text())
+    job["title"] = "<b>Müller & Söhne</b>"
+    job["equipment"]["inverter"].update(min_volts=30, inputs=3)
+    sizes = {"panel_width": 0.99, "panel_height": 1.65, "junction_box": {"x": 2.5, "y": 4}}
+    spots = {
+        "Bare": [],
+        "<Porch>": [("'P'", -3.21, -0.07, 100)],
+        "Also bare": [],
+        "Dormer": [("D&1", -1, 0, 0), ("a rather long id", 0.5, 0.3, 99), ("D3", 2, 0, 1), ("D4", -0.4, 2, 2)],
+    }
+    job["faces"] = [
+        {"name": name, **sizes, "panels": [dict(zip(["id", "x", "y", "shade"], spot)) for spot in on_face]}
+        for name, on_face in spots.items()
+    ]
+    path = Path("odd.json")
+    path.write_text(json.dumps(job))
+    return path
+
+
+for job_path in [EXAMPLES / "shed.json", EXAMPLES / "house.json", write_warehouse(), write_odd_roof()]:
+    old_penalty, new_penalty = audit(job_path)
+    assert new_penalty < old_penalty / 4, "these roofs have shade that regrouping can mostly avoid"

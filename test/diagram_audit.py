@@ -1,0 +1,164 @@
+"""The part of audit.py that reads the diagram.
+
+Like a clerk, it goes by where things are on the sheet, and not by their order in the file. A label
+belongs to the panel that it's on, and a panel to the heading above it.
+"""
+
+import re
+from collections import defaultdict
+from decimal import Decimal
+from xml.etree import ElementTree
+
+SIGNS = {"m -5 0 h 10": "-", "m -5 0 h 10 m -5 -5 v 10": "+"}
+KEY = [
+    "Panels that are joined by a line are one string, wired in series from its - end to its + end.",
+    "S2-5 is the fifth panel of string S2. Below that are the panel's id and its shade, also shown in gray.",
+    "Both ends of a string run to the face's junction box, JB. Those runs are counted as cable but not drawn.",
+]
+
+
+class Shape:
+    """An element, in the sheet's coordinates. A path's x and y are where it starts."""
+
+    def __init__(self, element, left, top):
+        self.tag, self.text, self.get = element.tag.split("}")[1], element.text, element.get
+        self.width, self.height = int(self.get("width", 0)), int(self.get("height", 0))
+        if self.tag == "path":
+            points = re.findall(r"(\d+) (\d+)(?= [LCmh]|$)", self.get("d"))
+        else:
+            points = [(self.get("x") or self.get("cx"), self.get("y") or self.get("cy"))]
+        self.points = [(left + int(x), top + int(y)) for x, y in points]
+        self.x, self.y = self.points[0]
+        self.center = (self.x + self.width // 2, self.y + self.height // 2)
+
+    def covers(self, x, y):
+        return self.x <= x < self.x + self.width and self.y <= y < self.y + self.height
+
+
+def shapes_in(group, left=0, top=0):
+    if move := group.get("transform"):
+        across, down = re.fullmatch(r"translate\((\d+) (\d+)\)", move).groups()
+        left, top = left + int(across), top + int(down)
+    for element in group:
+        if element.tag.endswith("}g"):
+            yield from shapes_in(element, left, top)
+        else:
+            yield Shape(element, left, top)
+
+
+def having(shapes, tag, attribute=None, value=None):
+    return [shape for shape in shapes if shape.tag == tag and (not attribute or shape.get(attribute) == value)]
+
+
+def lines_of(shapes):
+    """Groups the texts into lines, from the top down and left to right."""
+    lines = defaultdict(list)
+    for text in sorted(having(shapes, "text"), key=lambda text: (text.y, text.x)):
+        lines[text.y].append(text)
+    return list(lines.values())
+
+
+def words_of(lines):
+    return [[text.text for text in line] for line in lines]
+
+
+def read_sections(path):
+    """Returns each heading's words, with the shapes from it down to the next heading."""
+    root = ElementTree.parse(path).getroot()
+    width, height = int(root.get("width")), int(root.get("height"))
+    assert root.get("viewBox") == f"0 0 {width} {height}"
+    _background, sheet = root
+    sections = []
+    for shape in sorted(shapes_in(sheet), key=lambda shape: shape.y):
+        assert shape.x + shape.width < width and shape.y + shape.height < height, "it's off the sheet"
+        if shape.get("font-size") in ["17", "24"]:
+            assert not sections or all(above.y + above.height < shape.y for above in sections[-1][1])
+            sections.append((shape.text, []))
+        else:
+            sections[-1][1].append(shape)
+    return sections
+
+
+def audit_panels(face, shapes, labels):
+    """Each panel is drawn once, to scale, with its own labels and shade. Returns their centers."""
+    [junction_box] = having(shapes, "rect", "stroke", "black")
+    [name] = having(shapes, "text", "text-anchor", "middle")
+    assert name.text == "JB" and junction_box.covers(name.x, name.y)
+
+    outlines = having(shapes, "rect", "stroke", "#777")
+    bands = {(band.x, band.y + band.height): band for band in having(shapes, "rect", "fill", "black")}
+    texts = [text for text in having(shapes, "text") if text is not name]
+    panels = {panel["id"]: panel for panel in face["panels"]}
+    assert len(outlines) == len(bands) == len(panels) and len(texts) == 3 * len(panels)
+
+    centers = {}
+    for outline in outlines:
+        [label], [panel_id, shade] = words_of(lines_of(text for text in texts if outline.covers(text.x, text.y)))
+        panel = panels[panel_id]
+        assert (label, shade) == (labels[panel_id], f"{panel['shade']}%")
+        band = bands[outline.x, outline.y + outline.height]
+        assert (band.width, band.height) == (outline.width, outline.height * panel["shade"] // 100)
+        centers[panel_id] = outline.center
+
+    # One whole number of pixels to the meter has to explain every size and place, to within a pixel.
+    def is_to_scale(scale):
+        return all(
+            (outline.width, outline.height) == (int(face["panel_width"] * scale), int(face["panel_height"] * scale))
+            for outline in outlines
+        ) and all(
+            abs(center[axis] - junction_box.center[axis] - (panels[panel_id][key] - face["junction_box"][key]) * scale) < 1
+            for panel_id, center in centers.items()
+            for axis, key in enumerate("xy")
+        )
+
+    least = int(outlines[0].width / Decimal(face["panel_width"]))
+    assert any(is_to_scale(scale) for scale in range(least, least + 12))
+    assert centers.keys() == panels.keys()
+    return centers
+
+
+def audit_wires(shapes, routes):
+    """One wire runs through each route's points in order, from a - to a +."""
+    wires = having(shapes, "path", "stroke-width", "3")
+    assert sorted(wire.points for wire in wires) == sorted(routes)
+
+    dots = [(dot.center, dot.get("fill")) for dot in having(shapes, "circle", "r", "5")]
+    assert sorted(dots) == sorted((point, wire.get("stroke")) for wire in wires for point in wire.points)
+
+    ends = []
+    for route in routes:
+        apart = 9 if len(route) == 1 else 0  # A lone panel has both ends, side by side.
+        ends += [((route[0][0] - apart, route[0][1]), "-"), ((route[-1][0] + apart, route[-1][1]), "+")]
+    signs = [(sign.center, SIGNS[sign.get("d").split(" ", 3)[3]]) for sign in having(shapes, "path", "stroke", "black")]
+    assert sorted(signs) == sorted(ends)
+    assert sorted(ring.center for ring in having(shapes, "circle", "fill", "white")) == sorted(at for at, _ in ends)
+
+
+def audit_table(shapes, printed):
+    """It has the printed table's words, with each cell under its column's heading."""
+    lines = lines_of(shapes)
+    assert words_of(lines) == [re.split(r"  +", line) for line in printed.splitlines()[1:]]
+    columns = {tuple((cell.x, cell.get("text-anchor")) for cell in line) for line in lines if len(line) > 1}
+    assert len(columns) == 1
+
+
+def audit_diagram(path, job, strings, tables):
+    """`strings` has each string's panel ids by its name, and `tables` is what was printed."""
+    sections = read_sections(path)
+    faces = [face for face in job["faces"] if face["panels"]]
+    assert [heading for heading, _ in sections] == [
+        f"String diagram: {job['title']}",
+        *(f"Face: {face['name']}" for face in faces),
+        *(table.splitlines()[0] for table in tables),
+    ]
+
+    top, *below = (shapes for _, shapes in sections)
+    assert words_of(lines_of(top)) == [[line] for line in KEY]
+
+    labels = {panel_id: f"{name}-{place}" for name, ids in strings.items() for place, panel_id in enumerate(ids, 1)}
+    for face, shapes in zip(faces, below):
+        centers = audit_panels(face, shapes, labels)
+        audit_wires(shapes, [[centers[panel_id] for panel_id in ids] for ids in strings.values() if ids[0] in centers])
+
+    for table, shapes in zip(tables, below[len(faces):], strict=True):
+        audit_table(shapes, table)
