@@ -60,11 +60,14 @@ fn check_spacing(face: FaceEntry) {
   }
 }
 
+// The diagram shows no spaces at a name's ends, and only one for a run of them, so names that
+// differ just in those are the same to its reader.
 fn first_repeat(names: [Name]) -> Text? {
   var seen = Set<Text>()
   for name in names {
-    if seen.has(name) { return name }
-    seen.add(name)
+    as_shown = name.words().list().join(" ")
+    if seen.has(as_shown) { return name }
+    seen.add(as_shown)
   }
 
   none

@@ -21,6 +21,15 @@ test "names have to tell things apart" {
   expect complaint("B2", " ").contains("can't be blank")
 }
 
+test "spaces that the diagram won't show don't tell names apart" {
+  expect Job.parse(shed.replace("B2", "B1 ")) fails Mistake.repeated_panel("B1 ")
+  expect Job.parse(shed.replace("Back", " Front")) fails Mistake.repeated_face(" Front")
+  expect Job.parse(shed.replace("B1", "B 1").replace("B2", "B  1")) fails Mistake.repeated_panel(
+    "B  1"
+  )
+  expect complaint("B2", "B 1") == "accepted"
+}
+
 test "panels may touch but not overlap" {
   expect complaint(`"B2", "x": 1.5`, `"B2", "x": 1.500`) == "accepted"
   expect complaint(`"B2", "x": 1.5`, `"B2", "x": 1.499`) == "panels B1 and B2 overlap"

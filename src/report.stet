@@ -70,11 +70,16 @@ fn voltages(wiring: Plan) -> Table {
   }
 }
 
+// An id with a comma would read as two panels.
+fn as_listed(id: Str) -> Text {
+  if id.has(',') { "\"{id}\"" } else { id }
+}
+
 fn wiring_order(wiring: Plan) -> Table {
   var rows = List<List<Text>>()
   for index, string in wiring.strings {
     totals = Totals.of_string(wiring.roof, string.panels)
-    ids = string.panels.map(panel => wiring.roof.panels[panel].id[..]).join(", ")
+    ids = string.panels.map(panel => as_listed(wiring.roof.panels[panel].id)).join(", ")
     rows.push([string_name(index), meters(totals.cable), "{totals.shade_penalty}", ids])
   }
 

@@ -21,6 +21,12 @@ test "panels are listed in wiring order" {
   expect wiring_order(old_plan.make(shed())).rows[1] == ["S2", "13.00 m", "80", "F3, F5, F6"]
 }
 
+test "an id with a comma is listed as one panel" {
+  var work = shed()
+  work.roof.panels[4].id = "row 3, left"
+  expect wiring_order(old_plan.make(work)).rows[1][3] == `F3, "row 3, left", F6`
+}
+
 test "an old plan that needs too many inputs is still measured" {
   var work = shed()
   work.equipment.inverter.inputs = 1
