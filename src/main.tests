@@ -47,6 +47,19 @@ test "bad input exits with 2" with scenarios {
 
 const house_file: Str = embed "../examples/house.json"
 
+// These are the figures in README.md. A search that depended on the machine wouldn't keep to them.
+test "the house always gets the same plan" with scenarios {
+  with_job(house_file, () => {
+    first = run_command("job first.svg")
+    expect first.stdout.contains("""
+      Old (row by row)        5       3  100.20 m            663
+      New                     5       4   84.00 m            118
+      """)
+    expect run_command("job second.svg") == first
+    expect read_file("second.svg") == read_file("first.svg")
+  })
+}
+
 // This once got a string of 12, which would put over 653 V on the 600 V inverter.
 test "a coefficient that's typed as a fraction gets no plan" with scenarios {
   with_job(house_file.replace("-0.27", "-0.003"), () => {

@@ -7,11 +7,12 @@ import ./regroup { Chain }
 import ./roof { Meters }
 import ./sizing
 
+// With no clock and no outside randomness, the same job and weight always get the same plan.
 pub fn make(
   before: Plan,
   weight: ShadeWeight,
   steps_per_panel: Int = regroup.default_steps_per_panel,
-) -> Plan {
+) -> Plan uses nothing {
   claim if succeeds {
     result.roof == before.roof and result.limits == before.limits
   }
