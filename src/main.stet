@@ -49,6 +49,20 @@ fn run(options: Options) {
   claim before io.save(_, _) { new_plan.make returned _ }
   claim before io.write_stdout(_) { new_plan.make returned _ }
 
+  // What's drawn and tabulated is this job's checked plans, each in its own place.
+  claim before new_plan.make(earlier, weight, _) {
+    old_plan.make returned earlier and weight == options.shade_weight
+  }
+
+  claim before old_plan.make(given) { read_job returned given }
+  claim before diagram.svg(_, earlier, later) {
+    old_plan.make returned earlier and new_plan.make returned later
+  }
+
+  claim before report.text(earlier, later) {
+    old_plan.make returned earlier and new_plan.make returned later
+  }
+
   check_files_differ(options)
   work = read_job(options.job_file)
   (before, after) = {
