@@ -11,6 +11,14 @@ pub fn Demand.new(per_input: Count) -> Demand { Demand { per_input } }
 pub fn Demand.add(edit self, length: Int) { @change(length, 1) }
 pub fn Demand.remove(edit self, length: Int) { @change(length, -1) }
 
+// Each length that has a partly filled input, in order, with the number of strings on that input.
+pub fn Demand.openings(self) -> List<(Int, Int)> {
+  @by_length
+    .map((length, count) => (length, count % @per_input))
+    .filter(((_, taken)) => taken > 0)
+    .sorted()
+}
+
 fn Demand.change(edit self, length: Int, difference: Int) {
   edit count = @by_length.get_or_insert(length, 0)
   @inputs += (count + difference).ceil_div(@per_input) - count.ceil_div(@per_input)
