@@ -6,9 +6,10 @@ import ./roof { Meters }
 
 // Both jobs can take exponential time. These limits are ample for a house, and keep a large roof
 // fast.
+const max_strings = 50
 const max_partial_cuts = 5000
 const max_cuts = 32
-const max_combinations = 500
+const max_combinations = 200
 
 // The lengths of one face's strings.
 pub type Cut = List<Int>
@@ -16,6 +17,8 @@ pub type Cut = List<Int>
 // Returns the cuts that fit the inverter by themselves, or if there are many, those that take the
 // fewest inputs. A face that has too many to list gets none.
 pub fn of_face(size: Size, limits: Limits) -> List<Cut> {
+  if size > max_strings * limits.longest { return [] }
+
   inverter = limits.equipment.inverter
   var found = List<(Int, Cut)>(), pending: List<Cut> = [[]]
   for _ in 0..max_partial_cuts {

@@ -9,7 +9,7 @@ test "a face's cuts are listed, with those that take fewer inputs first" {
 
 test "a large face's cuts are limited" {
   expect of_face(60, samples.limits(6, 11)).size == max_cuts
-  expect of_face(10_000, samples.limits(6, 11, inputs: 5000)).is_empty()
+  expect of_face(each(250, 10_000), samples.limits(6, 11, inputs: 5000)).is_empty()
 }
 
 test "faces change their lengths together to share inputs" {

@@ -1,3 +1,5 @@
+import random
+import ./best_plan
 import ./job { Job }
 import ./old_plan
 import ./plan { Limits }
@@ -56,4 +58,48 @@ test "any roof gets a plan or a reason" (
 
   wired = after.strings.flat_map(string => string.panels).sorted()
   expect wired == List.filled_by(faces.sum(face => face.size), panel => Size(panel))
+}
+
+fn random_shades(edit rng: random.Rng, size: Int) -> List<Shade> {
+  List.filled_by(size, _ => Shade(rng.below(60)))
+}
+
+// Going from strings of 4 and 6 to strings of 3 and 5 changes all three faces at once.
+test "faces with no input to spare get the best lengths, and not the first that fit" {
+  var rng = random.new(each(0..20))
+  faces = [10, 6, 8].map(size => random_shades(edit rng, size))
+  before = old_plan_for(faces, samples.limits(3, 6, inputs: 2, strings_per_input: 3))
+  expect not before.fits_inverter()
+  expect best_plan.least_cost(before.roof, before.limits, 250)
+    == cost(make(before, 0.25), 0.25).units
+}
+
+test "small roofs get the best plan, and are refused only if there's none" {
+  set_time_limit(120s)
+  weights: List<ShadeWeight> = [0.25, 0.02, 0]
+  var refused = 0, recut = 0, kept = 0
+  for seed in 0..400 {
+    var rng = random.new(seed)
+    faces = List.filled_by(rng.between(1, 4), _ => random_shades(edit rng, rng.between(4, 10)))
+    shortest = rng.between(2, 3)
+    limits =
+      samples.limits(shortest, shortest + rng.between(1, 4), rng.between(1, 3), rng.between(2, 4))
+    weight = weights[seed % weights.size]
+    best = best_plan.least_cost(samples.grid_roof(faces), limits, weight.units)
+
+    (before, after) = {
+      row_by_row = old_plan_for(faces, limits)
+      (row_by_row, make(row_by_row, weight))
+    } catch reason {
+      expect reason is :unwirable_face(_, _, _, _) | :too_few_inputs(_, _)
+      expect (seed, best) == (seed, none)
+      refused += 1
+      continue
+    }
+
+    expect (seed, best) == (seed, some(cost(after, weight).units))
+    if before.fits_inverter() { kept += 1 } else { recut += 1 }
+  }
+
+  expect refused > 100 and kept > 100 and recut > 10
 }

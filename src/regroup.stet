@@ -1,7 +1,11 @@
 // Regroups panels by shade and distance, with a kind of simulated annealing. Each step changes a
 // few strings on one face, and keeps the change if it costs less than a falling allowance.
+//
+// With no input to spare, other string lengths can be out of reach of those steps, since many
+// strings would have to change at once. So each face's other lengths are surveyed first.
 import parallel
 import random { Rng }
+import ./cuts { Cut, Offer }
 import ./inputs { Demand }
 import ./measure { ShadeWeight, Totals }
 import ./plan { Limits }
@@ -36,16 +40,71 @@ pub fn improved(
   partners = parallel.filled_by(layout.panels.size, panel => partners_of(layout, panel))
   steps =
     layout.panels.size * steps_per_panel * usual_longest.pow(2) / max(longest, usual_longest).pow(2)
+  surveyed = with_best_lengths(layout, limits, weight, tidied, partners, steps) else tidied
 
   annealed = parallel.filled_by(attempts, seed => {
-    var annealer = Annealer(layout, limits, weight, tidied, seed)
+    // The survey's costs are rough, so one attempt doesn't rely on it.
+    var annealer = Annealer(layout, limits, weight, if seed == 0 { tidied } else { surveyed }, seed)
     annealer.run(partners, steps)
     annealer.chains
   })
 
-  candidates = [tidied] + annealed
+  candidates = [tidied, surveyed] + annealed
   candidates.min_by(chains => cost(layout, chains, weight)) else panic("the start is a candidate")
 }
+
+// Anneals each face briefly with each of its cuts, and returns the cheapest results that fit the
+// inverter together, if any were found.
+fn with_best_lengths(
+  layout: Roof,
+  limits: Limits,
+  weight: ShadeWeight,
+  start: [Chain],
+  partners: [List<PanelIndex>],
+  roof_steps: Int,
+) -> List<Chain>? {
+  // With an input for every string that there could be, nothing holds the lengths back.
+  if layout.panels.size / limits.shortest <= limits.equipment.inverter.inputs { return none }
+
+  var faces = List<List<List<Chain>>>()
+  for _, chains in start.group_by(chain => layout.panels[chain[0]].face) {
+    panels = chains.flat_map(chain => chain)
+    ways = cuts.of_face(panels.size, limits)
+    if ways.size < 2 {
+      faces.push([chains])
+      continue
+    }
+
+    // The whole survey takes at most one attempt's steps, and no one core gets most of them.
+    steps = roof_steps * panels.size / layout.panels.size / max(ways.size, attempts)
+    tried = parallel.map(ways, cut => {
+      pieces = cut_up(panels, cut).map(chain => route.shortened(layout, chain))
+      var annealer = Annealer(layout, limits, weight, pieces, 0)
+      annealer.keeps_lengths = true
+      annealer.run(partners, steps)
+      annealer.chains
+    })
+
+    faces.push([chains] + tried)
+  }
+
+  offers = faces.map(ways => ways.map(chains => Offer {
+    cut: lengths_of(chains),
+    cost: cost(layout, chains, weight),
+  }))
+
+  var chosen = List<Chain>()
+  for face, choice in try cuts.cheapest(offers, limits) { chosen.extend(faces[face][choice]) }
+  chosen
+}
+
+fn cut_up(take panels: List<PanelIndex>, lengths: [Int]) -> List<Chain> {
+  var chains = List<Chain>()
+  for length in lengths { chains.push(panels.split_off(panels.size - length)) }
+  chains
+}
+
+fn lengths_of(chains: [Chain]) -> Cut { chains.map(chain => Int(chain.size)).sorted() }
 
 fn cost(layout: Roof, chains: [Chain], weight: ShadeWeight) -> Meters {
   chains.sum(chain => Totals.of_string(layout, chain).cost(weight))
@@ -72,6 +131,7 @@ type Annealer {
   chains: List<Chain>,
   owners: List<Int>,  // the index of each panel's chain
   demand: Demand,
+  keeps_lengths: Bool = false,
 }
 
 // Replaces the chains at some indexes with others that have the same panels between them.
@@ -111,8 +171,9 @@ fn Annealer.remove(edit self, index: Int) {
 }
 
 fn Annealer.run(edit self, partners: [List<PanelIndex>], steps: Int) {
+  panels = @chains.flat_map(chain => chain).sorted()
   for steps_left in reverse 0..steps {
-    panel = @rng.below(@owners.size)
+    panel = panels[@rng.below(panels.size)]
     change = @propose(panel, partners[panel]) else continue
 
     // At first, a change may cost a short detour and a few panels' worth of light shade.
@@ -144,6 +205,11 @@ fn Annealer.best_possible_cost(self, chain: Chain) -> Meters {
 }
 
 fn Annealer.is_allowed(self, change: Change) -> Bool {
+  if @keeps_lengths {
+    return lengths_of(change.added)
+      == change.removed.map(index => Int(@chains[index].size)).sorted()
+  }
+
   if not change.added.all(chain => @limits.allows(chain.size)) { return false }
   var demand = copy @demand
   for index in change.removed { demand.remove(@chains[index].size) }
@@ -204,10 +270,7 @@ fn Annealer.recut(edit self, take removed: List<Int>, pivot: PanelIndex) -> Chan
   @rng.shuffle(edit lengths)
   ordering = Ordering.all[@rng.below(Ordering.all.size)]
   pool.sort_by(panel => ordering.key(@layout.panels[panel], @layout.panels[pivot]))
-
-  var added = List<Chain>()
-  for length in lengths { added.push(pool.split_off(pool.size - length)) }
-  Change { removed, added }
+  Change { removed, added: cut_up(pool, lengths) }
 }
 
 // Draws `count` allowed lengths that add up to `total`, if there are any.

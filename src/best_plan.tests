@@ -1,0 +1,86 @@
+// A slow, exact model of the best plan for a small roof. It's written from README.md, and shares no
+// code with the search or the measures. Costs are in millimeters, and a set of panels is a bit
+// mask.
+import ./plan { Limits }
+import ./roof { Panel, Point, Roof }
+
+// The least cost of each way to wire some panels, by its strings' sorted lengths.
+type Costs = Map<List<Int>, Int>
+
+// Returns none if no plan fits the inverter.
+pub fn least_cost(layout: Roof, limits: Limits, weight: Int) -> Int? {
+  var whole = Costs.of_pairs([([], 0)])
+  for index, face in layout.faces {
+    panels = layout.panels.filter(panel => panel.face == index)
+    on_face = face_costs(panels, face.junction_box, limits, weight)
+    var joined = Costs()
+    for lengths, cost in whole {
+      for more, extra in on_face { keep_least(edit joined, lengths + more, cost + extra) }
+    }
+
+    whole = joined
+  }
+
+  whole.filter_map((lengths, cost) => if fits(lengths, limits) { cost } else { none }).min()
+}
+
+fn fits(lengths: [Int], limits: Limits) -> Bool {
+  inverter = limits.equipment.inverter
+  equals = lengths.chunks_by(length => length)
+  equals.list().sum(equal => equal.size.ceil_div(inverter.strings_per_input)) <= inverter.inputs
+}
+
+fn keep_least(edit costs: Costs, lengths: [Int], cost: Int) {
+  edit least = costs.get_or_insert(lengths.sorted(), cost)
+  least = min(least, cost)
+}
+
+// Tries every way to divide a face's panels into strings.
+fn face_costs(panels: [Panel], junction_box: Point, limits: Limits, weight: Int) -> Costs {
+  cables = least_cables(panels.map(panel => panel.center), junction_box)
+  var by_set = List.filled(1 << panels.size, Costs())
+  by_set[0][[]] = 0
+  for string in 1..by_set.size {
+    shades = members(string, panels.size).map(index => Int(panels[index].shade))
+    if not (limits.shortest <= shades.size <= limits.longest) { continue }
+    cost = cables[string] + weight * ((shades.max() else 0) * shades.size - shades.sum())
+
+    // Strings are added in the order of their masks, so the others' masks add up to less.
+    for others in 0..string {
+      if (others & string) != 0 { continue }
+      for lengths, so_far in copy by_set[others] {
+        keep_least(edit by_set[others | string], lengths + [shades.size], so_far + cost)
+      }
+    }
+  }
+
+  by_set[by_set.size - 1]
+}
+
+// The shortest loop from the junction box through each set of points, by Held and Karp's method.
+fn least_cables(points: [Point], junction_box: Point) -> List<Int> {
+  // paths[set][last] is the shortest way through a set that ends at `last`.
+  var paths = List.filled(1 << points.size, List.filled(points.size, 0)), loops: List<Int> = [0]
+  for set in 1..paths.size {
+    inside = members(set, points.size)
+    for last in inside {
+      rest = set - (1 << last)
+      ways = inside
+        .filter(other => other != last)
+        .map(other => paths[rest][other] + gap(points[other], points[last]))
+      paths[set][last] = ways.min() else gap(junction_box, points[last])
+    }
+
+    loops.push(inside.map(last => paths[set][last] + gap(points[last], junction_box)).min() else 0)
+  }
+
+  loops
+}
+
+fn members(set: Int, count: Int) -> List<Int> {
+  List.filled_by(count, index => index).filter(index => (set >> index) % 2 == 1)
+}
+
+fn gap(a: Point, b: Point) -> Int {
+  (a.x.units - b.x.units).abs() + (a.y.units - b.y.units).abs()
+}
