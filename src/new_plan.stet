@@ -42,7 +42,7 @@ fn cost(wiring: Plan, weight: ShadeWeight) -> Meters {
 }
 
 // The old strings, or if they need too many inputs, the same snake cut in other places.
-fn starting_chains(before: Plan) -> List<Chain> {
+fn starting_chains(before: Plan, budget: Int = sizing.default_budget) -> List<Chain> {
   if before.fits_inverter() { return before.strings.map(string => string.panels) }
 
   var snakes = List.filled(before.roof.faces.size, Chain())
@@ -51,7 +51,7 @@ fn starting_chains(before: Plan) -> List<Chain> {
   }
 
   inverter = before.limits.equipment.inverter
-  lengths = sizing.find(snakes.map(snake => Size(snake.size)), before.limits) catch e {
+  lengths = sizing.find(snakes.map(snake => Size(snake.size)), before.limits, budget) catch e {
     fail match e {
       :impossible => Refusal.too_few_inputs(inverter.inputs, inverter.strings_per_input)
       :gave_up => Refusal.gave_up

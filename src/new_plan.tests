@@ -28,6 +28,13 @@ test "a roof that can't fit the inverter is refused" {
   expect make(old_plan.make(work), 0.25) fails Refusal.too_few_inputs(1, 2)
 }
 
+test "a search that gives up doesn't say that there's no plan" {
+  faces = [8, 20, 12].map(size => List.filled(size, Shade(0)))
+  before = old_plan_for(faces, samples.limits(8, 12, inputs: 2))
+  expect starting_chains(before, budget: 1) fails Refusal.gave_up
+  expect "{Refusal.gave_up}".contains("A plan may exist")
+}
+
 test "a roof with no panels has no strings" {
   expect make(old_plan_for([[]], samples.limits(1, 1)), 0).strings.is_empty()
 }
@@ -58,6 +65,10 @@ test "any roof gets a plan or a reason" (
 
   wired = after.strings.flat_map(string => string.panels).sorted()
   expect wired == List.filled_by(faces.sum(face => face.size), panel => Size(panel))
+
+  // Strings share an input only when there are more strings than inputs.
+  used = Set.of(after.strings.map(string => string.input))
+  expect used.size == min(after.strings.size, input_count)
 }
 
 fn random_shades(edit rng: random.Rng, size: Int) -> List<Shade> {

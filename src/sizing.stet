@@ -5,7 +5,7 @@ pub type NoFit = impossible | gave_up
 
 // The problem is a kind of bin packing, so a search can take exponential time. This many positions
 // take a few seconds.
-const default_budget = 2_000_000
+pub const default_budget = 2_000_000
 
 // An input that has room for more strings of one length.
 data Opening { length: Int, room: Int }
