@@ -39,11 +39,20 @@ Lengths are in meters. Each face has its own coordinates, with x to the right an
 - Every panel is in exactly one string.
 - No string mixes roof faces, or falls outside the lengths that the old module gave.
 - Strings that share an input have the same number of panels.
-- Every string is within the inverter's voltages on the coldest day and the hottest. No day between is worse. The formula for a panel's voltage is only tested.
+- Every string is within the inverter's voltages, at every cell temperature from the job's coldest to its hottest.
 
 **Also checked on every run:** the new plan fits the inverter's inputs, and its weighted sum is no more than the old plan's, if that one fits too.
 
+**Proved:**
+- A panel's voltage is exactly its rated one, changed by the coefficient for each degree from 25 °C. The job's figures are only checked against the ranges in NOTES.md, so a wrong one that looks real gives wrong voltages.
+- Rounding a voltage up or down moves it that way, by less than 0.01 V. Which way each column is rounded is only tested.
+- One string's cable and shade penalty, and the weighted sum, are as defined above. Adding up a plan's strings is only tested.
+- The diagram isn't saved, and the tables aren't printed, unless a new plan passed its checks. The code that draws them is given this job's old plan and new plan, in that order. What it draws is only tested.
+
 **Only tested:**
-- The Python module, reading the job, measuring cable and shade, and that the tables and the diagram show the checked plan.
-- That the search finds a plan, and a good one. It matches an exhaustive search on the small roofs in the tests, but on larger ones it may miss the best.
+- The Python module, and reading the job.
+- What the tables and the diagram show. test/audit.py shares no code with the program. On four roofs, it checks the new plan's figures against the job, and reads the diagram by position: headings, each panel's place, labels and shade, wires, - and + ends, junction boxes and tables. It doesn't render the diagram, so it can't see text that overlaps.
+- That the search finds a plan, and a good one. It matches an exact model on the small roofs in the tests, which have up to four faces of up to ten panels, often with no input to spare. It can still miss the best: on 1,036 such roofs it missed on 3, by under 1%. On larger ones it may miss by more, most of all with dozens of faces, or a face with too many choices of lengths to try.
 - That a roof which is refused as impossible has no plan.
+- That the same job and weight give the same plan, on one core or several. The compiler also keeps the clock and outside randomness out of the search.
+- That strings share an input only when they have to, and that a crash never leaves part of a diagram.
