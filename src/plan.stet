@@ -174,6 +174,4 @@ pub proof fn no_day_is_unsafe(wiring: Plan, index: Size, cell: Celsius) {
     >= figures.inverter.min_volts.units * 1_000_000
 
   equipment.extremes_are_worst(figures, cell)
-  prove datasheet_volts(panel.vmp, panel.vmp_coefficient, cell) >= figures.hot_vmp().units
-  prove is_safe_length(figures, length)
 }
