@@ -95,6 +95,16 @@ test "a coefficient that's typed as a fraction gets no plan" with scenarios {
   })
 }
 
+// By these figures, three working panels give 177 V at -10 °C, though only 166 V when they're idle.
+test "figures that take a working string over the inverter's limit get no plan" with scenarios {
+  crossed = shed_file.replace(`"vmp": 40`, `"vmp": 45`).replace("-0.4", "-0.9")
+  with_job(crossed.replace(`60, "max_volts": 200`, `50, "max_volts": 170`), () => {
+    outcome = run_command("job plan.svg")
+    expect outcome.exit_code == 2 and outcome.stdout == "" and read_file("plan.svg") is none
+    expect outcome.stderr.contains("vmp must stay below voc")
+  })
+}
+
 test "the diagram shows the new plan and the tables" with scenarios {
   with_job(shed_file, () => {
     expect run_command("job plan.svg").exit_code == 0
