@@ -159,7 +159,8 @@ pub proof fn every_string_is_safe(wiring: Plan) {
   }
 }
 
-// The harm, from the job's own figures: on no day does a string overload the inverter, or stall it.
+// The harm, from the job's own figures: on no day does a string overload the inverter, or stall it,
+// whether it's idle or working.
 pub proof fn no_day_is_unsafe(wiring: Plan, index: Size, cell: Celsius) {
   spec figures = wiring.limits.equipment
 
@@ -168,10 +169,10 @@ pub proof fn no_day_is_unsafe(wiring: Plan, index: Size, cell: Celsius) {
 
   spec panel = figures.panel
   spec length = wiring.strings[index].panels.size
-  claim length * datasheet_volts(panel.voc, panel.voc_coefficient, cell)
-    <= figures.inverter.max_volts.units * 1_000_000
-  claim length * datasheet_volts(panel.vmp, panel.vmp_coefficient, cell)
-    >= figures.inverter.min_volts.units * 1_000_000
+  spec lowest = figures.inverter.min_volts.units * 1_000_000
+  spec highest = figures.inverter.max_volts.units * 1_000_000
+  claim lowest <= length * datasheet_volts(panel.voc, panel.voc_coefficient, cell) <= highest
+  claim lowest <= length * datasheet_volts(panel.vmp, panel.vmp_coefficient, cell) <= highest
 
   equipment.extremes_are_worst(figures, cell)
 }
