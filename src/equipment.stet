@@ -40,6 +40,9 @@ pub data Equipment is Json {
   inverter: Inverter,
   cell_temperatures: CellTemperatures,
 }
+  where panel.is_plausible_at(cell_temperatures.coldest)
+      and panel.is_plausible_at(cell_temperatures.hottest),
+    "vmp must stay below voc from the coldest to the hottest, so check their coefficients"
 
 // The datasheet's rule, in hundred-millionths of a volt: for each degree above 25 °C, the voltage
 // changes by the coefficient's percentage of the rated one. It shares nothing with `volts_at`.
@@ -56,6 +59,12 @@ fn volts_at(rated: Volts, coefficient: PercentPerDegree, temperature: Celsius) -
   // A thousandth of a percent for a tenth of a degree is a millionth.
   millionths = 1_000_000 + coefficient.units * (temperature.units - rated_temperature.units)
   ExactVolts.units(rated.units * millionths)
+}
+
+// The old module only holds voc to the inverter's maximum, and vmp to its minimum. That's enough
+// because a real panel's voltage drops when it works.
+fn PanelModel.is_plausible_at(self, temperature: Celsius) -> Bool {
+  volts_at(@vmp, @vmp_coefficient, temperature) < volts_at(@voc, @voc_coefficient, temperature)
 }
 
 // The most that one panel gives, which is with the circuit open on the coldest day.
@@ -81,6 +90,14 @@ pub proof fn extremes_are_worst(equipment: Equipment, temperature: Celsius) {
   spec panel = equipment.panel
   claim datasheet_volts(panel.voc, panel.voc_coefficient, temperature) <= equipment.cold_voc().units
   claim datasheet_volts(panel.vmp, panel.vmp_coefficient, temperature) >= equipment.hot_vmp().units
+  claim datasheet_volts(panel.vmp, panel.vmp_coefficient, temperature)
+    < datasheet_volts(panel.voc, panel.voc_coefficient, temperature)
+
+  // The gap between the two is a straight line, so it's narrowest at one of the extremes.
+  spec slope =
+    panel.voc.units * panel.voc_coefficient.units - panel.vmp.units * panel.vmp_coefficient.units
+  prove slope * temperature.units >= slope * equipment.cell_temperatures.coldest.units
+    or slope * temperature.units >= slope * equipment.cell_temperatures.hottest.units
 }
 
 expect volts_at(50, -0.3, 25) == 50

@@ -57,7 +57,9 @@ test "a coefficient in the wrong unit is refused" {
 }
 
 test "a coefficient may be at either end of its range" {
-  expect complaint("-0.3", each("-0.15", "-1")) == "accepted"
+  end = each("-0.15", "-1")
+  expect complaint(`-0.3, "vmp_coefficient": -0.4`, "{end}, \"vmp_coefficient\": {end}")
+    == "accepted"
   expect complaint("-0.3", each("-0.149", "-1.001")).contains("voc_coefficient")
 }
 
@@ -65,6 +67,12 @@ test "other slips that would overload the inverter are refused" {
   expect complaint(`"voc": 50`, `"voc": 40`).contains("vmp must be below voc")
   expect complaint(`"max_volts": 200`, `"max_volts": 2000`) == "accepted"
   expect complaint(`"max_volts": 200`, `"max_volts": 2000.01`).contains("inverter.max_volts")
+}
+
+test "vmp has to stay below voc in the heat too" {
+  figures = `40, "voc_coefficient": -0.3`
+  expect complaint(figures, `40, "voc_coefficient": -0.765`).contains("vmp must stay below voc")
+  expect complaint(figures, `40, "voc_coefficient": -0.764`) == "accepted"
 }
 
 test "a roof needs panels" {
