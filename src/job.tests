@@ -30,6 +30,10 @@ test "spaces that the diagram won't show don't tell names apart" {
   expect complaint("B2", "B 1") == "accepted"
 }
 
+test "a pasted no-break space doesn't tell two ids apart" {
+  expect Job.parse(shed.replace("B2", "B1\u{a0}")) fails Mistake.repeated_panel(_)
+}
+
 test "panels may touch but not overlap" {
   expect complaint(`"B2", "x": 1.5`, `"B2", "x": 1.500`) == "accepted"
   expect complaint(`"B2", "x": 1.5`, `"B2", "x": 1.499`) == "panels B1 and B2 overlap"
