@@ -34,6 +34,37 @@ test "a pasted no-break space doesn't tell two ids apart" {
   expect Job.parse(shed.replace("B2", "B1\u{a0}")) fails Mistake.repeated_panel(_)
 }
 
+// Two ways to spell what a reader sees as one thing, as they'd be written in JSON.
+table Twin         | plain: Str | odd: Str        | is_visible: Bool {
+  letter           | "x"        | "x"             | true
+  accent           | `\u00e9`   | `e\u0301`       | true
+  split_accent     | `\u00e9`   | `e\u034f\u0301` | true
+  ohm              | `\u03a9`   | `\u2126`        | true
+  spaces           | " "        | "  "            | false
+  no_break_space   | " "        | `\u00a0`        | false
+  thin_space       | " "        | `\u2009`        | false
+  zero_width_space | ""         | `\u200b`        | false
+  soft_hyphen      | ""         | `\u00ad`        | false
+  byte_order_mark  | ""         | `\ufeff`        | false
+  direction_mark   | ""         | `\u200e`        | false
+  controls         | `\u0001`   | `\u001b`        | false
+  tab              | `\ufffd`   | `\t`            | false
+  noncharacter     | `\ufffd`   | `\uffff`        | false
+}
+
+test "names are told apart by just what a reader can see" (twins: List<Twin>) {
+  plain = twins.map(twin => twin.plain).join("")
+  odd = twins.map(twin => twin.odd).join("")
+  ids = shed.replace("B1", "B{plain}").replace("B2", "B{odd}")
+  faces = shed.replace("Front", "{plain}F").replace("Back", "{odd}F")
+  expect Job.parse(ids) fails Mistake.repeated_panel(_)
+  expect Job.parse(faces) fails Mistake.repeated_face(_)
+
+  is_visible = twins.any(twin => twin.is_visible)
+  expect (complaint("B2", "B1{odd}") == "accepted") == is_visible
+  expect complaint("B2", odd).contains("can't be blank") == not is_visible
+}
+
 test "panels may touch but not overlap" {
   expect complaint(`"B2", "x": 1.5`, `"B2", "x": 1.500`) == "accepted"
   expect complaint(`"B2", "x": 1.5`, `"B2", "x": 1.499`) == "panels B1 and B2 overlap"
