@@ -1,6 +1,7 @@
 // Pieces of SVG that know their size, so that they can be stacked on a sheet. Sizes are in pixels.
 import markup
 import unicode
+import ./lettering
 
 const margin = 32
 
@@ -24,15 +25,8 @@ pub fn Style.width_of(self, words: Str) -> Int {
 
 // `at` is on the baseline.
 pub fn text(words: Str, at: Pixel, style: Style, anchor: Anchor = :start) -> Html {
-  // XML has no way to write some characters, even with an escape.
-  var printable = ""
-  for char in words.chars {
-    is_unwritable = char.is_unsafe_to_print() or char is '\u{fffe}' | '\u{ffff}'
-    printable.push_char(if is_unwritable { '\u{fffd}' } else { char })
-  }
-
   """
-    <text x="{at.x}" y="{at.y}" font-size="{style.size}" font-weight="{style.weight}" text-anchor="{anchor.name}">{printable}</text>
+    <text x="{at.x}" y="{at.y}" font-size="{style.size}" font-weight="{style.weight}" text-anchor="{anchor.name}">{lettering.printable(words)}</text>
 
     """
 }

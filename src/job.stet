@@ -1,6 +1,7 @@
 // Reads a job file, and refuses one that can't describe a real roof.
 import json { Json }
 import ./equipment { Equipment }
+import ./lettering
 import ./roof { Coordinate, Face, Name, Panel, PanelSide, Point, Roof, Shade }
 
 pub data Job { title: Name, equipment: Equipment, roof: Roof }
@@ -60,12 +61,10 @@ fn check_spacing(face: FaceEntry) {
   }
 }
 
-// The diagram shows no spaces at a name's ends, and only one for a run of them, so names that
-// differ just in those are the same to its reader.
 fn first_repeat(names: [Name]) -> Text? {
   var seen = Set<Text>()
   for name in names {
-    as_shown = name.words().list().join(" ")
+    as_shown = lettering.visible_part(name)
     if seen.has(as_shown) { return name }
     seen.add(as_shown)
   }

@@ -1,10 +1,11 @@
 // Where the panels are, and how shaded.
 import json { Json }
+import ./lettering
 
 pub type Meters = Decimal(3)
 pub type Coordinate = Meters where -10_000 <= it <= 10_000
 pub type PanelSide = Meters where 0.1 <= it <= 10
-pub type Name = Text where not it.is_blank(), "can't be blank"
+pub type Name = Text where not lettering.visible_part(it).is_empty(), "can't be blank"
 
 // The percentage of a year's sunlight that a panel loses.
 pub type Shade = Int where 0 <= it <= 100
