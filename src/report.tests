@@ -27,6 +27,13 @@ test "an id with a comma is listed as one panel" {
   expect wiring_order(old_plan.make(work)).rows[1][3] == `F3, "row 3, left", F6`
 }
 
+test "two ids with quotes aren't listed as one panel" {
+  var work = shed()
+  work.roof.panels[6].id = `"A`
+  work.roof.panels[7].id = `B"`
+  expect wiring_order(old_plan.make(work)).rows[2][3] == `"""A", "B"""`
+}
+
 test "an old plan that needs too many inputs is still measured" {
   var work = shed()
   work.equipment.inverter.inputs = 1
