@@ -34,6 +34,41 @@ test "two ids with quotes aren't listed as one panel" {
   expect wiring_order(old_plan.make(work)).rows[2][3] == `"""A", "B"""`
 }
 
+// Commas divide a list, except inside quotes, where a doubled quote stands for one.
+fn read_list(line: Str) -> List<Text> {
+  var ids = List<Text>(), id = "", is_quoted = false, follows_quote = false
+  for char in line.chars {
+    if char == '"' {
+      if follows_quote and not is_quoted { id.push_char(char) }
+      is_quoted = not is_quoted
+    } else if char == ',' and not is_quoted {
+      ids.push(id.trim())
+      id.clear()
+    } else {
+      id.push_char(char)
+    }
+
+    follows_quote = char == '"'
+  }
+
+  ids.push(id.trim())
+  ids
+}
+
+table Piece | spelling: Str {
+  letter    | "a"
+  comma     | ","
+  divider   | ", b"
+  quote     | `"`
+}
+
+test "the wiring order reads back as its panels' ids" (drawn: [(Piece, List<Piece>); 2]) {
+  ids = drawn.map(((first, rest)) => first.spelling + rest.map(piece => piece.spelling).join(""))
+  var work = shed()
+  for index, id in ids { work.roof.panels[6 + index].id = id }
+  expect read_list(wiring_order(old_plan.make(work)).rows[2][3]) == ids
+}
+
 test "an old plan that needs too many inputs is still measured" {
   var work = shed()
   work.equipment.inverter.inputs = 1
