@@ -26,4 +26,4 @@
 - A job file is rejected for an unknown field, a repeated panel id or face name, panels that overlap, or no panels at all. Names count as repeated if they differ only in extra spaces, in characters that can't be seen or printed, or in how an accent is encoded. A name with nothing else is blank, and is rejected. A face with no panels is left off the diagram.
 - It's also rejected for a temperature coefficient outside -1 to -0.15 percent per °C, a voltage above 2,000, a `vmp` that isn't below `voc` at 25 °C and at both of the job's temperatures, or a temperature outside -100 to 120 °C. A wrong figure inside those ranges is taken on trust.
 - A figure with too many decimal places is rejected. Volts may have two, temperatures one, and lengths and coefficients three.
-- In the wiring order, a panel id that has a comma is put in quotes.
+- In the wiring order, a panel id that has a comma or a quote is put in quotes, and its own quotes are doubled.

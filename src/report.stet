@@ -70,9 +70,9 @@ fn voltages(wiring: Plan) -> Table {
   }
 }
 
-// An id with a comma would read as two panels.
+// Ids are quoted as in CSV, so that one never reads as two panels, or two as one.
 fn as_listed(id: Str) -> Text {
-  if id.has(',') { "\"{id}\"" } else { id }
+  if id.has(',') or id.has('"') { `"` + id.replace(`"`, `""`) + `"` } else { id }
 }
 
 fn wiring_order(wiring: Plan) -> Table {
