@@ -1,10 +1,10 @@
 import ./samples
 
 // Each panel is a string by itself.
-fn inputs_for(faces: [List<roof.Shade>], input_count: Count) -> List<Int> {
+fn inputs_for(faces: [List<roof.Shade>], input_count: Count, per_input: Count = 2) -> List<Int> {
   layout = samples.grid_roof(faces)
   strings: List<List<PanelIndex>> = List.filled_by(layout.panels.size, panel => [panel])
-  inverter = samples.limits(1, 1, input_count).equipment.inverter
+  inverter = samples.limits(1, 1, input_count, per_input).equipment.inverter
   assign(layout, inverter, strings).map(string => Int(string.input))
 }
 
@@ -15,6 +15,10 @@ test "strings with like shade share" { expect inputs_for([[0, 50, 5, 45]], 2) ==
 test "faces are mixed only when they have to be" {
   expect inputs_for([[0], [0, 50], [0]], 3) == [0, 1, 1, 2]
   expect inputs_for([[0], [0, 50], [0]], 2) == [0, 1, 1, 0]
+}
+
+test "a face that can have an input to itself isn't split between two others" {
+  expect inputs_for([[0, 0], [0, 0], [0]], 2, per_input: 3) == [0, 0, 1, 1, 1]
 }
 
 type Few = Int where 1 <= it <= 3
