@@ -1,3 +1,4 @@
+import random
 import ./samples
 
 // Each panel is a string by itself.
@@ -42,5 +43,33 @@ test "any strings fit the inputs that they demand" (
   for input, sharing in assigned.group_by(string => string.input) {
     expect input < input_count and sharing.size <= per_input
     expect sharing.all(string => string.panels.size == sharing[0].panels.size)
+  }
+}
+
+// The inputs that `strings` need if only those in `mixed` may share with other faces. Strings of
+// one face and length are equal here, as above.
+fn inputs_to_mix(mixed: [List<PanelIndex>], strings: [List<PanelIndex>], per_input: Int) -> Int {
+  groups = strings.group_by(string => (string.size, if mixed.has(string) { -1 } else { string[0] }))
+  groups.values().sum(group => group.size.ceil_div(per_input))
+}
+
+test "no face's strings of one length are mixed with others if they could be taken out" (
+  seed: Int,
+) {
+  var rng = random.new(seed)
+  per_input = rng.between(2, 5)
+  strings =
+    List.filled_by(rng.between(1, 20), _ => List.filled(rng.between(1, 2), Size(rng.below(5))))
+
+  input_count = inputs_to_mix(strings, strings, per_input) + rng.below(3)
+  inverter = samples.limits(1, 2, input_count, per_input).equipment.inverter
+  assigned = assign(samples.grid_roof([[0], [0], [0], [0], [0]]), inverter, strings)
+  expect assigned.all(string => string.input < input_count)
+
+  mixed = assigned
+    .filter(a => assigned.any(b => a.input == b.input and a.panels != b.panels))
+    .map(string => string.panels)
+  for freed in mixed {
+    expect inputs_to_mix(mixed.filter(string => string != freed), strings, per_input) > input_count
   }
 }
