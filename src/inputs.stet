@@ -55,7 +55,7 @@ pub fn assign(layout: Roof, inverter: Inverter, strings: [List<PanelIndex>]) -> 
   assigned
 }
 
-// Fills inputs a face at a time, and then mixes faces for as long as there are too many.
+// Fills inputs a face at a time, and mixes faces only where the inputs would run out.
 fn pack(members: [Member], inverter: Inverter) -> List<Bundle> {
   per_input = inverter.strings_per_input
   var bundles = List<Bundle>(), unfilled = List<Bundle>()
@@ -65,30 +65,34 @@ fn pack(members: [Member], inverter: Inverter) -> List<Bundle> {
     }
   }
 
-  var excess = bundles.size + unfilled.size - inverter.inputs
-  for apart in unfilled.chunks_by(bundle => bundle[0].length) {
-    pooled = apart.flat_map(bundle => bundle)
-    saving = apart.size - pooled.size.ceil_div(per_input)
-    if excess > 0 and saving > 0 {
-      for bundle in pooled.chunks(per_input) { bundles.push(bundle) }
-      excess -= saving
+  // This starts with all of them mixed, and takes out each one that the inputs leave room for.
+  var demand = Demand(per_input), mixed = List<Member>()
+  for member in unfilled.flat_map(bundle => bundle) { demand.add(member.length) }
+  for bundle in unfilled.sorted_by(bundle => -bundle.size) {
+    var without = copy demand
+    for member in bundle { without.remove(member.length) }
+    if bundles.size + 1 + without.inputs <= inverter.inputs {
+      bundles.push(bundle)
+      demand = without
     } else {
-      bundles.extend(apart)
+      mixed.extend(bundle)
     }
+  }
+
+  for _, equal in mixed.group_by(member => member.length) {
+    for bundle in equal.chunks(per_input) { bundles.push(bundle) }
   }
 
   bundles
 }
 
-// Uses up spare inputs by halving bundles, starting with those that mix faces.
+// Uses up spare inputs by halving the largest bundles.
 fn spread(edit bundles: List<Bundle>, input_count: Int) {
   while bundles.size < input_count {
-    worst = bundles.find_max_by(
-      bundle => (bundle.any(member => member.face != bundle[0].face), bundle.size)
-    ) else return
-    size = bundles[worst].size
+    largest = bundles.find_max_by(bundle => bundle.size) else return
+    size = bundles[largest].size
     if size == 1 { return }
-    half = bundles[worst].split_off(size / 2)
+    half = bundles[largest].split_off(size / 2)
     bundles.push(half)
   }
 }
