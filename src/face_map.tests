@@ -19,3 +19,13 @@ test "a wire that skips a panel bows around it" {
   expect hop(Pixel { x: 0, y: 50 }, Pixel { x: 160, y: 50 }, Pixel { x: 80, y: 100 })
     == " C 20 29 140 29 160 50"
 }
+
+test "the widest face can be drawn, whatever scale its ids call for" {
+  var work = shed()
+  work.roof.faces[1].panel_width = 0.1
+  work.roof.panels[6].id = "x".repeat(2000)
+  work.roof.panels[6].center.x = -10_000
+  work.roof.panels[7].center.x = 10_000
+  back = try draw(old_plan.make(work), 1)
+  expect back.width == 5_870_029_350
+}
