@@ -162,7 +162,7 @@ fn hop(from: Pixel, to: Pixel, panel_size: Pixel) -> Text {
     return " L {to.x} {to.y}"
   }
 
-  length = (across * across + down * down).isqrt()
+  length = F64(across).hypot(F64(down)).to_int() else panic("a length in pixels fits an Int")
   bow = min_panel_side / 3
   (x, y) = (down * bow / length, -across * bow / length)
   " C {from.x + across / 8 + x} {from.y + down / 8 + y} {to.x - across / 8 + x} {to.y - down / 8 + y} {to.x} {to.y}"
