@@ -6,11 +6,13 @@ It shares no code with the program or the old module.
 
 import json
 import os
+import random
 import re
 import subprocess
 import sys
 from collections import defaultdict
 from decimal import ROUND_DOWN, ROUND_UP, Decimal
+from math import ceil, floor
 from pathlib import Path
 
 sys.dont_write_bytecode = True
@@ -25,11 +27,17 @@ def rows_of(table):
     return [re.split(r"  +", line) for line in table.splitlines()[2:] if "  " in line]
 
 
+def extreme_volts(equipment, length):
+    panel, cells = equipment["panel"], equipment["cell_temperatures"]
+    cold = length * panel["voc"] * (1 + panel["voc_coefficient"] * (cells["coldest"] - 25) / 100)
+    hot = length * panel["vmp"] * (1 + panel["vmp_coefficient"] * (cells["hottest"] - 25) / 100)
+    return cold, hot
+
+
 def audit_voltages(equipment, length, printed):
-    panel, inverter, cells = equipment["panel"], equipment["inverter"], equipment["cell_temperatures"]
+    panel, inverter = equipment["panel"], equipment["inverter"]
     voc, vmp = length * panel["voc"], length * panel["vmp"]
-    cold = voc * (1 + panel["voc_coefficient"] * (cells["coldest"] - 25) / 100)
-    hot = vmp * (1 + panel["vmp_coefficient"] * (cells["hottest"] - 25) / 100)
+    cold, hot = extreme_volts(equipment, length)
     assert inverter["min_volts"] <= hot and cold <= inverter["max_volts"]
     expected = [voc, cold.quantize(HUNDREDTH, ROUND_UP), vmp, hot.quantize(HUNDREDTH, ROUND_DOWN)]
     assert printed == [f"{volts:.2f} V" for volts in expected]
@@ -40,6 +48,28 @@ def measure(face, panels):
     cable = sum(abs(a["x"] - b["x"]) + abs(a["y"] - b["y"]) for a, b in zip(stops, stops[1:]))
     shades = [panel["shade"] for panel in panels]
     return cable, max(shades) * len(shades) - sum(shades)
+
+
+def old_totals(job, longest):
+    """The old plan snakes along each face's rows, and is cut evenly into the fewest strings."""
+    lengths, total_cable, total_penalty = [], 0, 0
+    for face in job["faces"]:
+        left, snake, direction = sorted(face["panels"], key=lambda panel: panel["y"]), [], 1
+        while left:
+            row = [panel for panel in left if panel["y"] - left[0]["y"] < Decimal(face["panel_height"]) / 2]
+            snake += sorted(row, key=lambda panel: direction * panel["x"])
+            left, direction = left[len(row):], -direction
+        for strings_left in range(ceil(len(snake) / longest), 0, -1):
+            length = ceil(len(snake) / strings_left)
+            cable, penalty = measure(face, snake[:length])
+            snake = snake[length:]
+            lengths.append(length)
+            total_cable += cable
+            total_penalty += penalty
+
+    per_input = job["equipment"]["inverter"]["strings_per_input"]
+    inputs = sum(ceil(lengths.count(length) / per_input) for length in set(lengths))
+    return [str(len(lengths)), str(inputs), f"{total_cable:.2f} m", str(total_penalty)]
 
 
 def audit(path):
@@ -68,6 +98,10 @@ def audit(path):
         assert 1 <= number <= inverter["inputs"] and len(lengths) <= inverter["strings_per_input"]
         assert len(set(lengths)) == 1
 
+    cold, hot = extreme_volts(job["equipment"], 1)
+    shortest, longest = ceil(inverter["min_volts"] / hot), floor(inverter["max_volts"] / cold)
+    assert tables[0].endswith(f"strings of {shortest} to {longest} panels.")
+    assert old == ["Old (row by row)", *old_totals(job, longest)]
     assert new == ["New", str(len(strings)), str(len(inputs)), f"{total_cable:.2f} m", str(total_penalty)]
     audit_diagram("plan.svg", job, strings, tables)
     return int(old[4]), total_penalty
@@ -113,6 +147,38 @@ def write_odd_roof():
     return path
 
 
+def write_random_roof(seed):
+    """Upright or sideways panels, in rows that may be staggered, crooked or gappy, with patchy shade."""
+    rng = random.Random(seed)
+    job = json.loads((EXAMPLES / "house.json").read_text())
+    job["equipment"]["inverter"].update(min_volts=rng.choice([30, 200]), inputs=30, strings_per_input=3)
+    job["faces"] = []
+    for name in "AB":
+        width, height = rng.sample([1.05, 1.75], 2)
+        columns, stagger, gap = rng.randint(1, 14), rng.choice([0, 0, 0.3, 0.5]), rng.choice([0.002, 0.05, 0.4])
+        panels = [
+            {
+                "id": f"{name}{place}",
+                "x": round((place % columns + place // columns % 2 * stagger) * (width + gap), 3),
+                "y": round(place // columns * (height + gap) + rng.uniform(0, gap / 2), 3),
+                "shade": rng.randrange(60),
+            }
+            for place in rng.sample(range(50), rng.randint(30, 50))
+        ]
+        box = {"x": -1, "y": -2}
+        job["faces"].append(dict(name=name, panel_width=width, panel_height=height, junction_box=box, panels=panels))
+    path = Path(f"random{seed}.json")
+    path.write_text(json.dumps(job))
+    return path
+
+
 for job_path in [EXAMPLES / "shed.json", EXAMPLES / "house.json", write_warehouse(), write_odd_roof()]:
     old_penalty, new_penalty = audit(job_path)
     assert new_penalty < old_penalty / 4, "these roofs have shade that regrouping can mostly avoid"
+
+for seed in range(100):
+    try:
+        audit(write_random_roof(seed))
+    except AssertionError as error:
+        error.add_note(f"on the random roof with seed {seed}")
+        raise
