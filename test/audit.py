@@ -17,7 +17,7 @@ from pathlib import Path
 
 sys.dont_write_bytecode = True
 
-from diagram_audit import audit_diagram
+from diagram_audit import audit_clearance, audit_diagram, read_sections
 
 EXAMPLES = Path(__file__).resolve().parent.parent / "examples"
 HUNDREDTH = Decimal("0.01")
@@ -147,6 +147,20 @@ def write_odd_roof():
     return path
 
 
+def write_shaded_corners():
+    """Two far corners make a string, whose wire has to pass between the other panels' centers."""
+    job = json.loads((EXAMPLES / "house.json").read_text())
+    job["equipment"]["inverter"].update(min_volts=60)
+    del job["faces"][0]
+    job["faces"][0]["panels"] = [
+        {"id": f"P{place}", "x": 1 + place % 8 * 1.75, "y": place // 8 * 1.1, "shade": 60 * (place in [7, 8])}
+        for place in range(16)
+    ]
+    path = Path("corners.json")
+    path.write_text(json.dumps(job))
+    return path
+
+
 def write_random_roof(seed):
     """Upright or sideways panels, in rows that may be staggered, crooked or gappy, with patchy shade."""
     rng = random.Random(seed)
@@ -175,6 +189,9 @@ def write_random_roof(seed):
 for job_path in [EXAMPLES / "shed.json", EXAMPLES / "house.json", write_warehouse(), write_odd_roof()]:
     old_penalty, new_penalty = audit(job_path)
     assert new_penalty < old_penalty / 4, "these roofs have shade that regrouping can mostly avoid"
+
+audit(write_shaded_corners())
+audit_clearance(read_sections("plan.svg")[1][1])
 
 for seed in range(100):
     try:

@@ -117,6 +117,42 @@ def audit_panels(face, shapes, labels):
     return centers
 
 
+def hops_of(wire, dots):
+    """Returns the points along each stretch of a wire, from one dot to the next."""
+    steps = [[complex(int(x), int(y)) for x, y in re.findall(r"(-?\d+) (-?\d+)", step)] for step in re.split(" [LC]", wire.get("d"))]
+    shift = complex(wire.x, wire.y) - steps[0][0]
+    hop = [steps[0][0] + shift]
+    for step in steps[1:]:
+        *controls, end = (point + shift for point in step)
+        if controls:
+            start, (a, b) = hop[-1], controls
+            hop += [(1 - t) ** 3 * start + 3 * t * (1 - t) * ((1 - t) * a + t * b) + t**3 * end for t in (n / 32 for n in range(1, 32))]
+        hop.append(end)
+        if end in dots:
+            yield hop
+            hop = [end]
+
+
+def distance_to_line(point, start, end):
+    along = ((point - start) / (end - start)).real if end != start else 0
+    return abs(start + (end - start) * min(max(along, 0), 1) - point)
+
+
+def audit_clearance(shapes):
+    """A wire touches the dots and ends of just the two panels that it's joining."""
+    dots = {complex(*dot.center) for dot in having(shapes, "circle", "r", "5")}
+    circles = [
+        (complex(*circle.center), int(circle.get("r")) + int(circle.get("stroke-width", 0)) / 2)
+        for circle in having(shapes, "circle")
+    ]
+    for wire in having(shapes, "path", "stroke-width", "3"):
+        for hop in hops_of(wire, dots):
+            for center, radius in circles:
+                if min(abs(center - hop[0]), abs(center - hop[-1])) > 9:
+                    gap = min(distance_to_line(center, start, end) for start, end in zip(hop, hop[1:]))
+                    assert gap > radius + 1.5, f"the wire from {hop[0]} to {hop[-1]} seems to join {center}"
+
+
 def audit_wires(shapes, routes):
     """One wire runs through each route's points in order, from a - to a +."""
     wires = having(shapes, "path", "stroke-width", "3")
