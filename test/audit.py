@@ -17,7 +17,7 @@ from pathlib import Path
 
 sys.dont_write_bytecode = True
 
-from diagram_audit import audit_clearance, audit_diagram, read_sections
+from diagram_audit import audit_diagram
 
 EXAMPLES = Path(__file__).resolve().parent.parent / "examples"
 HUNDREDTH = Decimal("0.01")
@@ -186,12 +186,9 @@ def write_random_roof(seed):
     return path
 
 
-for job_path in [EXAMPLES / "shed.json", EXAMPLES / "house.json", write_warehouse(), write_odd_roof()]:
+for job_path in [EXAMPLES / "shed.json", EXAMPLES / "house.json", write_warehouse(), write_odd_roof(), write_shaded_corners()]:
     old_penalty, new_penalty = audit(job_path)
     assert new_penalty < old_penalty / 4, "these roofs have shade that regrouping can mostly avoid"
-
-audit(write_shaded_corners())
-audit_clearance(read_sections("plan.svg")[1][1])
 
 for seed in range(100):
     try:

@@ -195,6 +195,7 @@ def audit_diagram(path, job, strings, tables):
     for face, shapes in zip(faces, below):
         centers = audit_panels(face, shapes, labels)
         audit_wires(shapes, [[centers[panel_id] for panel_id in ids] for ids in strings.values() if ids[0] in centers])
+        audit_clearance(shapes)
 
     for table, shapes in zip(tables, below[len(faces):], strict=True):
         audit_table(shapes, table)
