@@ -4,6 +4,7 @@ import ./drawing { Block, Pixel, Style }
 import ./plan { Plan }
 import ./report
 import ./roof { Face, Meters, Panel, Point }
+import ./wires { Layout, Mark, min_panel_side }
 
 // Color is only a help. Each panel is labeled with its string, for copies in black and white.
 table Color | wire: Str | fill: Str {
@@ -18,9 +19,9 @@ table Color | wire: Str | fill: Str {
   brown     | "#6d4c41" | "#eae0dc"
 }
 
-const min_panel_side = 64
 const padding = 4
 const marker_radius = 9
+const marker_gap = 6
 
 // A panel, with its place in a string, as in "S2-5".
 data Stop { panel: Panel, label: Text }
@@ -83,11 +84,13 @@ pub fn draw(wiring: Plan, face_index: Int) -> Block? {
   }
 
   junction_box = draw_junction_box(scale.place(face.junction_box))
-  wires = traces.map(string => draw_wire(string, scale))
+  marks = traces.flat_map(string => marks_of(string, scale))
+  var layout = Layout(scale.panel_size, marks), lines = List<Html>()
+  for string in traces { lines.push(draw_wire(string, scale, edit layout)) }
   Block {
     width: last.x + scale.panel_size.x,
     height: last.y + scale.panel_size.y,
-    svg: "{panels}{junction_box}{wires}{labels}",
+    svg: "{panels}{junction_box}{lines}{labels}",
   }
 }
 
@@ -133,13 +136,24 @@ fn draw_junction_box(at: Pixel) -> Html {
     """
 }
 
-fn draw_wire(string: Trace, scale: Scale) -> Html {
+fn marks_of(string: Trace, scale: Scale) -> List<Mark> {
+  reach = if string.stops.size == 1 { 2 * marker_radius } else { marker_radius }
+  string.stops.map(stop => Mark {
+    center: scale.place(stop.panel.center),
+    radius: reach + marker_gap,
+  })
+}
+
+fn draw_wire(string: Trace, scale: Scale, edit layout: Layout) -> Html {
   color = string.color.wire
   points = string.stops.map(stop => scale.place(stop.panel.center))
   var negative = copy points[0], positive = copy points[points.size - 1]
   var path = "M {negative.x} {negative.y}", dots = List<Html>()
   for index, point in points {
-    if index > 0 { path.add(hop(points[index - 1], point, scale.panel_size)) }
+    if index > 0 {
+      for corner in layout.join(points[index - 1], point) { path.add(" L {corner.x} {corner.y}") }
+    }
+
     dots.push("<circle cx='{point.x}' cy='{point.y}' r='5' fill='{color}'/>\n")
   }
 
@@ -153,19 +167,6 @@ fn draw_wire(string: Trace, scale: Scale) -> Html {
     <path d="{path}" fill="none" stroke="{color}" stroke-width="3" stroke-linejoin="round"/>
     {dots}{draw_terminal(negative, color, minus_sign)}{draw_terminal(positive, color, plus_sign)}
     """
-}
-
-// A wire that passes other panels bows to one side, so that it doesn't seem to join them.
-fn hop(from: Pixel, to: Pixel, panel_size: Pixel) -> Text {
-  (across, down) = (to.x - from.x, to.y - from.y)
-  if 2 * across.abs() < 3 * panel_size.x and 2 * down.abs() < 3 * panel_size.y {
-    return " L {to.x} {to.y}"
-  }
-
-  length = F64(across).hypot(F64(down)).to_int() else panic("a length in pixels fits an Int")
-  bow = min_panel_side / 3
-  (x, y) = (down * bow / length, -across * bow / length)
-  " C {from.x + across / 8 + x} {from.y + down / 8 + y} {to.x - across / 8 + x} {to.y - down / 8 + y} {to.x} {to.y}"
 }
 
 // These are paths from a terminal's center.

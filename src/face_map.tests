@@ -15,11 +15,6 @@ test "wires join the panels' centers, to scale" {
   expect front.sheet().contains(`"M 38 342 L 38 494 L 114 494"`)
 }
 
-test "a wire that skips a panel bows around it" {
-  expect hop(Pixel { x: 0, y: 50 }, Pixel { x: 160, y: 50 }, Pixel { x: 80, y: 100 })
-    == " C 20 29 140 29 160 50"
-}
-
 test "the widest face can be drawn, whatever scale its ids call for" {
   var work = shed()
   work.roof.faces[1].panel_width = 0.1

@@ -24,7 +24,7 @@ class Shape:
         self.tag, self.text, self.get = element.tag.split("}")[1], element.text, element.get
         self.width, self.height = int(self.get("width", 0)), int(self.get("height", 0))
         if self.tag == "path":
-            points = re.findall(r"(\d+) (\d+)(?= [LCmh]|$)", self.get("d"))
+            points = re.findall(r"(\d+) (\d+)(?= [Lmh]|$)", self.get("d"))
         else:
             points = [(self.get("x") or self.get("cx"), self.get("y") or self.get("cy"))]
         self.points = [(left + int(x), top + int(y)) for x, y in points]
@@ -119,14 +119,9 @@ def audit_panels(face, shapes, labels):
 
 def hops_of(wire, dots):
     """Returns the points along each stretch of a wire, from one dot to the next."""
-    steps = [[complex(int(x), int(y)) for x, y in re.findall(r"(-?\d+) (-?\d+)", step)] for step in re.split(" [LC]", wire.get("d"))]
-    shift = complex(wire.x, wire.y) - steps[0][0]
-    hop = [steps[0][0] + shift]
-    for step in steps[1:]:
-        *controls, end = (point + shift for point in step)
-        if controls:
-            start, (a, b) = hop[-1], controls
-            hop += [(1 - t) ** 3 * start + 3 * t * (1 - t) * ((1 - t) * a + t * b) + t**3 * end for t in (n / 32 for n in range(1, 32))]
+    first, *rest = (complex(*point) for point in wire.points)
+    hop = [first]
+    for end in rest:
         hop.append(end)
         if end in dots:
             yield hop
@@ -156,10 +151,13 @@ def audit_clearance(shapes):
 def audit_wires(shapes, routes):
     """One wire runs through each route's points in order, from a - to a +."""
     wires = having(shapes, "path", "stroke-width", "3")
-    assert sorted(wire.points for wire in wires) == sorted(routes)
+    assert all(re.fullmatch(r"M \d+ \d+( L \d+ \d+)*", wire.get("d")) for wire in wires)
+    centers = {center for route in routes for center in route}
+    stops = {wire: [point for point in wire.points if point in centers] for wire in wires}
+    assert sorted(stops.values()) == sorted(routes)
 
     dots = [(dot.center, dot.get("fill")) for dot in having(shapes, "circle", "r", "5")]
-    assert sorted(dots) == sorted((point, wire.get("stroke")) for wire in wires for point in wire.points)
+    assert sorted(dots) == sorted((point, wire.get("stroke")) for wire in wires for point in stops[wire])
 
     ends = []
     for route in routes:
