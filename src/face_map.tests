@@ -24,3 +24,11 @@ test "the widest face can be drawn, whatever scale its ids call for" {
   back = try draw(old_plan.make(work), 1)
   expect back.width == 5_870_029_350
 }
+
+test "a junction box under a string's end isn't named where the end would hide it" {
+  var work = shed()
+  work.roof.faces[1].junction_box = work.roof.panels[6].center
+  sheet = (try draw(old_plan.make(work), 1)).sheet()
+  expect sheet.contains(`<circle cx="38" cy="76" r="9" fill="white"`)
+  expect sheet.contains(">JB<") and not sheet.contains(`<text x="38" y="80"`)
+}
