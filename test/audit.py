@@ -179,7 +179,8 @@ def write_random_roof(seed):
             }
             for place in rng.sample(range(50), rng.randint(30, 50))
         ]
-        box = {"x": -1, "y": -2}
+        above = rng.choice(panels)
+        box = {key: round(above[key] + rng.uniform(-side, side) / 2, 3) for key, side in [("x", width), ("y", height)]}
         job["faces"].append(dict(name=name, panel_width=width, panel_height=height, junction_box=box, panels=panels))
     path = Path(f"random{seed}.json")
     path.write_text(json.dumps(job))

@@ -148,6 +148,22 @@ def audit_clearance(shapes):
                     assert gap > radius + 1.5, f"the wire from {hop[0]} to {hop[-1]} seems to join {center}"
 
 
+def audit_lettering(shapes):
+    """No text on a face overlaps another, or a dot or an end. A letter is taken to be 7 by 9 pixels."""
+    texts = []
+    for text in having(shapes, "text"):
+        width = 7 * len(text.text)
+        left = text.x - {"start": 0, "middle": width / 2, "end": width}[text.get("text-anchor")]
+        texts.append((text.text, left, text.y - 9, left + width, text.y))
+    circles = [
+        ("a dot or an end", circle.x - radius, circle.y - radius, circle.x + radius, circle.y + radius)
+        for circle in having(shapes, "circle") for radius in [int(circle.get("r")) + 1]
+    ]
+    for index, (words, left, top, right, bottom) in enumerate(texts):
+        for other, x1, y1, x2, y2 in texts[:index] + circles:
+            assert right <= x1 or x2 <= left or bottom <= y1 or y2 <= top, f"{words} overlaps {other}"
+
+
 def audit_wires(shapes, routes):
     """One wire runs through each route's points in order, from a - to a +."""
     wires = having(shapes, "path", "stroke-width", "3")
@@ -194,6 +210,7 @@ def audit_diagram(path, job, strings, tables):
         centers = audit_panels(face, shapes, labels)
         audit_wires(shapes, [[centers[panel_id] for panel_id in ids] for ids in strings.values() if ids[0] in centers])
         audit_clearance(shapes)
+        audit_lettering(shapes)
 
     for table, shapes in zip(tables, below[len(faces):], strict=True):
         audit_table(shapes, table)
