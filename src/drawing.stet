@@ -31,6 +31,37 @@ pub fn text(words: Str, at: Pixel, style: Style, anchor: Anchor = :start) -> Htm
     """
 }
 
+pub data Area { left: Int, top: Int, right: Int, bottom: Int }
+
+pub fn Area.around(center: Pixel, across: Int, down: Int) -> Area {
+  Area {
+    left: center.x - across,
+    top: center.y - down,
+    right: center.x + across,
+    bottom: center.y + down,
+  }
+}
+
+pub fn Area.overlaps(self, other: Area) -> Bool {
+  @left < other.right and other.left < @right and @top < other.bottom and other.top < @bottom
+}
+
+// Text on a picture, which other things have to make room for.
+pub data Label { words: Text, at: Pixel, style: Style, anchor: Anchor = :start }
+
+pub fn Label.area(self) -> Area {
+  width = @style.width_of(@words)
+  left = match @anchor {
+    :start => @at.x
+    :middle => @at.x - width / 2
+    :end => @at.x - width
+  }
+
+  Area { left, top: @at.y + 1 - @style.size, right: left + width, bottom: @at.y + 2 }
+}
+
+pub fn Label.svg(self) -> Html { text(@words, @at, @style, @anchor) }
+
 pub fn line_of_text(words: Str, style: Style) -> Block {
   svg = text(words, Pixel { x: 0, y: style.size }, style)
   Block { width: style.width_of(words), height: style.size * 3 / 2, svg }

@@ -1,6 +1,6 @@
 // Draws one roof face to scale, with its panels and the wires between them.
 import markup
-import ./drawing { Block, Pixel, Style }
+import ./drawing { Area, Block, Label, Pixel, Style }
 import ./plan { Plan }
 import ./report
 import ./roof { Face, Meters, Panel, Point }
@@ -73,24 +73,27 @@ pub fn draw(wiring: Plan, face_index: Int) -> Block? {
   face = wiring.roof.faces[face_index]
   scale = Scale.fitting(face, traces.flat_map(string => string.stops))
 
-  var panels = List<Html>(), labels = List<Html>(), last = scale.corner(face.junction_box)
+  var panels = List<Html>(), labels = List<Label>(), last = scale.corner(face.junction_box)
   for string in traces {
     for stop in string.stops {
       corner = scale.corner(stop.panel.center)
       panels.push(draw_panel(stop.panel, corner, scale.panel_size, string.color))
-      labels.push(draw_labels(stop, corner, scale.panel_size))
+      labels.extend(labels_of(stop, corner, scale.panel_size))
       last = Pixel { x: max(last.x, corner.x), y: max(last.y, corner.y) }
     }
   }
 
-  junction_box = draw_junction_box(scale.place(face.junction_box))
   marks = traces.flat_map(string => marks_of(string, scale))
   var layout = Layout(scale.panel_size, marks), lines = List<Html>()
   for string in traces { lines.push(draw_wire(string, scale, edit layout)) }
+
+  box_center = scale.place(face.junction_box)
+  junction_box = draw_junction_box(box_center)
+  labels.push(junction_box_label(box_center, labels, marks))
   Block {
     width: last.x + scale.panel_size.x,
     height: last.y + scale.panel_size.y,
-    svg: "{panels}{junction_box}{lines}{labels}",
+    svg: "{panels}{junction_box}{lines}{labels.map(label => label.svg())}",
   }
 }
 
@@ -119,21 +122,61 @@ fn draw_panel(panel: Panel, corner: Pixel, size: Pixel, color: Color) -> Html {
     """
 }
 
-fn draw_labels(stop: Stop, corner: Pixel, size: Pixel) -> Html {
+fn labels_of(stop: Stop, corner: Pixel, size: Pixel) -> List<Label> {
   (left, right) = (corner.x + padding, corner.x + size.x - padding)
   (top, bottom) = (corner.y + padding + Style.label.size, corner.y + size.y - 2 * padding)
-  label = drawing.text(stop.label, Pixel { x: left, y: top }, :label)
-  id = drawing.text(stop.panel.id, Pixel { x: left, y: bottom }, :small)
-  shade = drawing.text("{stop.panel.shade}%", Pixel { x: right, y: bottom }, :small, :end)
-  "{label}{id}{shade}"
+  [
+    Label { words: stop.label, at: Pixel { x: left, y: top }, style: :label },
+    Label { words: stop.panel.id, at: Pixel { x: left, y: bottom }, style: :small },
+    Label {
+      words: "{stop.panel.shade}%",
+      at: Pixel { x: right, y: bottom },
+      style: :small,
+      anchor: :end,
+    },
+  ]
 }
 
-fn draw_junction_box(at: Pixel) -> Html {
-  label = drawing.text("JB", Pixel { x: at.x, y: at.y + 4 }, :label, :middle)
+fn junction_box_area(center: Pixel) -> Area { Area.around(center, 13, 11) }
+
+fn draw_junction_box(center: Pixel) -> Html {
+  Area { left, top, right, bottom } = junction_box_area(center)
   """
-    <rect x="{at.x - 13}" y="{at.y - 11}" width="26" height="22" fill="white" stroke="black" stroke-width="2"/>
-    {label}
+    <rect x="{left}" y="{top}" width="{right - left}" height="{bottom - top}" fill="white" stroke="black" stroke-width="2"/>
+
     """
+}
+
+// A box may be under a panel. If that leaves no room inside it, its name goes as near as it can.
+fn junction_box_label(center: Pixel, others: [Label], marks: [Mark]) -> Label {
+  var taken = others.map(label => label.area())
+    + marks.map(mark => Area.around(mark.center, mark.radius, mark.radius))
+  inside = Label {
+    words: "JB",
+    at: Pixel { x: center.x, y: center.y + 4 },
+    style: :label,
+    anchor: :middle,
+  }
+
+  if is_clear(inside, taken) { return inside }
+
+  // This tries each of eight directions, a pixel further every time. Beyond the panels, all is
+  // clear.
+  taken.push(junction_box_area(center))
+  var reach = 0
+  loop {
+    reach += 1
+    for (across, down) in [(0, -1), (0, 1), (1, 0), (-1, 0), (1, -1), (-1, -1), (1, 1), (-1, 1)] {
+      at = Pixel { x: inside.at.x + across * reach, y: inside.at.y + down * reach }
+      beside = Label { ..inside, at }
+      if is_clear(beside, taken) { return beside }
+    }
+  }
+}
+
+fn is_clear(label: Label, taken: [Area]) -> Bool {
+  wanted = label.area()
+  not taken.any(area => area.overlaps(wanted))
 }
 
 fn marks_of(string: Trace, scale: Scale) -> List<Mark> {

@@ -83,9 +83,14 @@ def audit_panels(face, shapes, labels):
     """Each panel is drawn once, to scale, with its own labels and shade. Returns their centers."""
     [junction_box] = having(shapes, "rect", "stroke", "black")
     [name] = having(shapes, "text", "text-anchor", "middle")
-    assert name.text == "JB" and junction_box.covers(name.x, name.y)
-
     outlines = having(shapes, "rect", "stroke", "#777")
+
+    # The name is in the box, or beside it if there's a panel where it would go.
+    x, y = junction_box.center
+    is_under_panel = any(outline.covers(x + across, y + down) for outline in outlines for across in [-8, 8] for down in [-6, 6])
+    assert name.text == "JB"
+    assert junction_box.covers(name.x, name.y) or is_under_panel and max(abs(name.x - x), abs(name.y - y)) <= 36
+
     bands = {(band.x, band.y + band.height): band for band in having(shapes, "rect", "fill", "black")}
     texts = [text for text in having(shapes, "text") if text is not name]
     panels = {panel["id"]: panel for panel in face["panels"]}
