@@ -60,7 +60,14 @@ pub fn Label.area(self) -> Area {
   Area { left, top: @at.y + 1 - @style.size, right: left + width, bottom: @at.y + 2 }
 }
 
-pub fn Label.svg(self) -> Html { text(@words, @at, @style, @anchor) }
+// A pale patch keeps the words legible on top of a wire, and still lets the wire be followed.
+pub fn Label.svg(self) -> Html {
+  Area { left, top, right, bottom } = @area()
+  """
+    <rect x="{left}" y="{top}" width="{right - left}" height="{bottom - top}" fill="white" fill-opacity="0.65"/>
+    {text(@words, @at, @style, @anchor)}
+    """
+}
 
 pub fn line_of_text(words: Str, style: Style) -> Block {
   svg = text(words, Pixel { x: 0, y: style.size }, style)

@@ -32,3 +32,9 @@ test "a junction box under a string's end isn't named where the end would hide i
   expect sheet.contains(`<circle cx="38" cy="76" r="9" fill="white"`)
   expect sheet.contains(">JB<") and not sheet.contains(`<text x="38" y="80"`)
 }
+
+test "every label is painted on a patch, after the wires" {
+  sheet = (try draw(old_plan.make(shed()), 0)).sheet()
+  on_top = try sheet.split_text("<path").last()
+  expect sheet.count("<text") == 19 and on_top.count("fill-opacity=\"0.65\"/>\n<text") == 19
+}
