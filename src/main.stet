@@ -63,6 +63,16 @@ fn run(options: Options) {
     old_plan.make returned earlier and new_plan.make returned later
   }
 
+  // Just that drawing and those tables are output, and a run that succeeds has output both.
+  claim before io.save(_, contents) { diagram.svg returned contents }
+  claim before io.write_stdout(contents) { report.text returned contents }
+  claim if succeeds { io.save returned _ and io.write_stdout returned _ }
+
+  // The diagram never replaces the job.
+  claim before io.save(saved, _) {
+    any io.read(source, _) returned _ { io.is_same_file(source, saved) returned false }
+  }
+
   check_files_differ(options)
   work = read_job(options.job_file)
   (before, after) = {
