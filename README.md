@@ -23,7 +23,7 @@ examples/shed.json is a small one to start from. Every field is required.
 | `title` | The diagram's heading |
 | `equipment.panel` | `voc` and `vmp`, the open-circuit and maximum-power volts at 25 °C, and `voc_coefficient` and `vmp_coefficient`, in percent per °C, such as -0.27 |
 | `equipment.inverter` | `min_volts`, `max_volts`, the number of `inputs`, and `strings_per_input` |
-| `equipment.cell_temperatures` | `coldest` and `hottest`, in °C. These are the cells' temperatures, which in sunlight are well above the air's |
+| `equipment.cell_temperatures` | `coldest` and `hottest`, in °C. These are the cells' temperatures. The coldest is the site's lowest air temperature, as at dawn, and the hottest is well above the air's |
 | `faces` | Each has a `name`, `panel_width`, `panel_height`, a `junction_box` with `x` and `y`, and `panels` |
 | a face's `panels` | Each has an `id`, its center's `x` and `y`, and `shade`, the whole percentage of its yearly sunlight that it loses |
 
@@ -39,7 +39,7 @@ Lengths are in meters. Each face has its own coordinates, with x to the right an
 - Every panel is in exactly one string.
 - No string mixes roof faces, or falls outside the lengths that the old module gave.
 - Strings that share an input have the same number of panels.
-- Every string is within the inverter's voltages, at every cell temperature from the job's coldest to its hottest.
+- Every string is within the inverter's voltages, both with its circuit open and at maximum power, at every cell temperature from the job's coldest to its hottest.
 
 **Also checked on every run:** the new plan fits the inverter's inputs, and its weighted sum is no more than the old plan's, if that one fits too.
 
@@ -47,12 +47,13 @@ Lengths are in meters. Each face has its own coordinates, with x to the right an
 - A panel's voltage is exactly its rated one, changed by the coefficient for each degree from 25 °C. The job's figures are only checked against the ranges in NOTES.md, so a wrong one that looks real gives wrong voltages.
 - Rounding a voltage up or down moves it that way, by less than 0.01 V. Which way each column is rounded is only tested.
 - One string's cable and shade penalty, and the weighted sum, are as defined above. Adding up a plan's strings is only tested.
-- The diagram isn't saved, and the tables aren't printed, unless a new plan passed its checks. The code that draws them is given this job's old plan and new plan, in that order. What it draws is only tested.
+- The diagram isn't saved, and the tables aren't printed, unless a new plan passed its checks. The code that draws them is given this job's old plan and new plan, in that order. A run that succeeds has saved and printed just what that code returned. What it draws is only tested.
+- The diagram is only saved once its path has been found not to be the job file's.
 
 **Only tested:**
 - The Python module, and reading the job.
-- What the tables and the diagram show. test/audit.py shares no code with the program. On four roofs, it checks the new plan's figures against the job, and reads the diagram by position: headings, each panel's place, labels and shade, wires, - and + ends, junction boxes and tables. It doesn't render the diagram, so it can't see text that overlaps.
+- What the tables and the diagram show. test/audit.py shares no code with the program. On five fixed roofs and 100 random ones, it checks the allowed lengths and both plans' figures against the job, and reads the diagram by position: headings, each panel's place, labels and shade, wires, - and + ends, junction boxes and tables. It checks that no wire touches the center of a panel that it only passes, and that a face's labels don't overlap. It doesn't render the diagram, so it only estimates the size of text.
 - That the search finds a plan, and a good one. It matches an exact model on the small roofs in the tests, which have up to four faces of up to ten panels, often with no input to spare. It can still miss the best: on 1,036 such roofs it missed on 3, by under 1%. On larger ones it may miss by more, most of all with dozens of faces, or a face with too many choices of lengths to try.
 - That a roof which is refused as impossible has no plan.
 - That the same job and weight give the same plan, on one core or several. The compiler also keeps the clock and outside randomness out of the search.
-- That strings share an input only when they have to, and that a crash never leaves part of a diagram.
+- That strings share an input, and faces are mixed on one, only when they have to, and that a crash never leaves part of a diagram.
