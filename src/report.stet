@@ -1,6 +1,6 @@
 // The tables that go with a plan.
 import unicode { Align }
-import ./equipment { ExactVolts }
+import ./equipment { ExactVolts, PercentPerDegree, Volts }
 import ./measure { Totals }
 import ./plan { Plan }
 import ./roof { Meters }
@@ -31,6 +31,11 @@ fn rounded_down(volts: ExactVolts) -> Hundredths {
   claim 0 <= volts.units - result.units * 1_000_000 < 1_000_000
 
   Hundredths.units(volts.units.floor_div(1_000_000))
+}
+
+// A coefficient in the wrong unit can look real, so the clerk needs these to check the datasheet.
+fn panel_figure(name: Str, rated: Volts, coefficient: PercentPerDegree) -> Text {
+  "A panel's {name} is {rated} V at 25 °C, and changes by {coefficient} percent per °C."
 }
 
 fn voltages(wiring: Plan) -> Table {
@@ -64,6 +69,8 @@ fn voltages(wiring: Plan) -> Table {
     ],
     rows,
     notes: [
+      panel_figure("Voc", figures.panel.voc, figures.panel.voc_coefficient),
+      panel_figure("Vmp", figures.panel.vmp, figures.panel.vmp_coefficient),
       "The inverter takes {figures.inverter.min_volts} V to {figures.inverter.max_volts} V, "
         + "which allows strings of {wiring.limits.shortest} to {wiring.limits.longest} panels.",
     ],

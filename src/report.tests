@@ -12,6 +12,8 @@ test "the voltage table has a row for each string" {
     S1      Front      1       3   150.00 V         165.75 V   120.00 V         98.40 V
     S2      Front      1       3   150.00 V         165.75 V   120.00 V         98.40 V
     S3      Back       2       2   100.00 V         110.50 V    80.00 V         65.60 V
+    A panel's Voc is 50.00 V at 25 °C, and changes by -0.300 percent per °C.
+    A panel's Vmp is 40.00 V at 25 °C, and changes by -0.400 percent per °C.
     The inverter takes 60.00 V to 200.00 V, which allows strings of 2 to 3 panels.
 
     """

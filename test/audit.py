@@ -27,6 +27,10 @@ def rows_of(table):
     return [re.split(r"  +", line) for line in table.splitlines()[2:] if "  " in line]
 
 
+def notes_of(table):
+    return [line for line in table.splitlines()[2:] if "  " not in line]
+
+
 def extreme_volts(equipment, length):
     panel, cells = equipment["panel"], equipment["cell_temperatures"]
     cold = length * panel["voc"] * (1 + panel["voc_coefficient"] * (cells["coldest"] - 25) / 100)
@@ -41,6 +45,16 @@ def audit_voltages(equipment, length, printed):
     assert inverter["min_volts"] <= hot and cold <= inverter["max_volts"]
     expected = [voc, cold.quantize(HUNDREDTH, ROUND_UP), vmp, hot.quantize(HUNDREDTH, ROUND_DOWN)]
     assert printed == [f"{volts:.2f} V" for volts in expected]
+
+
+def equipment_notes(equipment, shortest, longest):
+    panel, inverter = equipment["panel"], equipment["inverter"]
+    return [
+        f"A panel's Voc is {panel['voc']:.2f} V at 25 °C, and changes by {panel['voc_coefficient']:.3f} percent per °C.",
+        f"A panel's Vmp is {panel['vmp']:.2f} V at 25 °C, and changes by {panel['vmp_coefficient']:.3f} percent per °C.",
+        f"The inverter takes {inverter['min_volts']:.2f} V to {inverter['max_volts']:.2f} V, "
+        f"which allows strings of {shortest} to {longest} panels.",
+    ]
 
 
 def measure(face, panels):
@@ -100,7 +114,7 @@ def audit(path):
 
     cold, hot = extreme_volts(job["equipment"], 1)
     shortest, longest = ceil(inverter["min_volts"] / hot), floor(inverter["max_volts"] / cold)
-    assert tables[0].endswith(f"strings of {shortest} to {longest} panels.")
+    assert notes_of(tables[0]) == equipment_notes(job["equipment"], shortest, longest)
     assert old == ["Old (row by row)", *old_totals(job, longest)]
     assert new == ["New", str(len(strings)), str(len(inputs)), f"{total_cable:.2f} m", str(total_penalty)]
     audit_diagram("plan.svg", job, strings, tables)
