@@ -23,6 +23,12 @@ pub fn make(
   var chains =
     regroup.improved(before.roof, before.limits, weight, starting_chains(before), steps_per_panel)
   chains.sort_by(chain => chain.sorted())  // This numbers the strings in the job file's order.
+
+  // A string costs the same in either direction, so its - end is the earlier in the job file.
+  for edit chain in chains {
+    if chain[0] > chain[chain.size - 1] { chain.reverse() }
+  }
+
   strings = inputs.assign(before.roof, before.limits.equipment.inverter, chains)
 
   after = Plan.checked(before.roof, before.limits, strings) catch _ {

@@ -66,6 +66,9 @@ test "any roof gets a plan or a reason" (
   wired = after.strings.flat_map(string => string.panels).sorted()
   expect wired == List.filled_by(faces.sum(face => face.size), panel => Size(panel))
 
+  // The - end comes first in the job file.
+  expect after.strings.all(string => string.panels[0] <= string.panels[string.panels.size - 1])
+
   // Strings share an input only when there are more strings than inputs.
   used = Set.of(after.strings.map(string => string.input))
   expect used.size == min(after.strings.size, input_count)

@@ -100,6 +100,7 @@ def audit(path):
         on_face = {panel["id"]: panel for panel in faces[face]["panels"]}
         cable, penalty = measure(faces[face], [on_face[panel_id] for panel_id in ids])
         assert order[:3] == [name, f"{cable:.2f} m", str(penalty)] and int(length) == len(ids)
+        assert list(on_face).index(ids[0]) <= list(on_face).index(ids[-1]), "the - end comes first in the job"
         audit_voltages(job["equipment"], len(ids), volts)
         inputs[int(number)].append(len(ids))
         total_cable += cable
