@@ -1,0 +1,53 @@
+// The fewest inputs that keep the roof's faces apart. Faces that share no input don't affect each
+// other, so this is worked out exactly, a face at a time, and never gives up.
+import ./plan { Limits, Plan }
+
+// The equal strings on one input.
+pub data Load { strings: Int, length: Int }
+
+// The fewest inputs that take some number of panels, and the load on one of them.
+data Best { inputs: Int, last: Load }
+
+// Returns the fewest loads that take just this many panels, or none if no allowed strings do.
+pub fn fewest_loads(panel_count: Size, limits: Limits) -> List<Load>? {
+  // This has an entry for each number of panels.
+  var known: List<Best?> = [Best { inputs: 0, last: Load { strings: 0, length: 0 } }]
+  while known.size <= panel_count { known.push(next_best(known, limits)) }
+
+  var loads = List<Load>(), left = Int(panel_count)
+  while left > 0 {
+    load = (try known[left]).last
+    loads.push(load)
+    left -= load.strings * load.length
+  }
+
+  loads
+}
+
+// Tries every load on top of the best for the rest. In a tie, longer strings win, to save cable.
+fn next_best(known: [Best?], limits: Limits) -> Best? {
+  panel_count = known.size
+  per_input = limits.equipment.inverter.strings_per_input
+  var best: Best? = none
+  for length in limits.shortest..=min(limits.longest, panel_count) {
+    for strings in 1..=min(per_input, panel_count / length) {
+      rest = known[panel_count - strings * length] else continue
+      if best is some(rival) and rival.inputs <= rest.inputs { continue }
+      best = Best { inputs: rest.inputs + 1, last: Load { strings, length } }
+    }
+  }
+
+  best
+}
+
+// The fewest loads for one face of a plan's roof, with any allowed strings and not just the plan's.
+pub fn loads_of_face(wiring: Plan, face: Int) -> List<Load> {
+  fewest_loads(wiring.roof.panels_on(face).size, wiring.limits)
+    else panic("the plan shows that the face can be wired")
+}
+
+pub fn fewest_inputs(wiring: Plan) -> Int {
+  var total = 0
+  for face in 0..wiring.roof.faces.size { total += loads_of_face(wiring, face).size }
+  total
+}
