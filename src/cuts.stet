@@ -1,6 +1,6 @@
 // The ways to cut a face into strings, and the cheapest of them that fit the inverter together.
 // Faces only affect each other through their strings' lengths, which decide the inputs they need.
-import ./inputs { Demand }
+import ./inputs { Demand, Sharing }
 import ./plan { Limits }
 import ./roof { Meters }
 
@@ -47,7 +47,7 @@ pub data Offer { cut: Cut, cost: Meters }
 data Combination { choices: List<Int>, cost: Meters, demand: Demand }
 
 // Returns the index of an offer for each face, or none if no choice was found to fit the inverter.
-pub fn cheapest(faces: [List<Offer>], limits: Limits) -> List<Int>? {
+pub fn cheapest(faces: [List<Offer>], limits: Limits, sharing: Sharing) -> List<Int>? {
   inverter = limits.equipment.inverter
   var combinations: List<Combination> = [
     Combination { choices: [], cost: 0, demand: Demand(inverter.strings_per_input) },
@@ -60,6 +60,7 @@ pub fn cheapest(faces: [List<Offer>], limits: Limits) -> List<Int>? {
         var demand = copy earlier.demand
         for length in offer.cut { demand.add(length) }
         if demand.inputs > inverter.inputs { continue }
+        if sharing is :within_faces { demand.close_inputs() }
 
         room = (demand.inputs, demand.openings())
         cost = earlier.cost + offer.cost

@@ -18,18 +18,23 @@ test "faces change their lengths together to share inputs" {
     [Offer { cut: [6], cost: 30 }, Offer { cut: [3, 3], cost: 31 }],
     [Offer { cut: [4, 4], cost: 40 }, Offer { cut: [5, 3], cost: 35 }],
   ]
-  expect cheapest(faces, samples.limits(3, 6, 3, 3)) == [1, 0, 1]
-  expect cheapest(faces, samples.limits(3, 6, 2, 3)) == [1, 1, 1]
-  expect cheapest(faces, samples.limits(3, 6, 1, 3)) is none
+  expect cheapest(faces, samples.limits(3, 6, 3, 3), :across_faces) == [1, 0, 1]
+  expect cheapest(faces, samples.limits(3, 6, 2, 3), :across_faces) == [1, 1, 1]
+  expect cheapest(faces, samples.limits(3, 6, 1, 3), :across_faces) is none
 }
 
 type Few = Int where 1 <= it <= 3
 type Offers = List<([Few; 2], u8)> where it.size <= 4
 
+fn inputs_for(lengths: [Int], per_input: Int) -> Int {
+  [1, 2, 3].sum(length => lengths.count(other => other == length).ceil_div(per_input))
+}
+
 test "the cheapest choice is the one that trying them all finds" (
   drawn: [Offers; 3],
   input_count: Few,
   per_input: Few,
+  sharing: Sharing,
 ) {
   faces = drawn.map(offers => offers.map(((cut, cost)) => Offer {
     cut: [cut[0], cut[1]],
@@ -40,14 +45,16 @@ test "the cheapest choice is the one that trying them all finds" (
   for a, first in faces[0] {
     for b, second in faces[1] {
       for c, third in faces[2] {
-        lengths = first.cut + second.cut + third.cut
-        needed =
-          [1, 2, 3].sum(length => lengths.count(other => other == length).ceil_div(per_input))
+        needed = match sharing {
+          :within_faces => [first, second, third].sum(offer => inputs_for(offer.cut, per_input))
+          :across_faces => inputs_for(first.cut + second.cut + third.cut, per_input)
+        }
+
         if needed <= input_count + 1 { fitting[[a, b, c]] = first.cost + second.cost + third.cost }
       }
     }
   }
 
-  chosen = cheapest(faces, samples.limits(1, 3, input_count + 1, per_input))
+  chosen = cheapest(faces, samples.limits(1, 3, input_count + 1, per_input), sharing)
   expect chosen.map(choices => fitting[choices]) == fitting.values().min()
 }

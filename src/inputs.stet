@@ -4,12 +4,18 @@ import ./measure
 import ./plan { PanelString }
 import ./roof { PanelIndex, Roof }
 
+// Which equal strings may share an input.
+pub type Sharing = within_faces | across_faces
+
 // Counts the inputs that some strings need, given that only equal strings may share one.
 pub type Demand { per_input: Count, by_length: Map<Int, Int> = Map(), pub readonly inputs: Int = 0 }
 
 pub fn Demand.new(per_input: Count) -> Demand { Demand { per_input } }
 pub fn Demand.add(edit self, length: Int) { @change(length, 1) }
 pub fn Demand.remove(edit self, length: Int) { @change(length, -1) }
+
+// Keeps later strings off the inputs that are counted so far.
+pub fn Demand.close_inputs(edit self) { @by_length.clear() }
 
 // Each length that has a partly filled input, in order, with the number of strings on that input.
 pub fn Demand.openings(self) -> List<(Int, Int)> {
@@ -19,7 +25,7 @@ pub fn Demand.openings(self) -> List<(Int, Int)> {
     .sorted()
 }
 
-fn Demand.change(edit self, length: Int, difference: Int) {
+pub fn Demand.change(edit self, length: Int, difference: Int) {
   edit count = @by_length.get_or_insert(length, 0)
   @inputs += (count + difference).ceil_div(@per_input) - count.ceil_div(@per_input)
   count += difference

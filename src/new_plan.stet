@@ -20,8 +20,14 @@ pub fn make(
   claim if succeeds { result.fits_inverter() }
   claim if succeeds and before.fits_inverter() { cost(result, weight) <= cost(before, weight) }
 
-  var chains =
-    regroup.improved(before.roof, before.limits, weight, starting_chains(before), steps_per_panel)
+  var chains = regroup.improved(
+    before.roof,
+    before.limits,
+    :across_faces,
+    weight,
+    starting_chains(before),
+    steps_per_panel,
+  )
   chains.sort_by(chain => chain.sorted())  // This numbers the strings in the job file's order.
 
   // A string costs the same in either direction, so its - end is the earlier in the job file.

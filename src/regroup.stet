@@ -6,7 +6,7 @@
 import parallel
 import random { Rng }
 import ./cuts { Cut, Offer }
-import ./inputs { Demand }
+import ./inputs { Demand, Sharing }
 import ./measure { ShadeWeight, Totals }
 import ./plan { Limits }
 import ./roof { Meters, Panel, PanelIndex, Roof }
@@ -27,10 +27,12 @@ const shade_partners = 4
 // A string's panels in wiring order, before it has an input.
 pub type Chain = List<PanelIndex>
 
-// Returns chains that cost no more than `start`, which has to keep the rules and fit the inverter.
+// Returns chains that cost no more than `start`, which has to keep the rules, and fit the inverter
+// with no more than this sharing.
 pub fn improved(
   layout: Roof,
   limits: Limits,
+  sharing: Sharing,
   weight: ShadeWeight,
   start: [Chain],
   steps_per_panel: Int = default_steps_per_panel,
@@ -40,11 +42,12 @@ pub fn improved(
   partners = parallel.filled_by(layout.panels.size, panel => partners_of(layout, panel))
   steps =
     layout.panels.size * steps_per_panel * usual_longest.pow(2) / max(longest, usual_longest).pow(2)
-  surveyed = with_best_lengths(layout, limits, weight, tidied, partners, steps) else tidied
+  surveyed = with_best_lengths(layout, limits, sharing, weight, tidied, partners, steps) else tidied
 
   annealed = parallel.filled_by(attempts, seed => {
     // The survey's costs are rough, so one attempt doesn't rely on it.
-    var annealer = Annealer(layout, limits, weight, if seed == 0 { tidied } else { surveyed }, seed)
+    var annealer =
+      Annealer(layout, limits, sharing, weight, if seed == 0 { tidied } else { surveyed }, seed)
     annealer.run(partners, steps)
     annealer.chains
   })
@@ -58,6 +61,7 @@ pub fn improved(
 fn with_best_lengths(
   layout: Roof,
   limits: Limits,
+  sharing: Sharing,
   weight: ShadeWeight,
   start: [Chain],
   partners: [List<PanelIndex>],
@@ -79,7 +83,7 @@ fn with_best_lengths(
     steps = roof_steps * panels.size / layout.panels.size / max(ways.size, attempts)
     tried = parallel.map(ways, cut => {
       pieces = cut_up(panels, cut).map(chain => route.shortened(layout, chain))
-      var annealer = Annealer(layout, limits, weight, pieces, 0)
+      var annealer = Annealer(layout, limits, sharing, weight, pieces, 0)
       annealer.keeps_lengths = true
       annealer.run(partners, steps)
       annealer.chains
@@ -94,7 +98,10 @@ fn with_best_lengths(
   }))
 
   var chosen = List<Chain>()
-  for face, choice in try cuts.cheapest(offers, limits) { chosen.extend(faces[face][choice]) }
+  for face, choice in try cuts.cheapest(offers, limits, sharing) {
+    chosen.extend(faces[face][choice])
+  }
+
   chosen
 }
 
@@ -126,11 +133,13 @@ fn partners_of(layout: Roof, index: PanelIndex) -> List<PanelIndex> {
 type Annealer {
   layout: read Roof,
   limits: Limits,
+  sharing: Sharing,
   weight: ShadeWeight,
   rng: Rng,
   chains: List<Chain>,
-  owners: List<Int>,  // the index of each panel's chain
-  demand: Demand,
+  owners: List<Int>,      // the index of each panel's chain
+  demands: List<Demand>,  // one for each face, or if they share, the first for them all
+  spare_inputs: Int,
   keeps_lengths: Bool = false,
 }
 
@@ -140,6 +149,7 @@ data Change { removed: List<Int>, added: List<Chain> }
 fn Annealer.new(
   layout: Roof,
   limits: Limits,
+  sharing: Sharing,
   weight: ShadeWeight,
   start: [Chain],
   seed: Int,
@@ -147,26 +157,43 @@ fn Annealer.new(
   var annealer = Annealer {
     layout,
     limits,
+    sharing,
     weight,
     rng: random.new(seed),
     chains: [],
     owners: List.filled(layout.panels.size, 0),
-    demand: Demand(limits.equipment.inverter.strings_per_input),
+    demands: List.filled(layout.faces.size, Demand(limits.equipment.inverter.strings_per_input)),
+    spare_inputs: limits.equipment.inverter.inputs,
   }
 
   for chain in start { annealer.add(chain) }
   annealer
 }
 
+fn Annealer.demand_index(self, chain: Chain) -> Int {
+  match @sharing {
+    :within_faces => @layout.panels[chain[0]].face
+    :across_faces => 0
+  }
+}
+
+fn Annealer.change_demand(edit self, chain: Chain, difference: Int) {
+  edit demand = @demands[@demand_index(chain)]
+  @spare_inputs += demand.inputs
+  demand.change(chain.size, difference)
+  @spare_inputs -= demand.inputs
+}
+
 fn Annealer.add(edit self, take chain: Chain) {
   for panel in chain { @owners[panel] = @chains.size }
-  @demand.add(chain.size)
+  @change_demand(chain, 1)
   @chains.push(chain)
 }
 
 // The last chain takes the removed one's index.
 fn Annealer.remove(edit self, index: Int) {
-  @demand.remove(@chains.swap_remove(index).size)
+  removed = @chains.swap_remove(index)
+  @change_demand(removed, -1)
   for panel in @chains.get(index) else return { @owners[panel] = index }
 }
 
@@ -211,10 +238,11 @@ fn Annealer.is_allowed(self, change: Change) -> Bool {
   }
 
   if not change.added.all(chain => @limits.allows(chain.size)) { return false }
-  var demand = copy @demand
+  current = @demands[@demand_index(change.added[0])]
+  var demand = copy current
   for index in change.removed { demand.remove(@chains[index].size) }
   for chain in change.added { demand.add(chain.size) }
-  demand.inputs <= @limits.equipment.inverter.inputs
+  demand.inputs - current.inputs <= @spare_inputs
 }
 
 fn Annealer.propose(edit self, panel: PanelIndex, partners: [PanelIndex]) -> Change? {

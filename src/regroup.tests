@@ -4,17 +4,27 @@ fn groups(chains: [Chain]) -> List<Chain> { chains.map(chain => chain.sorted()).
 
 test "the weight decides between shade and cable" {
   layout = samples.grid_roof([[0, 50, 0, 50]])
+  sharing = each(Sharing.all)
   start: List<Chain> = [[0, 3], [1, 2]]
-  expect groups(improved(layout, samples.limits(2, 2), 1, start)) == [[0, 2], [1, 3]]
-  expect groups(improved(layout, samples.limits(2, 2), 0, start)) == [[0, 1], [2, 3]]
+  expect groups(improved(layout, samples.limits(2, 2), sharing, 1, start)) == [[0, 2], [1, 3]]
+  expect groups(improved(layout, samples.limits(2, 2), sharing, 0, start)) == [[0, 1], [2, 3]]
 }
 
 test "lengths change to suit the shade only if there are inputs for them" {
   layout = samples.grid_roof([[60, 60, 0, 0, 0, 0]], columns: 6)
+  sharing = each(Sharing.all)
   start: List<Chain> = [[0, 1, 2], [3, 4, 5]]
-  expect groups(improved(layout, samples.limits(2, 4, inputs: 2), 1, start))
+  expect groups(improved(layout, samples.limits(2, 4, inputs: 2), sharing, 1, start))
     == [[0, 1], [2, 3, 4, 5]]
-  expect groups(improved(layout, samples.limits(2, 4, inputs: 1), 1, start)) == start
+  expect groups(improved(layout, samples.limits(2, 4, inputs: 1), sharing, 1, start)) == start
+}
+
+test "a face only counts on another's input if they may share" {
+  layout = samples.grid_roof([[0, 0, 0, 40, 40], [5, 5]], columns: 5)
+  limits = samples.limits(2, 5, inputs: 2)
+  start: List<Chain> = [[0, 1, 2, 3, 4], [5, 6]]
+  expect groups(improved(layout, limits, :across_faces, 1, start)) == [[0, 1, 2], [3, 4], [5, 6]]
+  expect groups(improved(layout, limits, :within_faces, 1, start)) == start
 }
 
 // Tries panel `next`, and each after it, at every place in every chain.
@@ -51,6 +61,6 @@ test "a small roof gets the best plan that there is" {
   layout = samples.grid_roof([List.filled_by(8, _ => roof.Shade(rng.below(60)))])
   limits = samples.limits(2, rng.between(4, 8), inputs: rng.between(1, 3))
   var chains = List<Chain>()
-  found = improved(layout, limits, 0.1, [[0, 1, 2, 3], [4, 5, 6, 7]])
+  found = improved(layout, limits, each(Sharing.all), 0.1, [[0, 1, 2, 3], [4, 5, 6, 7]])
   expect least_cost(layout, limits, edit chains, 0) == cost(layout, found, 0.1)
 }
