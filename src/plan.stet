@@ -50,7 +50,7 @@ pub type Plan {
   pub readonly strings: List<PanelString>,
 }
   claim has_each_panel_once(@strings, @roof.panels.size)
-  claim keeps_faces_apart(@strings, @roof.panels)
+  claim has_one_face_per_string(@strings, @roof.panels)
   claim has_allowed_lengths(@strings, @limits)
   claim has_even_inputs(@strings)
 
@@ -64,7 +64,7 @@ spec fn times_wired(strings: [PanelString], panel: Int) -> Int {
   strings.sum(string => string.panels.count(wired => wired == panel))
 }
 
-spec fn keeps_faces_apart(strings: [PanelString], panels: [Panel]) -> Bool {
+spec fn has_one_face_per_string(strings: [PanelString], panels: [Panel]) -> Bool {
   every string in strings {
     every a in string.panels {
       every b in string.panels { panels.get(a)?.face == panels.get(b)?.face }
@@ -94,7 +94,7 @@ pub table Violation | message: LogLine {
 pub fn Plan.checked(layout: Roof, limits: Limits, strings: [PanelString]) -> Plan {
   claim succeeds
     == (has_each_panel_once(strings, layout.panels.size)
-      and keeps_faces_apart(strings, layout.panels)
+      and has_one_face_per_string(strings, layout.panels)
       and has_allowed_lengths(strings, limits)
       and has_even_inputs(strings))
   claim if succeeds {
@@ -151,6 +151,22 @@ pub fn Plan.fits_inverter(self) -> Bool {
       and @strings.count(other => other.input == string.input) <= strings_per_input
   )
 }
+
+// The inputs that have strings from more than one face, in order.
+pub fn Plan.mixed_inputs(self) -> List<Size> {
+  var mixed = List<Size>()
+  for a in @strings {
+    if @strings.any(b => a.input == b.input and @face_of(a) != @face_of(b)) {
+      mixed.push_unique(a.input)
+    }
+  }
+
+  mixed.sorted()
+}
+
+pub fn Plan.keeps_faces_apart(self) -> Bool { @mixed_inputs().is_empty() }
+
+pub fn Plan.face_of(self, string: PanelString) -> Size { @roof.panels[string.panels[0]].face }
 
 // No string can damage the inverter on the coldest day, or stall it on the hottest.
 pub proof fn every_string_is_safe(wiring: Plan) {

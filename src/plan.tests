@@ -45,6 +45,11 @@ test "a plan with too many inputs, or too many strings on one, doesn't fit" {
   expect not shed_plan([(0, [0, 1]), (0, [2, 3]), (0, [4, 5]), (1, [6, 7])]).fits_inverter()
 }
 
+test "an input is mixed only if its strings are on different faces" {
+  expect shed_plan([(0, [0, 2, 4]), (0, [1, 3, 5]), (1, [6, 7])]).keeps_faces_apart()
+  expect shed_plan([(1, [0, 1]), (0, [2, 3]), (0, [4, 5]), (1, [6, 7])]).mixed_inputs() == [1]
+}
+
 test "limits outside the inverter's voltages are refused" {
   figures = shed().equipment
   expect Limits.checked(figures, 2, 3) is not none
