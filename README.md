@@ -10,7 +10,7 @@ Building needs Python 3.11 and a C compiler, and the program needs the folder ma
 
     Plan              Strings  Inputs     Cable  Shade penalty
     Old (row by row)        5       3  100.20 m            663
-    New                     5       4   84.00 m            118
+    New                     6       4   89.80 m            105
     A shade penalty of 100 is one panel's output, lost to shadier panels in series.
 
 It exits with 1 if the plan is refused, 2 for a bad job file or command line, and 3 if output couldn't be written. On four cores, a house takes a tenth of a second, 1,000 panels about 4 seconds, and 10,000 on one face about 90.

@@ -51,3 +51,16 @@ pub fn fewest_inputs(wiring: Plan) -> Int {
   for face in 0..wiring.roof.faces.size { total += loads_of_face(wiring, face).size }
   total
 }
+
+// Whether the plan's own strings could be put on the inverter with no two faces on one input.
+pub fn can_separate(wiring: Plan) -> Bool {
+  inverter = wiring.limits.equipment.inverter
+  alike = wiring.strings.group_by(string => (wiring.face_of(string), string.panels.size))
+  alike.values().sum(strings => strings.size.ceil_div(inverter.strings_per_input))
+    <= inverter.inputs
+}
+
+// This is the one case in which the new plan may be worse than an old plan that fits.
+pub fn only_old_must_mix(before: Plan, after: Plan) -> Bool {
+  after.keeps_faces_apart() and before.fits_inverter() and not can_separate(before)
+}

@@ -7,12 +7,38 @@ import ./roof { Panel, Point, Roof }
 // The least cost of each way to wire some panels, by its strings' sorted lengths.
 type Costs = Map<List<Int>, Int>
 
-// Returns none if no plan fits the inverter.
-pub fn least_cost(layout: Roof, limits: Limits, weight: Int) -> Int? {
-  var whole = Costs.of_pairs([([], 0)])
+pub data Best { cost: Int, is_apart: Bool }
+
+// Returns none if no plan fits the inverter. One that keeps the faces apart wins at any cost.
+pub fn find(layout: Roof, limits: Limits, weight: Int) -> Best? {
+  var faces = List<Costs>()
   for index, face in layout.faces {
     panels = layout.panels.filter(panel => panel.face == index)
-    on_face = face_costs(panels, face.junction_box, limits, weight)
+    faces.push(face_costs(panels, face.junction_box, limits, weight))
+  }
+
+  if least_apart(faces, limits.equipment.inverter.inputs, limits) is some(cost) {
+    return Best { cost, is_apart: true }
+  }
+
+  Best { cost: try least_shared(faces, limits), is_apart: false }
+}
+
+fn least_apart(faces: [Costs], inputs_left: Int, limits: Limits) -> Int? {
+  if inputs_left < 0 { return none }
+  on_face = faces.first() else return 0
+  var totals = List<Int>()
+  for lengths, cost in on_face {
+    rest = least_apart(faces[1..], inputs_left - inputs_for(lengths, limits), limits) else continue
+    totals.push(cost + rest)
+  }
+
+  totals.min()
+}
+
+fn least_shared(faces: [Costs], limits: Limits) -> Int? {
+  var whole = Costs.of_pairs([([], 0)])
+  for on_face in faces {
     var joined = Costs()
     for lengths, cost in whole {
       for more, extra in on_face { keep_least(edit joined, lengths + more, cost + extra) }
@@ -21,13 +47,13 @@ pub fn least_cost(layout: Roof, limits: Limits, weight: Int) -> Int? {
     whole = joined
   }
 
-  whole.filter_map((lengths, cost) => if fits(lengths, limits) { cost } else { none }).min()
+  whole.retain((lengths, _) => inputs_for(lengths, limits) <= limits.equipment.inverter.inputs)
+  whole.values().min()
 }
 
-fn fits(lengths: [Int], limits: Limits) -> Bool {
-  inverter = limits.equipment.inverter
+fn inputs_for(lengths: [Int], limits: Limits) -> Int {
   equals = lengths.chunks_by(length => length)
-  equals.list().sum(equal => equal.size.ceil_div(inverter.strings_per_input)) <= inverter.inputs
+  equals.list().sum(equal => equal.size.ceil_div(limits.equipment.inverter.strings_per_input))
 }
 
 fn keep_least(edit costs: Costs, lengths: [Int], cost: Int) {

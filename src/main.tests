@@ -79,7 +79,7 @@ test "the house always gets the same plan" with scenarios {
     first = run_command("job first.svg")
     expect first.stdout.contains("""
       Old (row by row)        5       3  100.20 m            663
-      New                     5       4   84.00 m            118
+      New                     6       4   89.80 m            105
       """)
     expect run_command("job second.svg") == first
     expect read_file("second.svg") == read_file("first.svg")

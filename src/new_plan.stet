@@ -1,5 +1,6 @@
 // Makes the new plan, within the old one's limits.
-import ./inputs
+import ./apart
+import ./inputs { Sharing }
 import ./measure { ShadeWeight, Totals }
 import ./plan { Plan }
 import ./refusal { Refusal }
@@ -18,16 +19,23 @@ pub fn make(
   }
 
   claim if succeeds { result.fits_inverter() }
-  claim if succeeds and before.fits_inverter() { cost(result, weight) <= cost(before, weight) }
+  claim if succeeds and before.fits_inverter() and not apart.only_old_must_mix(before, result) {
+    cost(result, weight) <= cost(before, weight)
+  }
 
-  var chains = regroup.improved(
-    before.roof,
-    before.limits,
-    :across_faces,
-    weight,
-    starting_chains(before),
-    steps_per_panel,
-  )
+  // A job whose faces can be kept apart is never refused, and gets a plan that keeps them apart.
+  spec has_enough_inputs = apart.fewest_inputs(before) <= before.limits.equipment.inverter.inputs
+  claim if has_enough_inputs { succeeds }
+  claim if succeeds { result.keeps_faces_apart() == has_enough_inputs }
+
+  can_keep_apart = apart.fewest_inputs(before) <= before.limits.equipment.inverter.inputs
+  (sharing, start) = if can_keep_apart {
+    (Sharing.within_faces, chains_kept_apart(before))
+  } else {
+    (Sharing.across_faces, chains_that_share(before))
+  }
+
+  var chains = regroup.improved(before.roof, before.limits, sharing, weight, start, steps_per_panel)
   chains.sort_by(chain => chain.sorted())  // This numbers the strings in the job file's order.
 
   // A string costs the same in either direction, so its - end is the earlier in the job file.
@@ -42,7 +50,13 @@ pub fn make(
   }
 
   if not after.fits_inverter() { panic("the new plan doesn't fit the inverter") }
-  if before.fits_inverter() and cost(after, weight) > cost(before, weight) {
+  if after.keeps_faces_apart() != can_keep_apart {
+    panic("the new plan doesn't keep the faces apart just when that's possible")
+  }
+
+  if before.fits_inverter()
+      and not apart.only_old_must_mix(before, after)
+      and cost(after, weight) > cost(before, weight) {
     panic("the new plan is worse than the old one")
   }
 
@@ -53,22 +67,37 @@ fn cost(wiring: Plan, weight: ShadeWeight) -> Meters {
   Totals.of(wiring.roof, wiring.strings).cost(weight)
 }
 
-// The old strings, or if they need too many inputs, the same snake cut in other places.
-fn starting_chains(before: Plan, budget: Int = sizing.default_budget) -> List<Chain> {
+// The old strings, or if they can't be kept apart, those that take the fewest inputs.
+fn chains_kept_apart(before: Plan) -> List<Chain> {
+  if apart.can_separate(before) { return before.strings.map(string => string.panels) }
+
+  lengths = List.filled_by(before.roof.faces.size, face => {
+    apart.loads_of_face(before, face).flat_map(load => List.filled(load.strings, load.length))
+  })
+
+  cut_snakes(before, lengths)
+}
+
+// The old strings, or if they need too many inputs, others that fit when faces share them.
+fn chains_that_share(before: Plan, budget: Int = sizing.default_budget) -> List<Chain> {
   if before.fits_inverter() { return before.strings.map(string => string.panels) }
 
-  var snakes = List.filled(before.roof.faces.size, Chain())
-  for string in before.strings {
-    snakes[before.roof.panels[string.panels[0]].face].extend(string.panels)
-  }
-
   inverter = before.limits.equipment.inverter
-  lengths = sizing.find(snakes.map(snake => Size(snake.size)), before.limits, budget) catch e {
+  sizes = List.filled_by(before.roof.faces.size, face => Size(before.roof.panels_on(face).size))
+  lengths = sizing.find(sizes, before.limits, budget) catch e {
     fail match e {
       :impossible => Refusal.too_few_inputs(inverter.inputs, inverter.strings_per_input)
       :gave_up => Refusal.gave_up
     }
   }
+
+  cut_snakes(before, lengths)
+}
+
+// Cuts the old plan's snake on each face into these lengths.
+fn cut_snakes(before: Plan, lengths: [List<Int>]) -> List<Chain> {
+  var snakes = List.filled(before.roof.faces.size, Chain())
+  for string in before.strings { snakes[before.face_of(string)].extend(string.panels) }
 
   var chains = List<Chain>()
   for face, edit snake in snakes {

@@ -1,5 +1,5 @@
 import random
-import ./best_plan
+import ./best_plan { Best }
 import ./job { Job }
 import ./old_plan
 import ./plan { Limits }
@@ -31,8 +31,23 @@ test "a roof that can't fit the inverter is refused" {
 test "a search that gives up doesn't say that there's no plan" {
   faces = [8, 20, 12].map(size => List.filled(size, Shade(0)))
   before = old_plan_for(faces, samples.limits(8, 12, inputs: 2))
-  expect starting_chains(before, budget: 1) fails Refusal.gave_up
+  expect chains_that_share(before, budget: 1) fails Refusal.gave_up
   expect "{Refusal.gave_up}".contains("A plan may exist")
+}
+
+test "faces are kept apart, even if that's worse than an old plan that has to mix them" {
+  faces = [9, 4].map(size => List.filled(size, Shade(0)))
+  before = old_plan_for(faces, samples.limits(3, 5, inputs: 2, strings_per_input: 3))
+  after = make(before, 0.25)
+  expect after.strings.map(string => Int(string.input)) == [0, 0, 0, 1]
+  expect apart.only_old_must_mix(before, after) and cost(after, 0.25) > cost(before, 0.25)
+}
+
+test "an old plan that mixes faces needlessly is no exception" {
+  before = old_plan_for([[0, 0], [0, 0]], samples.limits(2, 2, inputs: 2))
+  after = make(before, 0.25)
+  expect not before.keeps_faces_apart() and after.keeps_faces_apart()
+  expect not apart.only_old_must_mix(before, after)
 }
 
 test "a roof with no panels has no strings" {
@@ -42,7 +57,8 @@ test "a roof with no panels has no strings" {
 type Few = Int where 1 <= it <= 4
 type SmallFace = List<Shade> where it.size <= 14
 
-// `make` panics if its plan breaks a rule, doesn't fit or is worse than the old one.
+// `make` panics if its plan breaks a rule, doesn't fit, mixes faces needlessly, or is worse than
+// the old one outside the one exception.
 test "any roof gets a plan or a reason" (
   faces: [SmallFace; 3],
   shortest: Few,
@@ -84,7 +100,7 @@ test "faces with no input to spare get the best lengths, and not the first that 
   faces = [10, 6, 8].map(size => random_shades(edit rng, size))
   before = old_plan_for(faces, samples.limits(3, 6, inputs: 2, strings_per_input: 3))
   expect not before.fits_inverter()
-  expect best_plan.least_cost(before.roof, before.limits, 250)
+  expect best_plan.find(before.roof, before.limits, 250)?.cost
     == cost(make(before, 0.25), 0.25).units
 }
 
@@ -99,7 +115,7 @@ test "small roofs get the best plan, and are refused only if there's none" {
     limits =
       samples.limits(shortest, shortest + rng.between(1, 4), rng.between(1, 3), rng.between(2, 4))
     weight = weights[seed % weights.size]
-    best = best_plan.least_cost(samples.grid_roof(faces), limits, weight.units)
+    best = best_plan.find(samples.grid_roof(faces), limits, weight.units)
 
     (before, after) = {
       row_by_row = old_plan_for(faces, limits)
@@ -111,9 +127,40 @@ test "small roofs get the best plan, and are refused only if there's none" {
       continue
     }
 
-    expect (seed, best) == (seed, some(cost(after, weight).units))
+    found = Best { cost: cost(after, weight).units, is_apart: after.keeps_faces_apart() }
+    expect (seed, best) == (seed, some(found))
     if before.fits_inverter() { kept += 1 } else { recut += 1 }
   }
 
   expect refused > 100 and kept > 100 and recut > 10
+}
+
+// A roof whose inverter has `spare` more inputs than it takes to keep the faces apart.
+fn separable_roof(edit rng: random.Rng, face_count: Int, largest: Int, spare: Int) -> Plan {
+  faces = List.filled_by(face_count, _ => random_shades(edit rng, rng.between(3, largest)))
+  shortest = rng.between(2, 3)
+  (longest, per_input) = (2 * shortest + rng.between(-1, 1), rng.between(1, 4))
+  fewest = apart.fewest_inputs(old_plan_for(faces, samples.limits(shortest, longest, 1, per_input)))
+  old_plan_for(faces, samples.limits(shortest, longest, fewest + spare, per_input))
+}
+
+test "small roofs with few inputs to spare get the best plan that keeps the faces apart" {
+  set_time_limit(120s)
+  var recut = 0
+  for seed in 0..150 {
+    var rng = random.new(seed)
+    before = separable_roof(edit rng, 2 + seed % 3, largest: 10, spare: seed % 2)
+    after = make(before, 0.25)
+    found = Best { cost: cost(after, 0.25).units, is_apart: true }
+    expect (seed, best_plan.find(before.roof, before.limits, 250)) == (seed, some(found))
+    if not apart.can_separate(before) { recut += 1 }
+  }
+
+  expect recut > 3
+}
+
+test "dozens of faces with no input to spare are kept apart, and the search doesn't give up" {
+  var rng = random.new(each(0..5))
+  before = separable_roof(edit rng, 60, largest: 20, spare: 0)
+  expect make(before, 0.25, steps_per_panel: 20).keeps_faces_apart()
 }

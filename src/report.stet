@@ -1,5 +1,6 @@
 // The tables that go with a plan.
 import unicode { Align }
+import ./apart
 import ./equipment { ExactVolts, PercentPerDegree, Volts }
 import ./measure { Totals }
 import ./plan { Plan }
@@ -105,6 +106,10 @@ fn comparison(before: Plan, after: Plan) -> Table {
   if not before.fits_inverter() {
     inputs = before.limits.equipment.inverter.inputs.with_noun("input", "inputs")
     notes.push("The old plan can't be built, since the inverter has only {inputs}.")
+  }
+
+  if apart.only_old_must_mix(before, after) {
+    notes.push("The old plan only fits by putting different faces on one input.")
   }
 
   Table {
