@@ -166,6 +166,11 @@ pub fn Plan.mixed_inputs(self) -> List<Size> {
 
 pub fn Plan.keeps_faces_apart(self) -> Bool { @mixed_inputs().is_empty() }
 
+// The indexes of an input's strings, in order.
+pub fn Plan.strings_on(self, input: Int) -> List<Int> {
+  List.filled_by(@strings.size, index => index).filter(index => @strings[index].input == input)
+}
+
 pub fn Plan.face_of(self, string: PanelString) -> Size { @roof.panels[string.panels[0]].face }
 
 // No string can damage the inverter on the coldest day, or stall it on the hottest.

@@ -39,6 +39,19 @@ fn panel_figure(name: Str, rated: Volts, coefficient: PercentPerDegree) -> Text 
   "A panel's {name} is {rated} V at 25 °C, and changes by {coefficient} percent per °C."
 }
 
+fn mixed_input_note(wiring: Plan, input: Int) -> Text {
+  names = wiring.strings_on(input).map(index => string_name(index)).join(", ")
+  "Input {input + 1} has strings from different faces: {names}."
+}
+
+fn mixing_notes(wiring: Plan) -> List<Text> {
+  if wiring.keeps_faces_apart() { return [] }
+
+  var notes = wiring.mixed_inputs().map(input => mixed_input_note(wiring, input))
+  notes.push("Keeping the faces apart would take {apart.fewest_inputs(wiring)} inputs.")
+  notes
+}
+
 fn voltages(wiring: Plan) -> Table {
   figures = wiring.limits.equipment
   var rows = List<List<Text>>()
@@ -74,7 +87,7 @@ fn voltages(wiring: Plan) -> Table {
       panel_figure("Vmp", figures.panel.vmp, figures.panel.vmp_coefficient),
       "The inverter takes {figures.inverter.min_volts} V to {figures.inverter.max_volts} V, "
         + "which allows strings of {wiring.limits.shortest} to {wiring.limits.longest} panels.",
-    ],
+    ] + mixing_notes(wiring),
   }
 }
 

@@ -1,4 +1,5 @@
 import ./old_plan
+import ./plan { PanelString }
 import ./samples { shed }
 
 expect volts_up(599.99000001) == "600.00 V" and volts_up(600) == "600.00 V"
@@ -17,6 +18,18 @@ test "the voltage table has a row for each string" {
     The inverter takes 60.00 V to 200.00 V, which allows strings of 2 to 3 panels.
 
     """
+}
+
+test "just the mixed inputs are named, in order, with all of their strings" {
+  // Each panel is a string by itself.
+  inputs: List<Size> = [9, 0, 0, 1, 9, 1, 9, 2]
+  strings = List.filled_by(8, panel => PanelString { input: inputs[panel], panels: [panel] })
+  layout = samples.grid_roof([[0, 0, 0, 0, 0], [], [0, 0, 0]])
+  expect mixing_notes(Plan.checked(layout, samples.limits(1, 1, 10, 3), strings)) == [
+    "Input 2 has strings from different faces: S4, S6.",
+    "Input 10 has strings from different faces: S1, S5, S7.",
+    "Keeping the faces apart would take 3 inputs.",
+  ]
 }
 
 test "panels are listed in wiring order" {

@@ -10,9 +10,10 @@ import random
 import re
 import subprocess
 import sys
-from collections import defaultdict
+from collections import Counter, defaultdict
 from decimal import ROUND_DOWN, ROUND_UP, Decimal
-from math import ceil, floor
+from functools import cache
+from math import ceil, floor, inf
 from pathlib import Path
 
 sys.dont_write_bytecode = True
@@ -64,9 +65,37 @@ def measure(face, panels):
     return cable, max(shades) * len(shades) - sum(shades)
 
 
-def old_totals(job, longest):
-    """The old plan snakes along each face's rows, and is cut evenly into the fewest strings."""
-    lengths, total_cable, total_penalty = [], 0, 0
+def inputs_for(kinds, per_input):
+    """The inputs that some strings take, if only those of one kind may share."""
+    return sum(ceil(count / per_input) for count in Counter(kinds).values())
+
+
+@cache
+def fewest_inputs(size, shortest, longest, per_input):
+    """Tries every number of strings of each length on one face."""
+    if shortest > longest:
+        return inf if size else 0
+    return min(
+        ceil(count / per_input) + fewest_inputs(size - count * longest, shortest, longest - 1, per_input)
+        for count in range(size // longest + 1)
+    )
+
+
+def mixing_notes(voltages, fewest):
+    notes = []
+    for number in sorted({row[2] for row in voltages}, key=int):
+        names, faces = zip(*(row[:2] for row in voltages if row[2] == number))
+        if len(set(faces)) > 1:
+            notes.append(f"Input {number} has strings from different faces: {', '.join(names)}.")
+    return notes and [*notes, f"Keeping the faces apart would take {fewest} inputs."]
+
+
+def old_plan(job, longest):
+    """The old plan snakes along each face's rows, and is cut evenly into the fewest strings.
+
+    Returns its row's figures, and the inputs that its strings would take with the faces apart.
+    """
+    strings, total_cable, total_penalty = [], 0, 0
     for face in job["faces"]:
         left, snake, direction = sorted(face["panels"], key=lambda panel: panel["y"]), [], 1
         while left:
@@ -77,13 +106,13 @@ def old_totals(job, longest):
             length = ceil(len(snake) / strings_left)
             cable, penalty = measure(face, snake[:length])
             snake = snake[length:]
-            lengths.append(length)
+            strings.append((face["name"], length))
             total_cable += cable
             total_penalty += penalty
 
     per_input = job["equipment"]["inverter"]["strings_per_input"]
-    inputs = sum(ceil(lengths.count(length) / per_input) for length in set(lengths))
-    return [str(len(lengths)), str(inputs), f"{total_cable:.2f} m", str(total_penalty)]
+    inputs = inputs_for([length for _, length in strings], per_input)
+    return [str(len(strings)), str(inputs), f"{total_cable:.2f} m", str(total_penalty)], inputs_for(strings, per_input)
 
 
 def audit(path):
@@ -115,9 +144,20 @@ def audit(path):
 
     cold, hot = extreme_volts(job["equipment"], 1)
     shortest, longest = ceil(inverter["min_volts"] / hot), floor(inverter["max_volts"] / cold)
-    assert notes_of(tables[0]) == equipment_notes(job["equipment"], shortest, longest)
-    assert old == ["Old (row by row)", *old_totals(job, longest)]
+    fewest = sum(fewest_inputs(len(face["panels"]), shortest, longest, inverter["strings_per_input"]) for face in job["faces"])
+    mixing = mixing_notes(voltages, fewest)
+    assert bool(mixing) == (fewest > inverter["inputs"]), "faces share an input only if they have to"
+    assert notes_of(tables[0]) == equipment_notes(job["equipment"], shortest, longest) + mixing
+
+    old_figures, old_inputs_apart = old_plan(job, longest)
+    assert old == ["Old (row by row)", *old_figures]
     assert new == ["New", str(len(strings)), str(len(inputs)), f"{total_cable:.2f} m", str(total_penalty)]
+    old_fits = int(old[2]) <= inverter["inputs"]
+    if old_fits and not mixing and old_inputs_apart > inverter["inputs"]:
+        assert notes_of(tables[2])[1:] == ["The old plan only fits by putting different faces on one input."]
+    else:
+        assert "only fits" not in tables[2]
+
     audit_diagram("plan.svg", job, strings, tables)
     return int(old[4]), total_penalty
 
@@ -176,6 +216,22 @@ def write_shaded_corners():
     return path
 
 
+def write_tight_roof(sizes, **inverter):
+    """Faces of these sizes, on an inverter with few inputs."""
+    job = json.loads((EXAMPLES / "shed.json").read_text())
+    job["equipment"]["inverter"].update(inverter)
+    job["faces"] = [
+        {
+            "name": f"F{face}", "panel_width": 1, "panel_height": 2, "junction_box": {"x": 0, "y": -2},
+            "panels": [{"id": f"P{face}.{place}", "x": place % 3, "y": place // 3 * 2, "shade": place} for place in range(size)],
+        }
+        for face, size in enumerate(sizes)
+    ]
+    path = Path("tight.json")
+    path.write_text(json.dumps(job))
+    return path
+
+
 def write_random_roof(seed):
     """Upright or sideways panels, in rows that may be staggered, crooked or gappy, with patchy shade."""
     rng = random.Random(seed)
@@ -205,6 +261,11 @@ def write_random_roof(seed):
 for job_path in [EXAMPLES / "shed.json", EXAMPLES / "house.json", write_warehouse(), write_odd_roof(), write_shaded_corners()]:
     old_penalty, new_penalty = audit(job_path)
     assert new_penalty < old_penalty / 4, "these roofs have shade that regrouping can mostly avoid"
+
+# These have two mixed inputs, a note that's wider than any table, and an old plan that has to mix.
+audit(write_tight_roof([5, 2, 3, 2], strings_per_input=3))
+audit(write_tight_roof([2] * 60, inputs=1, strings_per_input=60))
+audit(write_tight_roof([9, 4], min_volts=90, max_volts=280, strings_per_input=3))
 
 for seed in range(100):
     try:

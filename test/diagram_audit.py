@@ -71,6 +71,8 @@ def read_sections(path):
     sections = []
     for shape in sorted(shapes_in(sheet), key=lambda shape: shape.y):
         assert shape.x + shape.width < width and shape.y + shape.height < height, "it's off the sheet"
+        if shape.get("text-anchor") == "start":
+            assert shape.x + 0.6 * int(shape.get("font-size")) * len(shape.text) < width, f"{shape.text} is cut off"
         if shape.get("font-size") in ["17", "24"]:
             assert not sections or all(above.y + above.height < shape.y for above in sections[-1][1])
             sections.append((shape.text, []))
