@@ -1,5 +1,7 @@
 // The fewest inputs that keep the roof's faces apart. Faces that share no input don't affect each
 // other, so this is worked out exactly, a face at a time, and never gives up.
+part proofs/fewest_loads
+
 import ./plan { Limits, Plan }
 
 // The equal strings on one input.
@@ -8,14 +10,47 @@ pub data Load { strings: Int, length: Int }
 // The fewest inputs that take some number of panels, and the load on one of them.
 data Best { inputs: Int, last: Load }
 
+spec fn is_allowed(load: Load, limits: Limits) -> Bool {
+  1 <= load.strings <= limits.equipment.inverter.strings_per_input
+    and limits.shortest <= load.length <= limits.longest
+}
+
+// These loads are allowed, and take just this many panels.
+spec fn can_take(loads: [Load], panel_count: Int, limits: Limits) -> Bool {
+  loads.all(load => is_allowed(load, limits))
+    and loads.sum(load => load.strings * load.length) == panel_count
+}
+
 // Returns the fewest loads that take just this many panels, or none if no allowed strings do.
 pub fn fewest_loads(panel_count: Size, limits: Limits) -> List<Load>? {
+  claim if result is some(loads) { can_take(loads, panel_count, limits) }
+  claim every other: List<Load> {
+    if can_take(other, panel_count, limits) { result is some(loads) and loads.size <= other.size }
+  }
+
   // This has an entry for each number of panels.
   var known: List<Best?> = [Best { inputs: 0, last: Load { strings: 0, length: 0 } }]
-  while known.size <= panel_count { known.push(next_best(known, limits)) }
+  while known.size <= panel_count {
+    invariant is_table(known, limits)
+
+    known.push(next_best(known, limits))
+  }
+
+  prove every other: List<Load> {
+    if can_take(other, panel_count, limits) {
+      known[panel_count] is some(best) and best.inputs <= other.size
+    }
+  } by {
+    no_loads_are_fewer(other, panel_count, known, limits)
+  }
 
   var loads = List<Load>(), left = Int(panel_count)
   while left > 0 {
+    invariant 0 <= left <= panel_count and can_take(loads, panel_count - left, limits)
+    invariant if known[panel_count] is some(whole) {
+      known[left] is some(rest) and loads.size + rest.inputs == whole.inputs
+    }
+
     load = (try known[left]).last
     loads.push(load)
     left -= load.strings * load.length
@@ -26,11 +61,26 @@ pub fn fewest_loads(panel_count: Size, limits: Limits) -> List<Load>? {
 
 // Tries every load on top of the best for the rest. In a tie, longer strings win, to save cable.
 fn next_best(known: [Best?], limits: Limits) -> Best? {
+  claim is_best(result, known, limits)
+
   panel_count = known.size
   per_input = limits.equipment.inverter.strings_per_input
   var best: Best? = none
   for length in limits.shortest..=min(limits.longest, panel_count) {
+    invariant is_reached(best, known, limits)
+    invariant every load: Load {
+      if is_allowed(load, limits) and load.length < length { not beats(load, best, known) }
+    }
+
     for strings in 1..=min(per_input, panel_count / length) {
+      invariant is_reached(best, known, limits)
+      invariant every load: Load {
+        if is_allowed(load, limits)
+            and (load.length < length or load.length == length and load.strings < strings) {
+          not beats(load, best, known)
+        }
+      }
+
       rest = known[panel_count - strings * length] else continue
       if best is some(rival) and rival.inputs <= rest.inputs { continue }
       best = Best { inputs: rest.inputs + 1, last: Load { strings, length } }

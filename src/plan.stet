@@ -154,6 +154,12 @@ pub fn Plan.fits_inverter(self) -> Bool {
 
 // The inputs that have strings from more than one face, in order.
 pub fn Plan.mixed_inputs(self) -> List<Size> {
+  claim every input: Size {
+    result.count(listed => listed == input) == if is_mixed(self, input) { 1 } else { 0 }
+  }
+
+  claim result.is_sorted()
+
   var mixed = List<Size>()
   for a in @strings {
     if @strings.any(b => a.input == b.input and @face_of(a) != @face_of(b)) {
@@ -164,7 +170,27 @@ pub fn Plan.mixed_inputs(self) -> List<Size> {
   mixed.sorted()
 }
 
-pub fn Plan.keeps_faces_apart(self) -> Bool { @mixed_inputs().is_empty() }
+spec fn is_mixed(wiring: Plan, input: Int) -> Bool {
+  any a in wiring.strings {
+    any b in wiring.strings {
+      a.input == input and b.input == input and face_wired(wiring, a) != face_wired(wiring, b)
+    }
+  }
+}
+
+pub spec fn face_wired(wiring: Plan, string: PanelString) -> Size? {
+  wiring.roof.panels.get(try string.panels.first())?.face
+}
+
+pub fn Plan.keeps_faces_apart(self) -> Bool {
+  claim result == every a in @strings {
+    every b in @strings {
+      if a.input == b.input { face_wired(self, a) == face_wired(self, b) }
+    }
+  }
+
+  @mixed_inputs().is_empty()
+}
 
 // The indexes of an input's strings, in order.
 pub fn Plan.strings_on(self, input: Int) -> List<Int> {
