@@ -1,8 +1,8 @@
 // The fewest inputs that keep the roof's faces apart. Faces that share no input don't affect each
 // other, so this is worked out exactly, a face at a time, and never gives up.
-part proofs/fewest_loads
+part proofs/fewest_inputs, proofs/fewest_loads
 
-import ./plan { Limits, Plan }
+import ./plan { Limits, PanelString, Plan }
 
 // The equal strings on one input.
 pub data Load { strings: Int, length: Int }
@@ -90,15 +90,57 @@ fn next_best(known: [Best?], limits: Limits) -> Best? {
   best
 }
 
+// `other` is a plan for the same job as `wiring`, and fits the inverter with the faces apart.
+pub spec fn is_apart_for_job(other: Plan, wiring: Plan) -> Bool {
+  other.roof == wiring.roof and other.limits == wiring.limits and plan.fits_apart(other)
+}
+
 // The fewest loads for one face of a plan's roof, with any allowed strings and not just the plan's.
 pub fn loads_of_face(wiring: Plan, face: Int) -> List<Load> {
+  spec inputs = wiring.limits.equipment.inverter.inputs
+  claim every other: Plan {
+    if is_apart_for_job(other, wiring) { result.size <= loads_below(other, face, inputs).size }
+  }
+
+  prove every other: Plan {
+    if is_apart_for_job(other, wiring) {
+      can_take(
+        loads_below(other, face, inputs),
+        wiring.roof.panels.count(panel => panel.face == face),
+        wiring.limits,
+      )
+    }
+  } by {
+    loads_take_the_face(other, face)
+  }
+
   fewest_loads(wiring.roof.panels_on(face).size, wiring.limits)
     else panic("the plan shows that the face can be wired")
 }
 
 pub fn fewest_inputs(wiring: Plan) -> Int {
+  spec inputs = wiring.limits.equipment.inverter.inputs
+  claim every other: Plan {
+    if is_apart_for_job(other, wiring) { result <= inputs }
+  }
+
   var total = 0
-  for face in 0..wiring.roof.faces.size { total += loads_of_face(wiring, face).size }
+  for face in 0..wiring.roof.faces.size {
+    invariant every other: Plan {
+      if is_apart_for_job(other, wiring) { total <= load_count(other, face, inputs) }
+    }
+
+    total += loads_of_face(wiring, face).size
+  }
+
+  prove every other: Plan {
+    if is_apart_for_job(other, wiring) {
+      load_count(other, wiring.roof.faces.size, inputs) <= inputs
+    }
+  } by {
+    loads_fit_the_inputs(other, wiring.roof.faces.size, inputs)
+  }
+
   total
 }
 

@@ -28,6 +28,11 @@ pub fn make(
   claim if has_enough_inputs { succeeds }
   claim if succeeds { result.keeps_faces_apart() == has_enough_inputs }
 
+  // The harm: faces never share, and no job is refused, while any plan at all keeps them apart.
+  claim every other: Plan {
+    if apart.is_apart_for_job(other, before) { succeeds and plan.fits_apart(result) }
+  }
+
   can_keep_apart = apart.fewest_inputs(before) <= before.limits.equipment.inverter.inputs
   (sharing, start) = if can_keep_apart {
     (Sharing.within_faces, chains_kept_apart(before))

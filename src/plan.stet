@@ -60,7 +60,7 @@ spec fn has_each_panel_once(strings: [PanelString], panel_count: Int) -> Bool {
   }) and every panel in 0..panel_count { times_wired(strings, panel) == 1 }
 }
 
-spec fn times_wired(strings: [PanelString], panel: Int) -> Int {
+pub spec fn times_wired(strings: [PanelString], panel: Int) -> Int {
   strings.sum(string => string.panels.count(wired => wired == panel))
 }
 
@@ -190,6 +190,16 @@ pub fn Plan.keeps_faces_apart(self) -> Bool {
   }
 
   @mixed_inputs().is_empty()
+}
+
+// Each string is on one of the inverter's inputs, which has room for it and has no other face.
+pub spec fn fits_apart(wiring: Plan) -> Bool {
+  inverter = wiring.limits.equipment.inverter
+  every string in wiring.strings {
+    string.input < inverter.inputs
+      and wiring.strings.count(other => other.input == string.input) <= inverter.strings_per_input
+      and not is_mixed(wiring, string.input)
+  }
 }
 
 // The indexes of an input's strings, in order.

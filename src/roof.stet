@@ -24,6 +24,8 @@ pub data Roof { faces: List<Face>, panels: List<Panel> }
 pub type PanelIndex = Size
 
 pub fn Roof.panels_on(self, face: Int) -> List<PanelIndex> {
+  claim result.size == @panels.count(panel => panel.face == face)
+
   var found = List<PanelIndex>()
   for index, panel in @panels {
     if panel.face == face { found.push(index) }
