@@ -31,6 +31,7 @@ pub fn fewest_loads(panel_count: Size, limits: Limits) -> List<Load>? {
   // This has an entry for each number of panels.
   var known: List<Best?> = [Best { inputs: 0, last: Load { strings: 0, length: 0 } }]
   while known.size <= panel_count {
+    // Each entry is the best that one more load makes of those before it.
     invariant is_table(known, limits)
 
     known.push(next_best(known, limits))
@@ -68,12 +69,8 @@ fn next_best(known: [Best?], limits: Limits) -> Best? {
   var best: Best? = none
   for length in limits.shortest..=min(limits.longest, panel_count) {
     invariant is_reached(best, known, limits)
-    invariant every load: Load {
-      if is_allowed(load, limits) and load.length < length { not beats(load, best, known) }
-    }
 
     for strings in 1..=min(per_input, panel_count / length) {
-      invariant is_reached(best, known, limits)
       invariant every load: Load {
         if is_allowed(load, limits)
             and (load.length < length or load.length == length and load.strings < strings) {

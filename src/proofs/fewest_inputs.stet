@@ -101,15 +101,10 @@ proof fn an_input_counts_once(wiring: Plan, face_count: Int, input: Int) {
   if face_count > 0 { an_input_counts_once(wiring, face_count - 1, input) }
 }
 
-proof fn no_inputs_no_loads(wiring: Plan, face_count: Int) {
-  claim load_count(wiring, face_count, 0) == 0
-}
-
 proof fn loads_fit_the_inputs(wiring: Plan, face_count: Int, end: Int) {
   require plan.fits_apart(wiring), end >= 0
   claim load_count(wiring, face_count, end) <= end
 
-  no_inputs_no_loads(wiring, face_count)
   if end > 0 {
     loads_fit_the_inputs(wiring, face_count, end - 1)
     an_input_counts_once(wiring, face_count, end - 1)
