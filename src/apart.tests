@@ -1,4 +1,7 @@
+import random
+import ./job { Job }
 import ./old_plan
+import ./roof { Shade }
 import ./samples { shed }
 
 test "more strings can take fewer inputs" {
@@ -39,4 +42,43 @@ test "a face takes as few inputs as trying every cut finds" {
     expect loads.sum(load => load.strings * load.length) == size
     expect loads.all(load => limits.allows(load.length) and 1 <= load.strings <= per_input)
   }
+}
+
+// Tries each string that isn't placed yet on every input. `placed` has the earlier ones' inputs.
+fn can_place_apart(wiring: Plan, placed: [Int]) -> Bool {
+  string = wiring.strings.get(placed.size) else return true
+  inverter = wiring.limits.equipment.inverter
+  for input in 0..inverter.inputs {
+    var partners = List<PanelString>()
+    for index, taken in placed {
+      if taken == input { partners.push(wiring.strings[index]) }
+    }
+
+    is_alike = partners.all(
+      other => other.panels.size == string.panels.size
+        and wiring.face_of(other) == wiring.face_of(string)
+    )
+    has_room = partners.size < inverter.strings_per_input
+    if is_alike and has_room and can_place_apart(wiring, placed + [input]) { return true }
+  }
+
+  false
+}
+
+test "an old plan's strings can be separated just when trying every input finds a way" {
+  var rng = random.new(1), separable = 0
+  for _ in 0..200 {
+    faces = List.filled_by(rng.between(1, 3), _ => List.filled(rng.between(2, 12), Shade(0)))
+    limits = samples.limits(2, rng.between(3, 5), rng.between(1, 5), rng.between(1, 3))
+    before = old_plan.make(Job {
+      title: "Test",
+      equipment: limits.equipment,
+      roof: samples.grid_roof(faces),
+    })
+
+    expect can_separate(before) == can_place_apart(before, [])
+    if can_separate(before) { separable += 1 }
+  }
+
+  expect 50 < separable < 150
 }
