@@ -36,6 +36,14 @@ Lengths are in meters. Each face has its own coordinates, with x to the right an
 - **The shade penalty** adds up how much less shaded each panel is than the worst one in its string.
 - The search lowers their sum, counting a point of penalty as 0.25 m of cable, so it may lay more cable to avoid shade. `--shade-weight METERS` changes that rate, and 0 ignores shade.
 
+## Faces and inputs
+An input tracks one operating point, so each face gets its own inputs whenever any allowed strings fit the inverter that way, whatever it costs in cable or shade. Otherwise faces may share, and the sheet says so under the voltage table:
+
+    Input 2 has strings from different faces: S2, S3, S5.
+    Keeping the faces apart would take 5 inputs.
+
+The new plan is never worse than an old plan that fits the inverter, unless it keeps the faces apart and the old plan's strings couldn't be kept apart. The comparison then ends with "The old plan only fits by putting different faces on one input."
+
 ## What's proved, checked and tested
 **Checked on every run, by checks that are proved** to accept exactly the plans that keep these rules. They apply to both plans, whatever Python or the search returns.
 - Every panel is in exactly one string.
@@ -43,9 +51,11 @@ Lengths are in meters. Each face has its own coordinates, with x to the right an
 - Strings that share an input have the same number of panels.
 - Every string is within the inverter's voltages, both with its circuit open and at maximum power, at every cell temperature from the job's coldest to its hottest.
 
-**Also checked on every run:** the new plan fits the inverter's inputs, and its weighted sum is no more than the old plan's, if that one fits too.
+**Also checked on every run:** the new plan fits the inverter's inputs, and keeps the faces apart if there are enough inputs for that. Its weighted sum is no more than the old plan's, if that one fits too, apart from the exception above.
 
 **Proved:**
+- If any allowed plan keeps the faces apart, the program finds that there are enough inputs, so the check above applies. Once the old module's answer has passed its checks, such a job isn't refused. That the search's plan then passes the checks, and doesn't stop the program, is only tested.
+- The inputs that are found to have more than one face are just those that do, each once and in order. Turning them into the sheet's lines is only tested.
 - A panel's voltage is exactly its rated one, changed by the coefficient for each degree from 25 °C. The job's figures are only checked against the ranges in NOTES.md, so a wrong one that looks real gives wrong voltages.
 - Rounding a voltage up or down moves it that way, by less than 0.01 V. Which way each column is rounded is only tested.
 - One string's cable and shade penalty, and the weighted sum, are as defined above. Adding up a plan's strings is only tested.
@@ -54,8 +64,9 @@ Lengths are in meters. Each face has its own coordinates, with x to the right an
 
 **Only tested:**
 - The Python module, and reading the job.
-- What the tables and the diagram show. test/audit.py shares no code with the program. On five fixed roofs and 100 random ones, it checks the allowed lengths and both plans' figures against the job, and reads the diagram by position: headings, each panel's place, labels and shade, wires, - and + ends, junction boxes and tables. It checks that no wire touches the center of a panel that it only passes, and that a face's labels don't overlap. It doesn't render the diagram, so it only estimates the size of text.
-- That the search finds a plan, and a good one. It matches an exact model on the small roofs in the tests, which have up to four faces of up to ten panels, often with no input to spare. It can still miss the best: on 1,036 such roofs it missed on 3, by under 1%. On larger ones it may miss by more, most of all with dozens of faces, or a face with too many choices of lengths to try.
+- What the tables and the diagram show. test/audit.py shares no code with the program. On eight fixed roofs and 100 random ones, it checks the allowed lengths, the panel's and both plans' figures, which end of a string is its - end, and the lines about mixed faces against the job, and reads the diagram by position: headings, each panel's place, labels and shade, wires, - and + ends, junction boxes and tables. It checks that no wire touches the center of a panel that it only passes, that a face's labels don't overlap, and that no line is cut off. It doesn't render the diagram, so it only estimates the size of text.
+- That the number of inputs given for keeping the faces apart is the fewest (each face's share of it is proved to be), and when the exception for the old plan applies. Both are compared with trying every way.
+- That the search finds a plan, and a good one. It matches an exact model on the small roofs in the tests, which have up to four faces of up to ten panels, often with no input to spare. It can still miss the best, most of all with dozens of faces, or a face with too many choices of lengths to try. Against planning each face alone and dividing the inputs in the best way, it was 0.1% to 0.8% worse on 2 of 40 houses, and under 2% worse on 16 larger roofs.
 - That a roof which is refused as impossible has no plan.
 - That the same job and weight give the same plan, on one core or several. The compiler also keeps the clock and outside randomness out of the search.
-- That strings share an input, and faces are mixed on one, only when they have to, and that a crash never leaves part of a diagram.
+- That strings share an input only when they have to, that where faces must share, no face's strings are mixed with others if they could be taken out, and that a crash never leaves part of a diagram.
