@@ -2,6 +2,8 @@
 // other, so this is worked out exactly, a face at a time, and never gives up.
 part proofs/fewest_inputs, proofs/fewest_loads
 
+import ./equipment { Inverter }
+import ./inputs { Demand }
 import ./plan { Limits, PanelString, Plan }
 
 // The equal strings on one input.
@@ -141,12 +143,45 @@ pub fn fewest_inputs(wiring: Plan) -> Int {
   total
 }
 
+fn lengths_by_face(wiring: Plan) -> List<List<Int>> {
+  var lengths = List.filled(wiring.roof.faces.size, List<Int>())
+  for string in wiring.strings { lengths[wiring.face_of(string)].push(string.panels.size) }
+  lengths
+}
+
+fn inputs_for(lengths: [Int], inverter: Inverter) -> Int {
+  var demand = Demand(inverter.strings_per_input)
+  for length in lengths { demand.add(length) }
+  demand.inputs
+}
+
 // Whether the plan's own strings could be put on the inverter with no two faces on one input.
 pub fn can_separate(wiring: Plan) -> Bool {
   inverter = wiring.limits.equipment.inverter
-  alike = wiring.strings.group_by(string => (wiring.face_of(string), string.panels.size))
-  alike.values().sum(strings => strings.size.ceil_div(inverter.strings_per_input))
-    <= inverter.inputs
+  lengths_by_face(wiring).sum(lengths => inputs_for(lengths, inverter)) <= inverter.inputs
+}
+
+// Returns lengths for each face that keep the faces apart, if the inverter has the inputs for it.
+// Saving an input can take many more strings, which the search seldom undoes on a large face. So
+// this changes no more of the plan's faces than it must, starting with those that gain the fewest.
+pub fn fitting_lengths(wiring: Plan) -> List<List<Int>> {
+  inverter = wiring.limits.equipment.inverter
+  var chosen = lengths_by_face(wiring)
+  var recuts = List.filled_by(chosen.size, face => {
+    (face, loads_of_face(wiring, face).flat_map(load => List.filled(load.strings, load.length)))
+  })
+
+  recuts.sort_by(((face, lengths)) => lengths.size - chosen[face].size)
+  var excess = chosen.sum(lengths => inputs_for(lengths, inverter)) - inverter.inputs
+  for (face, lengths) in recuts {
+    saved = inputs_for(chosen[face], inverter) - inputs_for(lengths, inverter)
+    if excess > 0 and saved > 0 {
+      chosen[face] = lengths
+      excess -= saved
+    }
+  }
+
+  chosen
 }
 
 // This is the one case in which the new plan may be worse than an old plan that fits.

@@ -17,6 +17,14 @@ test "a face with no panels takes no input" {
   expect fewest_inputs(old_plan.make(work)) == 2
 }
 
+// On one input, the large face would need 31 strings of 7, where 20 longer ones do on two.
+test "an input is saved on the face where that adds the fewest strings, and on no more" {
+  faces = [217, 21, 21].map(size => List.filled(size, Shade(0)))
+  limits = samples.limits(6, 11, inputs: 5, strings_per_input: 200)
+  work = Job { title: "Test", equipment: limits.equipment, roof: samples.grid_roof(faces) }
+  expect fitting_lengths(old_plan.make(work)).map(lengths => Int(lengths.size)) == [20, 3, 2]
+}
+
 // Tries every way to cut what's left into strings, and returns none if there's no way.
 fn fewest_by_trying(left: Int, chosen: [Int], limits: Limits) -> Int? {
   per_input = limits.equipment.inverter.strings_per_input

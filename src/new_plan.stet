@@ -72,15 +72,10 @@ fn cost(wiring: Plan, weight: ShadeWeight) -> Meters {
   Totals.of(wiring.roof, wiring.strings).cost(weight)
 }
 
-// The old strings, or if they can't be kept apart, those that take the fewest inputs.
+// The old strings, or if they can't be kept apart, others that can.
 fn chains_kept_apart(before: Plan) -> List<Chain> {
   if apart.can_separate(before) { return before.strings.map(string => string.panels) }
-
-  lengths = List.filled_by(before.roof.faces.size, face => {
-    apart.loads_of_face(before, face).flat_map(load => List.filled(load.strings, load.length))
-  })
-
-  cut_snakes(before, lengths)
+  cut_snakes(before, apart.fitting_lengths(before))
 }
 
 // The old strings, or if they need too many inputs, others that fit when faces share them.
