@@ -12,25 +12,42 @@ pub type PercentPerDegree = Decimal(3)
   where -1 <= it <= -0.15, "must be in percent per °C, from -1 to -0.15, such as -0.27"
 
 pub type Count = Int where 1 <= it <= 1_000_000
+pub type Amps = Decimal(2) where 0 < it <= 1000
+
+// The inputs' short-circuit limits.
+pub type MaxAmps = for_all(Amps) | for_each(AmpsByInput)
+pub type AmpsByInput = List<Amps> where it.size <= 12
+
+pub MaxAmps is Json { tag = :untagged }
 
 // It has enough places to hold a corrected voltage with no rounding.
 pub type ExactVolts = Decimal(8)
 
 const rated_temperature: Celsius = 25
 
-pub data PanelModel is Json {
+pub data PanelModel {
   voc: Volts,  // with the circuit open
   vmp: Volts,  // at maximum power
   voc_coefficient: PercentPerDegree,
   vmp_coefficient: PercentPerDegree,
+  isc: Amps? = none,       // the short-circuit current
+  max_fuse: Amps? = none,  // the largest series fuse
 } where vmp < voc, "vmp must be below voc"
 
-pub data Inverter is Json {
+pub PanelModel is Json { null_is_none = false }
+
+pub data Inverter {
   min_volts: Volts,
   max_volts: Volts,
   inputs: Count,
   strings_per_input: Count,
-} where min_volts <= max_volts, "min_volts is above max_volts"
+  max_amps: MaxAmps? = none,
+}
+  where min_volts <= max_volts, "min_volts is above max_volts",
+    if max_amps is some(:for_each(limits)) { limits.size == inputs } else { true },
+    "max_amps must be one figure, or a list with exactly one for each input"
+
+pub Inverter is Json { null_is_none = false }
 
 pub data CellTemperatures is Json { coldest: Celsius, hottest: Celsius }
   where coldest <= hottest, "coldest is above hottest"
@@ -42,7 +59,10 @@ pub data Equipment is Json {
 }
   where panel.is_plausible_at(cell_temperatures.coldest)
       and panel.is_plausible_at(cell_temperatures.hottest),
-    "vmp must stay below voc from the coldest to the hottest, so check their coefficients"
+    "vmp must stay below voc from the coldest to the hottest, so check their coefficients",
+    (panel.isc is none) == (panel.max_fuse is none)
+      and (panel.isc is none) == (inverter.max_amps is none),
+    "isc, max_fuse and max_amps must be given all together, or not at all"
 
 // The datasheet's rule, in hundred-millionths of a volt: for each degree above 25 °C, the voltage
 // changes by the coefficient's percentage of the rated one. It shares nothing with `volts_at`.

@@ -33,6 +33,8 @@ pub Mistake is Shown {
 
 pub fn Job.parse(contents: [u8]) -> Job {
   file = json.decode_strict<JobFile>(contents)
+  if file.equipment.panel.isc is not none { check_amps_are_numbers(contents) }
+
   var faces = List<Face>(), panels = List<Panel>()
   for index, entry in file.faces {
     check_spacing(entry)
@@ -48,6 +50,18 @@ pub fn Job.parse(contents: [u8]) -> Job {
   if first_repeat(faces.map(face => face.name)) is some(name) { fail Mistake.repeated_face(name) }
   if first_repeat(panels.map(panel => panel.id)) is some(id) { fail Mistake.repeated_panel(id) }
   Job { title: file.title, equipment: file.equipment, roof: Roof { faces, panels } }
+}
+
+// A Decimal would also be read from a text, such as "13.9".
+fn check_amps_are_numbers(contents: [u8]) {
+  document = json.parse(contents)
+  panel = document.at("equipment").at("panel")
+  _ = panel.at("isc").float()
+  _ = panel.at("max_fuse").float()
+  limits = document.at("equipment").at("inverter").at("max_amps")
+  if limits.value() is :list(each_limit) {
+    for limit in each_limit { _ = limit.float() }
+  }
 }
 
 // A mistyped position could hide one panel under another in the diagram.

@@ -1,10 +1,12 @@
 const shed: Str = embed "../examples/shed.json"
 
-// Returns the message for the shed's job file with one change.
-fn complaint(from: Str, to: Str) -> Text {
-  _ = Job.parse(shed.replace(from, to)) catch e { return "{e}" }
+fn complaint_about(contents: Str) -> Text {
+  _ = Job.parse(contents) catch e { return "{e}" }
   "accepted"
 }
+
+// Returns the message for the shed's job file with one change.
+fn complaint(from: Str, to: Str) -> Text { complaint_about(shed.replace(from, to)) }
 
 test "each panel knows its face" {
   job = Job.parse(shed)
@@ -113,4 +115,51 @@ test "vmp has to stay below voc in the heat too" {
 test "a roof needs panels" {
   (start, _) = shed.cut_text(`"faces"`)
   expect Job.parse(start + `"faces": []}`) fails Mistake.no_panels
+}
+
+// The shed's job file with currents. A field that's given as "" is left out.
+fn with_currents(isc: Str = "13.9", max_fuse: Str = "25", max_amps: Str = "[40, 20]") -> Text {
+  shed
+    .replace(`"voc":`, field("isc", isc) + field("max_fuse", max_fuse) + `"voc":`)
+    .replace(`"inputs":`, field("max_amps", max_amps) + `"inputs":`)
+}
+
+fn field(name: Str, value: Str) -> Text {
+  if value == "" { "" } else { "\"{name}\": {value}, " }
+}
+
+test "max_amps is one figure, or one for each input" {
+  figures = Job.parse(with_currents()).equipment
+  expect figures.panel.isc == 13.9 and figures.panel.max_fuse == 25
+  expect figures.inverter.max_amps == :for_each([40, 20])
+  expect Job.parse(with_currents(max_amps: "37.5")).equipment.inverter.max_amps == :for_all(37.5)
+  expect complaint_about(with_currents(max_amps: each("[]", "[40]", "[40, 20, 20]")))
+    .contains("max_amps must be one figure, or a list")
+}
+
+test "a list of limits has at most 12" {
+  count = each(12, 13)
+  contents = with_currents(max_amps: "{List.filled(count, 20)}")
+    .replace(`"inputs": 2`, "\"inputs\": {count}")
+  expect complaint_about(contents).contains(if count == 12 { "accepted" } else { "max_amps" })
+}
+
+test "the currents are given all together or not at all" {
+  (isc, max_fuse, max_amps) = (each("", "10"), each("", "20"), each("", "30"))
+  given = [isc, max_fuse, max_amps].count(value => value != "")
+  expect complaint_about(with_currents(isc, max_fuse, max_amps))
+    .contains(if given is 0 | 3 { "accepted" } else { "isc, max_fuse and max_amps must be given" })
+}
+
+test "a current may be at either end of its range" {
+  amps = each("0.01", "1000")
+  expect complaint_about(with_currents(amps, amps, each(amps, "[{amps}, {amps}]"))) == "accepted"
+}
+
+test "a bad current is refused by name" {
+  bad = each("0", "-1", "1000.01", "13.901", "1e30", `"20"`, "true", "null", "\{}", "[[20], [20]]")
+  expect complaint_about(with_currents(isc: bad)).contains("panel.isc")
+  expect complaint_about(with_currents(max_fuse: bad)).contains("panel.max_fuse")
+  expect complaint_about(with_currents(max_amps: bad)).contains("inverter.max_amps")
+  expect complaint_about(with_currents(max_amps: "[20, {bad}]")).contains("inverter.max_amps")
 }
