@@ -1,5 +1,7 @@
 // Roofs and equipment that the tests share.
-import ./equipment { CellTemperatures, Count, Equipment, Inverter, PanelModel, Volts }
+import ./equipment {
+  Amps, CellTemperatures, Count, Equipment, Inverter, MaxAmps, PanelModel, Volts,
+}
 import ./job { Job }
 import ./plan { Limits }
 import ./roof { Face, Meters, Panel, Point, Roof, Shade }
@@ -28,6 +30,14 @@ pub fn limits(
   }
 
   Limits.checked(figures, shortest, longest) else panic("the voltages were made to fit")
+}
+
+pub fn rated(figures: Equipment, isc: Amps, max_fuse: Amps, max_amps: MaxAmps) -> Equipment {
+  Equipment {
+    ..figures,
+    panel: PanelModel { ..figures.panel, isc, max_fuse },
+    inverter: Inverter { ..figures.inverter, max_amps },
+  }
 }
 
 // Each face is given as its panels' shades. The panels are a meter square, in rows of `columns`.
