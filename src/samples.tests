@@ -40,6 +40,31 @@ pub fn rated(figures: Equipment, isc: Amps, max_fuse: Amps, max_amps: MaxAmps) -
   }
 }
 
+// The limits of some equipment whose currents leave its inputs these rooms. A string gives 1 A.
+pub fn with_rooms(shortest: Int, longest: Int, rooms: [Int]) -> Limits {
+  max_amps = rooms.map(room => Amps.units(room * 100 + 50))
+  figures =
+    rated(limits(shortest, longest, rooms.size, 1000).equipment, 0.8, 15, :for_each(max_amps))
+  Limits.checked(figures, shortest, longest) else panic("the voltages were made to fit")
+}
+
+// The fewest inputs that hold these numbers of strings with no two pools on one input, or none if
+// they can't. It tries each input on every pool, and on none.
+pub fn fewest_to_hold(pools: [Int], rooms: [Int]) -> Int? {
+  if pools.all(strings => strings <= 0) { return 0 }
+  room = try rooms.first()
+
+  var counts: List<Int?> = [fewest_to_hold(pools, rooms[1..])]
+  for pool, strings in pools {
+    if strings <= 0 { continue }
+    var left = copy pools
+    left[pool] -= room
+    counts.push(fewest_to_hold(left, rooms[1..]).map(count => count + 1))
+  }
+
+  counts.filter_map(count => count).min()
+}
+
 // Each face is given as its panels' shades. The panels are a meter square, in rows of `columns`.
 pub fn grid_roof(faces: [List<Shade>], columns: Int = 4) -> Roof {
   var layout = Roof { faces: [], panels: [] }

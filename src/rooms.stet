@@ -1,0 +1,97 @@
+// The room on each of the inverter's inputs, and which strings that lets them hold.
+import ./currents
+import ./equipment { Count, Equipment }
+
+// Only the first `count` inputs matter. Those beyond the list are all like the roomiest.
+pub type Rooms {
+  pub readonly listed: List<Size>,  // every input's room, or none of them if they're all equal
+  pub readonly count: Size,
+  pub readonly roomiest: Count,
+}
+
+pub fn Rooms.of(figures: Equipment) -> Rooms {
+  listed = List.filled_by(figure_count(figures), input => currents.room(figures, input))
+  roomiest = listed.max() else panic("an inverter has an input")
+
+  // An inverter with no room at all counts as one with no inputs, so that nothing divides by zero.
+  if roomiest == 0 { return Rooms { listed: [], count: 0, roomiest: 1 } }
+
+  are_equal = listed.all(room => room == roomiest)
+  Rooms { listed: if are_equal { [] } else { listed }, count: figures.inverter.inputs, roomiest }
+}
+
+fn figure_count(figures: Equipment) -> Size {
+  if figures.inverter.max_amps is some(:for_each(limits)) { limits.size } else { 1 }
+}
+
+pub fn Rooms.are_equal(self) -> Bool { @listed.is_empty() }
+
+pub fn Rooms.room(self, input: Size) -> Size {
+  if input >= @count { 0 } else { @listed.get(input) else @roomiest }
+}
+
+// The number of inputs that have room for a string.
+pub fn Rooms.usable(self) -> Int { @count - @listed.count(room => room == 0) }
+
+// A pool is some strings that may share inputs with each other, and with no others. This is given
+// the number of strings in each, which is never 0.
+pub fn Rooms.can_hold(self, pools: [Int]) -> Bool { @share_out(pools) is not none }
+
+// Returns the inputs for each pool, with as few as possible in all, or none if they can't be held.
+pub fn Rooms.share_out(self, pools: [Int]) -> List<List<Size>>? {
+  if not @are_equal() { return share_out_unequal(@listed, pools) }
+
+  var shares = List<List<Size>>(), used = 0
+  for strings in pools {
+    needed = strings.ceil_div(@roomiest)
+    shares.push(List.filled_by(needed, offset => Size(used + offset)))
+    used += needed
+  }
+
+  if used > @count { none } else { shares }
+}
+
+// How far some inputs get through the pools, taken in order, and the rank of the one that's last.
+data Progress { pool: Int, placed: Int, last: Int }
+
+// Getting further never hurts, so this only keeps the furthest that each set of inputs can get.
+// Sets are bit masks with the roomiest input lowest, so the first that holds every pool is a
+// smallest.
+fn share_out_unequal(rooms: [Size], pools: [Int]) -> List<List<Size>>? {
+  ranked = List
+    .filled_by(rooms.size, input => Size(input))
+    .filter(input => rooms[input] > 0)
+    .sorted_by(input => -rooms[input])
+
+  var furthest: List<Progress> = [Progress { pool: 0, placed: 0, last: 0 }]
+  while furthest[furthest.size - 1].pool < pools.size {
+    set = furthest.size
+    if set == 1 << ranked.size { return none }
+
+    var best = furthest[0]
+    for rank, input in ranked {
+      if (set >> rank) % 2 == 0 { continue }
+      next = furthest[set - (1 << rank)].after(rank, rooms[input], pools)
+      if (next.pool, next.placed) >= (best.pool, best.placed) { best = next }
+    }
+
+    furthest.push(best)
+  }
+
+  var shares = List.filled(pools.size, List<Size>()), left = furthest.size - 1
+  while left > 0 {
+    rank = furthest[left].last
+    left -= 1 << rank
+    shares[furthest[left].pool].push(ranked[rank])
+  }
+
+  shares
+}
+
+fn Progress.after(self, rank: Int, room: Int, pools: [Int]) -> Progress {
+  if @placed + room < pools[@pool] {
+    Progress { pool: @pool, placed: @placed + room, last: rank }
+  } else {
+    Progress { pool: @pool + 1, placed: 0, last: rank }
+  }
+}
