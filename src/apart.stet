@@ -1,9 +1,7 @@
-// The fewest inputs that keep the roof's faces apart. Faces that share no input don't affect each
-// other, so this is worked out exactly, a face at a time, and never gives up.
-part proofs/fewest_inputs, proofs/fewest_loads
+// The fewest inputs that keep the roof's faces apart. Faces that share no input only affect each
+// other through which inputs they take, so this is worked out exactly, and never gives up.
+part allotment, proofs/fewest_inputs, proofs/fewest_loads
 
-import ./equipment { Inverter }
-import ./inputs { Demand }
 import ./plan { Limits, PanelString, Plan }
 
 // The equal strings on one input.
@@ -13,14 +11,28 @@ pub data Load { strings: Int, length: Int }
 data Best { inputs: Int, last: Load }
 
 spec fn is_allowed(load: Load, limits: Limits) -> Bool {
-  1 <= load.strings <= limits.equipment.inverter.strings_per_input
-    and limits.shortest <= load.length <= limits.longest
+  1 <= load.strings <= limits.rooms.roomiest and limits.shortest <= load.length <= limits.longest
 }
 
 // These loads are allowed, and take just this many panels.
 spec fn can_take(loads: [Load], panel_count: Int, limits: Limits) -> Bool {
   loads.all(load => is_allowed(load, limits))
     and loads.sum(load => load.strings * load.length) == panel_count
+}
+
+// Has an entry for each number of panels up to `largest`, on inputs that are like the roomiest.
+fn best_by_size(largest: Size, limits: Limits) -> List<Best?> {
+  claim is_table(result, limits) and result.size == largest + 1
+
+  var known: List<Best?> = [Best { inputs: 0, last: Load { strings: 0, length: 0 } }]
+  while known.size <= largest {
+    // Each entry is the best that one more load makes of those before it.
+    invariant is_table(known, limits)
+
+    known.push(next_best(known, limits))
+  }
+
+  known
 }
 
 // Returns the fewest loads that take just this many panels, or none if no allowed strings do.
@@ -30,15 +42,7 @@ pub fn fewest_loads(panel_count: Size, limits: Limits) -> List<Load>? {
     if can_take(other, panel_count, limits) { result is some(loads) and loads.size <= other.size }
   }
 
-  // This has an entry for each number of panels.
-  var known: List<Best?> = [Best { inputs: 0, last: Load { strings: 0, length: 0 } }]
-  while known.size <= panel_count {
-    // Each entry is the best that one more load makes of those before it.
-    invariant is_table(known, limits)
-
-    known.push(next_best(known, limits))
-  }
-
+  known = best_by_size(panel_count, limits)
   prove every other: List<Load> {
     if can_take(other, panel_count, limits) {
       known[panel_count] is some(best) and best.inputs <= other.size
@@ -67,7 +71,7 @@ fn next_best(known: [Best?], limits: Limits) -> Best? {
   claim is_best(result, known, limits)
 
   panel_count = known.size
-  per_input = limits.equipment.inverter.strings_per_input
+  per_input = limits.rooms.roomiest
   var best: Best? = none
   for length in limits.shortest..=min(limits.longest, panel_count) {
     invariant is_reached(best, known, limits)
@@ -94,53 +98,14 @@ pub spec fn is_apart_for_job(other: Plan, wiring: Plan) -> Bool {
   other.roof == wiring.roof and other.limits == wiring.limits and plan.fits_apart(other)
 }
 
-// The fewest loads for one face of a plan's roof, with any allowed strings and not just the plan's.
-pub fn loads_of_face(wiring: Plan, face: Int) -> List<Load> {
-  spec inputs = wiring.limits.equipment.inverter.inputs
-  claim every other: Plan {
-    if is_apart_for_job(other, wiring) { result.size <= loads_below(other, face, inputs).size }
-  }
-
-  prove every other: Plan {
-    if is_apart_for_job(other, wiring) {
-      can_take(
-        loads_below(other, face, inputs),
-        wiring.roof.panels.count(panel => panel.face == face),
-        wiring.limits,
-      )
-    }
-  } by {
-    loads_take_the_face(other, face)
-  }
-
-  fewest_loads(wiring.roof.panels_on(face).size, wiring.limits)
-    else panic("the plan shows that the face can be wired")
-}
-
+// The inputs that keep the faces apart, with any allowed strings and not just the plan's. That's
+// all the listed ones, and the fewest more that are like the roomiest.
 pub fn fewest_inputs(wiring: Plan) -> Int {
-  spec inputs = wiring.limits.equipment.inverter.inputs
   claim every other: Plan {
-    if is_apart_for_job(other, wiring) { result <= inputs }
+    if is_apart_for_job(other, wiring) { result <= wiring.limits.rooms.count }
   }
 
-  var total = 0
-  for face in 0..wiring.roof.faces.size {
-    invariant every other: Plan {
-      if is_apart_for_job(other, wiring) { total <= load_count(other, face, inputs) }
-    }
-
-    total += loads_of_face(wiring, face).size
-  }
-
-  prove every other: Plan {
-    if is_apart_for_job(other, wiring) {
-      load_count(other, wiring.roof.faces.size, inputs) <= inputs
-    }
-  } by {
-    loads_fit_the_inputs(other, wiring.roof.faces.size, inputs)
-  }
-
-  total
+  wiring.limits.rooms.listed.size + Allotment.of(wiring).fewest_extras()
 }
 
 fn lengths_by_face(wiring: Plan) -> List<List<Int>> {
@@ -149,36 +114,35 @@ fn lengths_by_face(wiring: Plan) -> List<List<Int>> {
   lengths
 }
 
-fn inputs_for(lengths: [Int], inverter: Inverter) -> Int {
-  var demand = Demand(inverter.strings_per_input)
-  for length in lengths { demand.add(length) }
-  demand.inputs
+// The number of strings of each length.
+fn pools_of(lengths: [Int]) -> List<Int> {
+  lengths.group_by(length => length).map((_, equal) => Int(equal.size))
 }
 
 // Whether the plan's own strings could be put on the inverter with no two faces on one input.
 pub fn can_separate(wiring: Plan) -> Bool {
-  inverter = wiring.limits.equipment.inverter
-  lengths_by_face(wiring).sum(lengths => inputs_for(lengths, inverter)) <= inverter.inputs
+  wiring.limits.rooms.can_hold(lengths_by_face(wiring).flat_map(lengths => pools_of(lengths)))
 }
 
 // Returns lengths for each face that keep the faces apart, if the inverter has the inputs for it.
 // Saving an input can take many more strings, which the search seldom undoes on a large face. So
 // this changes no more of the plan's faces than it must, starting with those that gain the fewest.
 pub fn fitting_lengths(wiring: Plan) -> List<List<Int>> {
-  inverter = wiring.limits.equipment.inverter
-  var chosen = lengths_by_face(wiring)
+  rooms = wiring.limits.rooms
+  var chosen = lengths_by_face(wiring), pools = chosen.map(lengths => pools_of(lengths))
+  loads = Allotment.of(wiring).loads_by_face()
   var recuts = List.filled_by(chosen.size, face => {
-    (face, loads_of_face(wiring, face).flat_map(load => List.filled(load.strings, load.length)))
+    (face, loads[face].flat_map(load => List.filled(load.strings, load.length)))
   })
 
   recuts.sort_by(((face, lengths)) => lengths.size - chosen[face].size)
-  var excess = chosen.sum(lengths => inputs_for(lengths, inverter)) - inverter.inputs
   for (face, lengths) in recuts {
-    saved = inputs_for(chosen[face], inverter) - inputs_for(lengths, inverter)
-    if excess > 0 and saved > 0 {
-      chosen[face] = lengths
-      excess -= saved
-    }
+    // Among unequal inputs, it can also help to move to smaller ones.
+    saved = pools[face].sum(strings => strings.ceil_div(rooms.roomiest)) - loads[face].size
+    if rooms.are_equal() and saved <= 0 { continue }
+    if rooms.can_hold(pools.flat_map(of_face => of_face)) { break }
+    chosen[face] = lengths
+    pools[face] = pools_of(lengths)
   }
 
   chosen

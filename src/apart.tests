@@ -90,3 +90,68 @@ test "an old plan's strings can be separated just when trying every input finds 
 
   expect 50 < separable < 150
 }
+
+fn old_plan_for(sizes: [Int], limits: Limits) -> Plan {
+  layout = samples.grid_roof(sizes.map(size => List.filled(size, Shade(0))))
+  old_plan.make(Job { title: "Test", equipment: limits.equipment, roof: layout })
+}
+
+test "a face is recut to suit unequal inputs" {
+  before = old_plan_for([10], samples.with_rooms(1, 3, [3, 1]))
+  expect not can_separate(before) and fewest_inputs(before) == 2
+  expect fitting_lengths(before)[0].sorted() == [1, 3, 3, 3]
+}
+
+test "the count has all the inverter's inputs, and extra ones like its roomiest" {
+  expect fewest_inputs(old_plan_for([4, 4, 8], samples.with_rooms(4, 4, [0, 1, 2]))) == 4
+  expect fewest_inputs(old_plan_for([8, 8, 8], samples.with_rooms(4, 4, [1, 2]))) == 4
+}
+
+// Tries each input with every load on every face, and with none. `left` has the faces' panels.
+fn can_wire_apart(left: [Int], rooms: [Int], limits: Limits) -> Bool {
+  if left.sum() > rooms.sum() * limits.longest { return false }
+  room = rooms.first() else return true
+  for face, size in left {
+    for length in limits.shortest..=limits.longest {
+      for strings in 1..=min(room, size / length) {
+        var rest = copy left
+        rest[face] -= strings * length
+        if can_wire_apart(rest, rooms[1..], limits) { return true }
+      }
+    }
+  }
+
+  can_wire_apart(left, rooms[1..], limits)
+}
+
+test "unequal inputs keep the faces apart just when trying every load finds a way" {
+  var rng = random.new(1), recut = 0, short_of_inputs = 0
+  for _ in 0..1000 {
+    rooms = List.filled_by(rng.between(1, 3), _ => rng.below(4)) + [rng.between(1, 4)]
+    limits = samples.with_rooms(2, rng.between(3, 5), rooms)
+
+    // These faces would just fill the inputs, but for a few more panels.
+    var sizes = List.filled_by(rng.between(1, 3), _ => if rng.chance(0.3) { 2 } else { 0 })
+    for room in rooms {
+      sizes[rng.below(sizes.size)] += room * rng.between(2, limits.longest)
+    }
+
+    before = old_plan_for(sizes, limits)
+
+    var enough = copy rooms
+    while not can_wire_apart(sizes, enough, limits) { enough.push(limits.rooms.roomiest) }
+    expect (sizes, rooms, max(fewest_inputs(before), rooms.size)) == (sizes, rooms, enough.size)
+    if enough.size > rooms.size {
+      short_of_inputs += 1
+      continue
+    }
+
+    lengths = fitting_lengths(before)
+    expect lengths.map(of_face => of_face.sum()) == sizes
+    expect lengths.all(of_face => of_face.all(length => limits.allows(length)))
+    expect samples.fewest_to_hold(lengths.flat_map(of_face => pools_of(of_face)), rooms) is not none
+    if not can_separate(before) { recut += 1 }
+  }
+
+  expect recut > 20 and short_of_inputs > 50
+}

@@ -2,12 +2,15 @@
 // strings, so they're checked here, and the claims say that no Plan can skip the check.
 import ./equipment { Celsius, Equipment, Inverter, datasheet_volts }
 import ./roof { Panel, PanelIndex, Roof }
+import ./rooms { Rooms }
 
-// The allowed numbers of panels in a string, and the equipment that they're for.
+// The allowed numbers of panels in a string and of strings on each input, and the equipment that
+// they're for.
 pub type Limits {
   pub readonly equipment: Equipment,
   pub readonly shortest: Int,
   pub readonly longest: Int,
+  pub readonly rooms: Rooms,
 }
   claim 1 <= @shortest <= @longest
   claim is_safe_length(@equipment, @shortest) and is_safe_length(@equipment, @longest)
@@ -36,7 +39,7 @@ pub fn Limits.checked(figures: Equipment, shortest: Int, longest: Int) -> Limits
     return none
   }
 
-  Limits { equipment: figures, shortest, longest }
+  Limits { equipment: figures, shortest, longest, rooms: Rooms.of(figures) }
 }
 
 pub fn Limits.allows(self, length: Int) -> Bool { @shortest <= length <= @longest }

@@ -35,11 +35,15 @@ pub fn Rooms.usable(self) -> Int { @count - @listed.count(room => room == 0) }
 
 // A pool is some strings that may share inputs with each other, and with no others. This is given
 // the number of strings in each, which is never 0.
-pub fn Rooms.can_hold(self, pools: [Int]) -> Bool { @share_out(pools) is not none }
+pub fn Rooms.can_hold(self, pools: [Int]) -> Bool {
+  pools.sum(strings => strings.ceil_div(@roomiest)) <= @usable()
+    and (@are_equal() or share_out_unequal(@listed, pools) is not none)
+}
 
 // Returns the inputs for each pool, with as few as possible in all, or none if they can't be held.
 pub fn Rooms.share_out(self, pools: [Int]) -> List<List<Size>>? {
   if not @are_equal() { return share_out_unequal(@listed, pools) }
+  if not @can_hold(pools) { return none }
 
   var shares = List<List<Size>>(), used = 0
   for strings in pools {
@@ -48,7 +52,7 @@ pub fn Rooms.share_out(self, pools: [Int]) -> List<List<Size>>? {
     used += needed
   }
 
-  if used > @count { none } else { shares }
+  shares
 }
 
 // How far some inputs get through the pools, taken in order, and the rank of the one that's last.

@@ -27,6 +27,7 @@ test "pools get the fewest inputs that trying every way finds" {
     found = having(rooms).share_out(pools)
     expect (rooms, pools, found.map(shares => shares.sum(share => Int(share.size))))
       == (rooms, pools, samples.fewest_to_hold(pools, rooms))
+    expect having(rooms).can_hold(pools) == (found is not none)
 
     shares = found else continue
     used = shares.flat_map(share => share)
