@@ -14,10 +14,11 @@ data Opening { length: Int, room: Int }
 // from the longest down.
 data Position {
   turn: Int,
-  unwired: Int,  // on this turn's face
-  longest: Int,  // that its next string may be
-  free_inputs: Int,
-  openings: List<Opening>,  // sorted by length
+  unwired: Int,              // on this turn's face
+  longest: Int,              // that its next string may be
+  free_inputs: Int,          // that are like the roomiest
+  free_smaller: List<Size>,  // the rooms of the other free inputs, sorted
+  openings: List<Opening>,   // sorted by length
 }
 
 // A face, and the least that's needed by all those whose turns come after it.
@@ -52,11 +53,14 @@ fn turns_for(face_sizes: [Size], limits: Limits) -> List<Turn> {
 // A depth-first search that never visits a position twice.
 fn Search.run(self, budget: Int) -> List<Choice> {
   first = @turns.first() else return []
+  rooms = @limits.rooms
+  smaller = rooms.listed.filter(room => 0 < room < rooms.roomiest).sorted()
   var position = Position {
     turn: 0,
     unwired: first.size,
     longest: @limits.longest,
-    free_inputs: @limits.equipment.inverter.inputs,
+    free_inputs: rooms.usable() - smaller.size,
+    free_smaller: smaller,
     openings: [],
   }
 
@@ -64,10 +68,12 @@ fn Search.run(self, budget: Int) -> List<Choice> {
   while position.unwired > 0 {
     if seen.size >= budget { fail NoFit.gave_up }
     for length in @limits.shortest..=min(position.longest, position.unwired) {
-      next = @after(position, length)
-      if @is_hopeless(next) or seen.has(next) { continue }
-      seen.add(next)
-      pending.push((path.size, Choice { face: @turns[position.turn].face, length }, next))
+      for input in 0..=position.free_smaller.size {
+        next = @after(position, length, input) else continue
+        if @is_hopeless(next) or seen.has(next) { continue }
+        seen.add(next)
+        pending.push((path.size, Choice { face: @turns[position.turn].face, length }, next))
+      }
     }
 
     (depth, choice, next) = pending.pop() else fail NoFit.impossible
@@ -79,14 +85,23 @@ fn Search.run(self, budget: Int) -> List<Choice> {
   path
 }
 
-// Returns the position after one more string.
-fn Search.after(self, position: Position, length: Int) -> Position {
+// Returns the position after one more string. It joins an opening for its length if there is one,
+// and otherwise takes the smaller input at index `input`, or beyond those, one like the roomiest.
+// Joining an opening leaves no choice of input, so it returns none for all but the first.
+fn Search.after(self, position: Position, length: Int, input: Int) -> Position? {
   var next = Position { ..position, unwired: position.unwired - length, longest: length }
   if edit next.openings.first_where(opening => opening.length == length) is some(opening) {
+    if input > 0 { return none }
     opening.room -= 1
   } else {
-    next.free_inputs -= 1
-    next.openings.push(Opening { length, room: @limits.equipment.inverter.strings_per_input - 1 })
+    room = if input < next.free_smaller.size {
+      next.free_smaller.remove(input)
+    } else {
+      next.free_inputs -= 1
+      @limits.rooms.roomiest
+    }
+
+    next.openings.push(Opening { length, room: room - 1 })
     next.openings.sort_by(opening => opening.length)
   }
 
@@ -108,7 +123,8 @@ fn Search.after(self, position: Position, length: Int) -> Position {
 fn Search.is_hopeless(self, position: Position) -> Bool {
   turn = @turns[position.turn]
   fewest_strings = position.unwired.ceil_div(position.longest)
-  free_room = position.free_inputs * @limits.equipment.inverter.strings_per_input
+  free_room =
+    position.free_inputs * @limits.rooms.roomiest + position.free_smaller.sum(room => Int(room))
   room_for_strings = free_room + position.openings.sum(opening => opening.room)
   room_for_panels = i128(free_room) * @limits.longest
     + position.openings.sum(opening => opening.room * opening.length)

@@ -63,3 +63,51 @@ test "lengths are found just when trying every way finds some" {
 
   expect tight_cases > 100
 }
+
+test "lengths suit each input's own room" {
+  expect find([4, 2, 4], samples.with_rooms(2, 4, [1, 2])) == [[4], [2], [4]]
+  expect find([6], samples.with_rooms(2, 2, [2, 0])) fails NoFit.impossible
+  expect find([2], samples.with_rooms(2, 2, [0, 0])) fails NoFit.impossible
+}
+
+fn can_hold(lengths: [Int], rooms: [Int]) -> Bool {
+  pools = lengths.group_by(length => length).map((_, equal) => Int(equal.size))
+  samples.fewest_to_hold(pools, rooms) is not none
+}
+
+// Tries every way to cut every face, with each one's strings from `longest` down.
+fn can_fit(sizes: [Int], chosen: [Int], longest: Int, limits: Limits, rooms: [Int]) -> Bool {
+  size = sizes.first() else return can_hold(chosen, rooms)
+  if size == 0 {
+    return can_fit(sizes[1..], chosen, limits.longest, limits, rooms)
+  }
+
+  for length in limits.shortest..=min(longest, size) {
+    if can_fit([size - length] + sizes[1..], chosen + [length], length, limits, rooms) {
+      return true
+    }
+  }
+
+  false
+}
+
+test "lengths are found for unequal inputs just when trying every way finds some" {
+  var rng = random.new(1), fitted = 0
+  for _ in 0..600 {
+    sizes = List.filled_by(rng.between(1, 4), _ => rng.between(2, 11))
+    rooms = List.filled_by(rng.between(2, 4), _ => rng.below(5))
+    limits = samples.with_rooms(2, rng.between(3, 5), rooms)
+    is_possible = can_fit(sizes, [], limits.longest, limits, rooms)
+    found = find(sizes.map(size => Size(size)), limits) catch e {
+      expect e is :impossible and not is_possible
+      continue
+    }
+
+    all_lengths = found.flat_map(lengths => lengths)
+    expect found.map(lengths => lengths.sum()) == sizes
+    expect all_lengths.all(length => limits.allows(length)) and can_hold(all_lengths, rooms)
+    fitted += 1
+  }
+
+  expect 200 < fitted < 450
+}
