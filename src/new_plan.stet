@@ -48,7 +48,7 @@ pub fn make(
     if chain[0] > chain[chain.size - 1] { chain.reverse() }
   }
 
-  strings = inputs.assign(before.roof, before.limits.equipment.inverter, chains)
+  strings = inputs.assign(before.roof, before.limits.rooms, chains)
 
   after = Plan.checked(before.roof, before.limits, strings) catch _ {
     panic("the new plan breaks a rule")
