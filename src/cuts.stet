@@ -1,6 +1,6 @@
 // The ways to cut a face into strings, and the cheapest of them that fit the inverter together.
 // Faces only affect each other through their strings' lengths, which decide the inputs they need.
-import ./inputs { Demand, Sharing }
+import ./inputs { Demand, Footprint, Sharing }
 import ./plan { Limits }
 import ./roof { Meters }
 
@@ -19,14 +19,13 @@ pub type Cut = List<Int>
 pub fn of_face(size: Size, limits: Limits) -> List<Cut> {
   if size > max_strings * limits.longest { return [] }
 
-  inverter = limits.equipment.inverter
   var found = List<(Int, Cut)>(), pending: List<Cut> = [[]]
   for _ in 0..max_partial_cuts {
     cut = pending.pop()
       else return found.sorted().first_items(max_cuts).map(((_, lengths)) => lengths)
-    var demand = Demand(inverter.strings_per_input)
+    var demand = Demand(limits.rooms)
     for length in cut { demand.add(length) }
-    if demand.inputs > inverter.inputs { continue }
+    if not demand.fits() { continue }
 
     left = size - cut.sum()
     if left == 0 { found.push((demand.inputs, cut)) }
@@ -48,21 +47,20 @@ data Combination { choices: List<Int>, cost: Meters, demand: Demand }
 
 // Returns the index of an offer for each face, or none if no choice was found to fit the inverter.
 pub fn cheapest(faces: [List<Offer>], limits: Limits, sharing: Sharing) -> List<Int>? {
-  inverter = limits.equipment.inverter
   var combinations: List<Combination> = [
-    Combination { choices: [], cost: 0, demand: Demand(inverter.strings_per_input) },
+    Combination { choices: [], cost: 0, demand: Demand(limits.rooms) },
   ]
   for offers in faces {
     // Of those that leave the same room for later faces, only the cheapest matters.
-    var by_room = Map<(Int, List<(Int, Int)>), Combination>()
+    var by_room = Map<Footprint, Combination>()
     for earlier in combinations {
       for index, offer in offers {
         var demand = copy earlier.demand
         for length in offer.cut { demand.add(length) }
-        if demand.inputs > inverter.inputs { continue }
+        if not demand.fits() { continue }
         if sharing is :within_faces { demand.close_inputs() }
 
-        room = (demand.inputs, demand.openings())
+        room = demand.footprint()
         cost = earlier.cost + offer.cost
         if by_room.get(room) is some(rival) and rival.cost <= cost { continue }
         by_room[room] = Combination { choices: earlier.choices + [index], cost, demand }

@@ -58,3 +58,38 @@ test "the cheapest choice is the one that trying them all finds" (
   chosen = cheapest(faces, samples.limits(1, 3, input_count + 1, per_input), sharing)
   expect chosen.map(choices => fitting[choices]) == fitting.values().min()
 }
+
+test "a face's cuts suit each input's room" {
+  expect of_face(10, samples.with_rooms(1, 3, [3, 1])) == [[3, 3, 3, 1]]
+}
+
+test "the cheapest choice for unequal inputs is the one that trying them all finds" (
+  drawn: [Offers; 3],
+  drawn_rooms: [Few; 4],
+  sharing: Sharing,
+) {
+  rooms = drawn_rooms.map(room => Int(room))
+  faces = drawn.map(offers => offers.map(((cut, cost)) => Offer {
+    cut: [cut[0], cut[1]],
+    cost: Meters(cost),
+  }))
+
+  var fitting = Map<List<Int>, Meters>()
+  for a, first in faces[0] {
+    for b, second in faces[1] {
+      for c, third in faces[2] {
+        pools = match sharing {
+          :within_faces => [first, second, third].flat_map(offer => samples.pools_of(offer.cut))
+          :across_faces => samples.pools_of(first.cut + second.cut + third.cut)
+        }
+
+        if samples.fewest_to_hold(pools, rooms) is not none {
+          fitting[[a, b, c]] = first.cost + second.cost + third.cost
+        }
+      }
+    }
+  }
+
+  chosen = cheapest(faces, samples.with_rooms(1, 3, rooms), sharing)
+  expect chosen.map(choices => fitting[choices]) == fitting.values().min()
+}

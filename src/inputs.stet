@@ -1,5 +1,4 @@
 // Decides which strings share an inverter input.
-import ./equipment { Count }
 import ./measure
 import ./plan { PanelString }
 import ./roof { PanelIndex, Roof }
@@ -9,26 +8,46 @@ import ./rooms { Rooms }
 pub type Sharing = within_faces | across_faces
 
 // Counts the inputs that some strings need, given that only equal strings may share one.
-pub type Demand { per_input: Count, by_length: Map<Int, Int> = Map(), pub readonly inputs: Int = 0 }
+pub type Demand {
+  rooms: Rooms,
+  by_length: Map<Int, Int> = Map(),
+  closed: List<Int> = [],        // the sizes of earlier pools, sorted, if the inputs are unequal
+  pub readonly inputs: Int = 0,  // if they were all like the roomiest
+}
 
-pub fn Demand.new(per_input: Count) -> Demand { Demand { per_input } }
+pub fn Demand.new(rooms: Rooms) -> Demand { Demand { rooms } }
 pub fn Demand.add(edit self, length: Int) { @change(length, 1) }
 pub fn Demand.remove(edit self, length: Int) { @change(length, -1) }
 
-// Keeps later strings off the inputs that are counted so far.
-pub fn Demand.close_inputs(edit self) { @by_length.clear() }
+// The number of strings of each length that later ones may still join.
+pub fn Demand.pools(self) -> List<Int> { @by_length.values().filter(count => count > 0) }
 
-// Each length that has a partly filled input, in order, with the number of strings on that input.
-pub fn Demand.openings(self) -> List<(Int, Int)> {
-  @by_length
-    .map((length, count) => (length, count % @per_input))
+pub fn Demand.fits(self) -> Bool {
+  @inputs <= @rooms.usable() and (@rooms.are_equal() or @rooms.can_hold(@pools() + @closed))
+}
+
+// Keeps later strings off the inputs that are counted so far.
+pub fn Demand.close_inputs(edit self) {
+  if not @rooms.are_equal() { @closed = (@pools() + @closed).sorted() }
+  @by_length.clear()
+}
+
+// All that matters to later strings about the earlier ones. `open` has each length that they may
+// join, in order, with its strings. Among equal inputs, those on a full input don't count.
+pub data Footprint { inputs: Int, closed: List<Int>, open: List<(Int, Int)> }
+
+pub fn Demand.footprint(self) -> Footprint {
+  open = @by_length
+    .map(
+      (length, count) => (length, if @rooms.are_equal() { count % @rooms.roomiest } else { count })
+    )
     .filter(((_, taken)) => taken > 0)
-    .sorted()
+  Footprint { inputs: @inputs, closed: @closed, open: open.sorted() }
 }
 
 pub fn Demand.change(edit self, length: Int, difference: Int) {
   edit count = @by_length.get_or_insert(length, 0)
-  @inputs += (count + difference).ceil_div(@per_input) - count.ceil_div(@per_input)
+  @inputs += (count + difference).ceil_div(@rooms.roomiest) - count.ceil_div(@rooms.roomiest)
   count += difference
 }
 
@@ -91,7 +110,7 @@ fn pools_of(members: [Member], rooms: Rooms) -> List<List<Lot>> {
   for lot in lots.sorted_by(lot => -(lot.size % rooms.roomiest)) {
     var without = copy together
     without[lot[0].length] -= lot.size
-    if rooms.can_hold(without.values().filter(size => size > 0) + alone_sizes + [lot.size]) {
+    if rooms.can_hold(without.values().filter(size => size > 0) + copy alone_sizes + [lot.size]) {
       alone.push(lot)
       alone_sizes.push(lot.size)
       together = without

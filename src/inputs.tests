@@ -1,4 +1,5 @@
 import random
+import ./equipment { Count }
 import ./samples
 
 // Each panel is a string by itself.
@@ -31,7 +32,7 @@ test "any strings fit the inputs that they demand" (
 ) {
   // Only a string's face and length matter here, so each repeats its face's one panel.
   strings = shapes.map(((face, length)) => List.filled(length, Size(face - 1)))
-  var demand = Demand(per_input)
+  var demand = Demand(samples.limits(1, 3, strings_per_input: per_input).rooms)
   for string in strings { demand.add(string.size) }
   expect demand.inputs
     == [1, 2, 3].sum(length => strings.count(string => string.size == length).ceil_div(per_input))

@@ -68,7 +68,7 @@ fn with_best_lengths(
   roof_steps: Int,
 ) -> List<Chain>? {
   // With an input for every string that there could be, nothing holds the lengths back.
-  if layout.panels.size / limits.shortest <= limits.equipment.inverter.inputs { return none }
+  if layout.panels.size / limits.shortest <= limits.rooms.usable() { return none }
 
   var faces = List<List<List<Chain>>>()
   for _, chains in start.group_by(chain => layout.panels[chain[0]].face) {
@@ -139,7 +139,7 @@ type Annealer {
   chains: List<Chain>,
   owners: List<Int>,      // the index of each panel's chain
   demands: List<Demand>,  // one for each face, or if they share, the first for them all
-  spare_inputs: Int,
+  spare_inputs: Int,      // if they were all like the roomiest
   keeps_lengths: Bool = false,
 }
 
@@ -162,8 +162,8 @@ fn Annealer.new(
     rng: random.new(seed),
     chains: [],
     owners: List.filled(layout.panels.size, 0),
-    demands: List.filled(layout.faces.size, Demand(limits.equipment.inverter.strings_per_input)),
-    spare_inputs: limits.equipment.inverter.inputs,
+    demands: List.filled(layout.faces.size, Demand(limits.rooms)),
+    spare_inputs: limits.rooms.usable(),
   }
 
   for chain in start { annealer.add(chain) }
@@ -221,6 +221,7 @@ fn Annealer.consider(edit self, take change: Change, allowed_millimeters: F64) {
 
   added = change.added.map(chain => route.shortened(@layout, chain))
   if F64((cost(@layout, added, @weight) - before).units) > allowed_millimeters { return }
+  if not @suits_each_room(change) { return }
 
   for index in reverse change.removed.sorted() { @remove(index) }
   for chain in take added { @add(chain) }
@@ -231,18 +232,33 @@ fn Annealer.best_possible_cost(self, chain: Chain) -> Meters {
   Totals { cable, shade_penalty: measure.shade_penalty(@layout, chain) }.cost(@weight)
 }
 
-fn Annealer.is_allowed(self, change: Change) -> Bool {
-  if @keeps_lengths {
-    return lengths_of(change.added)
-      == change.removed.map(index => Int(@chains[index].size)).sorted()
-  }
+fn Annealer.has_same_lengths(self, change: Change) -> Bool {
+  lengths_of(change.added) == change.removed.map(index => Int(@chains[index].size)).sorted()
+}
 
-  if not change.added.all(chain => @limits.allows(chain.size)) { return false }
-  current = @demands[@demand_index(change.added[0])]
-  var demand = copy current
+fn Annealer.demand_after(self, change: Change) -> Demand {
+  var demand = copy @demands[@demand_index(change.added[0])]
   for index in change.removed { demand.remove(@chains[index].size) }
   for chain in change.added { demand.add(chain.size) }
-  demand.inputs - current.inputs <= @spare_inputs
+  demand
+}
+
+fn Annealer.is_allowed(self, change: Change) -> Bool {
+  if @keeps_lengths { return @has_same_lengths(change) }
+  if not change.added.all(chain => @limits.allows(chain.size)) { return false }
+  @demand_after(change).inputs - @demands[@demand_index(change.added[0])].inputs <= @spare_inputs
+}
+
+// Counting inputs isn't enough if they're unequal. This is slower, so it's asked last.
+fn Annealer.suits_each_room(self, change: Change) -> Bool {
+  if @limits.rooms.are_equal() or @has_same_lengths(change) { return true }
+
+  var pools = @demand_after(change).pools()
+  for index, demand in @demands {
+    if index != @demand_index(change.added[0]) { pools.extend(demand.pools()) }
+  }
+
+  @limits.rooms.can_hold(pools)
 }
 
 fn Annealer.propose(edit self, panel: PanelIndex, partners: [PanelIndex]) -> Change? {

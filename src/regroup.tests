@@ -64,3 +64,13 @@ test "a small roof gets the best plan that there is" {
   found = improved(layout, limits, each(Sharing.all), 0.1, [[0, 1, 2, 3], [4, 5, 6, 7]])
   expect least_cost(layout, limits, edit chains, 0) == cost(layout, found, 0.1)
 }
+
+test "lengths change to suit the shade only if each input has the room" {
+  layout = samples.grid_roof([[60, 60, 30, 30, 0, 0, 0, 9, 9, 9]], columns: 10)
+  sharing = each(Sharing.all)
+  start: List<Chain> = [[0], [1, 2, 3], [4, 5, 6], [7, 8, 9]]
+  expect lengths_of(improved(layout, samples.with_rooms(1, 3, [3, 2]), sharing, 1, start))
+    == [2, 2, 3, 3]
+  expect lengths_of(improved(layout, samples.with_rooms(1, 3, [3, 1]), sharing, 1, start))
+    == [1, 3, 3, 3]
+}

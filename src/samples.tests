@@ -48,6 +48,11 @@ pub fn with_rooms(shortest: Int, longest: Int, rooms: [Int]) -> Limits {
   Limits.checked(figures, shortest, longest) else panic("the voltages were made to fit")
 }
 
+// The number of strings of each length.
+pub fn pools_of(lengths: [Int]) -> List<Int> {
+  Set.of(lengths).map(length => Int(lengths.count(other => other == length)))
+}
+
 // The fewest inputs that hold these numbers of strings with no two pools on one input, or none if
 // they can't. It tries each input on every pool, and on none.
 pub fn fewest_to_hold(pools: [Int], rooms: [Int]) -> Int? {
