@@ -1,8 +1,10 @@
 // A slow, exact model of the best plan for a small roof. It's written from README.md, and shares no
 // code with the search or the measures. Costs are in millimeters, and a set of panels is a bit
 // mask.
+import ./equipment { Equipment }
 import ./plan { Limits }
 import ./roof { Panel, Point, Roof }
+import ./samples
 
 // The least cost of each way to wire some panels, by its strings' sorted lengths.
 type Costs = Map<List<Int>, Int>
@@ -17,26 +19,52 @@ pub fn find(layout: Roof, limits: Limits, weight: Int) -> Best? {
     faces.push(face_costs(panels, face.junction_box, limits, weight))
   }
 
-  if least_apart(faces, limits.equipment.inverter.inputs, limits) is some(cost) {
-    return Best { cost, is_apart: true }
-  }
-
-  Best { cost: try least_shared(faces, limits), is_apart: false }
+  rooms = rooms_of(limits.equipment)
+  if least_apart(faces, [], rooms) is some(cost) { return Best { cost, is_apart: true } }
+  Best { cost: try least_shared(faces, rooms), is_apart: false }
 }
 
-fn least_apart(faces: [Costs], inputs_left: Int, limits: Limits) -> Int? {
-  if inputs_left < 0 { return none }
+// Adds one string at a time to each input, until a rule forbids it. Amps are in hundredths.
+pub fn rooms_of(figures: Equipment) -> List<Int> {
+  List.filled_by(figures.inverter.inputs, input => {
+    var room = 0
+    while room < figures.inverter.strings_per_input and is_safe(figures, input, room + 1) {
+      room += 1
+    }
+
+    room
+  })
+}
+
+fn is_safe(figures: Equipment, input: Int, strings: Int) -> Bool {
+  (some(isc), some(max_fuse)) = (figures.panel.isc, figures.panel.max_fuse) else return true
+  max_amps = figures.inverter.max_amps else return true
+  limit = match max_amps {
+    :for_all(amps) => amps
+    :for_each(amps) => amps[input]
+  }
+
+  if isc * 5 * strings > limit * 4 { return false }
+  if isc * 5 * (strings - 1) <= max_fuse * 4 { return true }
+  [10, 12, 15, 20, 25, 30, 35, 40].any(
+    size => size * 1600 >= isc.units * 25 and size * 100 <= max_fuse.units
+  )
+}
+
+// `pools` has the earlier faces' numbers of strings of each length.
+fn least_apart(faces: [Costs], pools: [Int], rooms: [Int]) -> Int? {
+  if not can_hold(pools, rooms) { return none }
   on_face = faces.first() else return 0
   var totals = List<Int>()
   for lengths, cost in on_face {
-    rest = least_apart(faces[1..], inputs_left - inputs_for(lengths, limits), limits) else continue
+    rest = least_apart(faces[1..], pools + samples.pools_of(lengths), rooms) else continue
     totals.push(cost + rest)
   }
 
   totals.min()
 }
 
-fn least_shared(faces: [Costs], limits: Limits) -> Int? {
+fn least_shared(faces: [Costs], rooms: [Int]) -> Int? {
   var whole = Costs.of_pairs([([], 0)])
   for on_face in faces {
     var joined = Costs()
@@ -47,13 +75,17 @@ fn least_shared(faces: [Costs], limits: Limits) -> Int? {
     whole = joined
   }
 
-  whole.retain((lengths, _) => inputs_for(lengths, limits) <= limits.equipment.inverter.inputs)
+  whole.retain((lengths, _) => can_hold(samples.pools_of(lengths), rooms))
   whole.values().min()
 }
 
-fn inputs_for(lengths: [Int], limits: Limits) -> Int {
-  equals = lengths.chunks_by(length => length)
-  equals.list().sum(equal => equal.size.ceil_div(limits.equipment.inverter.strings_per_input))
+// Trying every way is slow on many inputs, and isn't needed if they're equal.
+fn can_hold(pools: [Int], rooms: [Int]) -> Bool {
+  if rooms.all(room => room == rooms[0] and room > 0) {
+    return pools.sum(strings => strings.ceil_div(rooms[0])) <= rooms.size
+  }
+
+  samples.fewest_to_hold(pools, rooms) is not none
 }
 
 fn keep_least(edit costs: Costs, lengths: [Int], cost: Int) {

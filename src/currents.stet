@@ -50,8 +50,43 @@ pub fn Ratings.fuse(self, strings: Int) -> Int? {
   @fuse_size() else panic("the input has room for these strings")
 }
 
+// The rules as the ticket gives them, in hundredths of an amp. They share nothing with the code.
+pub spec fn needs_fuse(isc: Amps, max_fuse: Amps, strings: Int) -> Bool {
+  (strings - 1) * isc.units * 5 > max_fuse.units * 4
+}
+
+pub spec fn is_right_fuse(isc: Amps, max_fuse: Amps, size: Int) -> Bool {
+  size is 10 | 12 | 15 | 20 | 25 | 30 | 35 | 40
+    and size * 100 * 16 >= isc.units * 25
+    and size * 100 <= max_fuse.units
+}
+
+pub spec fn limit_of(max_amps: MaxAmps, input: Int) -> Int {
+  match max_amps {
+    :for_all(limit) => limit.units
+    :for_each(limits) => limits.get(input)?.units else 0
+  }
+}
+
+pub spec fn may_take(figures: Equipment, input: Int, strings: Int) -> Bool {
+  if input >= figures.inverter.inputs or strings > figures.inverter.strings_per_input {
+    return false
+  }
+
+  isc = figures.panel.isc else return true
+  max_fuse = figures.panel.max_fuse else return true
+  max_amps = figures.inverter.max_amps else return true
+  strings * isc.units * 5 <= limit_of(max_amps, input) * 4
+    and (not needs_fuse(isc, max_fuse, strings)
+      or any size in 10..=40 { is_right_fuse(isc, max_fuse, size) })
+}
+
 // The most strings that an input can take. One that the inverter doesn't have takes none.
 pub fn room(figures: Equipment, input: Size) -> Size {
+  claim every strings: Size {
+    if strings > 0 { may_take(figures, input, strings) == (strings <= result) }
+  }
+
   if input >= figures.inverter.inputs { return 0 }
   ratings = Ratings.of(figures) else return figures.inverter.strings_per_input
 

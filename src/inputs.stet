@@ -51,6 +51,22 @@ pub fn Demand.change(edit self, length: Int, difference: Int) {
   count += difference
 }
 
+// Moves strings onto the fewest inputs that hold them, whatever their faces, if any can.
+pub fn on_fewest(rooms: Rooms, strings: [PanelString]) -> List<PanelString>? {
+  pools = List
+    .filled_by(strings.size, index => index)
+    .group_by(index => strings[index].panels.size)
+    .values()
+
+  var moved = copy strings
+  for pool, share in try rooms.share_out(pools.map(indexes => Int(indexes.size))) {
+    places = share.flat_map(input => List.filled(min(rooms.room(input), pools[pool].size), input))
+    for place, index in pools[pool] { moved[index].input = places[place] }
+  }
+
+  moved
+}
+
 // What matters about a string when choosing its partners.
 data Member { index: Int, length: Int, face: Int, shade: Int }
 

@@ -24,7 +24,7 @@ pub fn make(
   }
 
   // A job whose faces can be kept apart is never refused, and gets a plan that keeps them apart.
-  spec has_enough_inputs = apart.fewest_inputs(before) <= before.limits.equipment.inverter.inputs
+  spec has_enough_inputs = apart.fewest_inputs(before) <= before.limits.rooms.count
   claim if has_enough_inputs { succeeds }
   claim if succeeds { result.keeps_faces_apart() == has_enough_inputs }
 
@@ -33,7 +33,7 @@ pub fn make(
     if apart.is_apart_for_job(other, before) { succeeds and plan.fits_apart(result) }
   }
 
-  can_keep_apart = apart.fewest_inputs(before) <= before.limits.equipment.inverter.inputs
+  can_keep_apart = apart.fewest_inputs(before) <= before.limits.rooms.count
   (sharing, start) = if can_keep_apart {
     (Sharing.within_faces, chains_kept_apart(before))
   } else {
@@ -78,15 +78,14 @@ fn chains_kept_apart(before: Plan) -> List<Chain> {
   cut_snakes(before, apart.fitting_lengths(before))
 }
 
-// The old strings, or if they need too many inputs, others that fit when faces share them.
+// The old strings, or if they don't fit, others that fit when faces share them.
 fn chains_that_share(before: Plan, budget: Int = sizing.default_budget) -> List<Chain> {
   if before.fits_inverter() { return before.strings.map(string => string.panels) }
 
-  inverter = before.limits.equipment.inverter
   sizes = List.filled_by(before.roof.faces.size, face => Size(before.roof.panels_on(face).size))
   lengths = sizing.find(sizes, before.limits, budget) catch e {
     fail match e {
-      :impossible => Refusal.too_few_inputs(inverter.inputs, inverter.strings_per_input)
+      :impossible => Refusal.no_fit(before.limits.equipment)
       :gave_up => Refusal.gave_up
     }
   }

@@ -1,5 +1,6 @@
 import random
 import ./best_plan { Best }
+import ./equipment { Amps, MaxAmps }
 import ./job { Job }
 import ./old_plan
 import ./plan { Limits }
@@ -163,4 +164,68 @@ test "dozens of faces with no input to spare are kept apart, and the search does
   var rng = random.new(each(0..5))
   before = separable_roof(edit rng, 60, largest: 20, spare: 0)
   expect make(before, 0.25, steps_per_panel: 20).keeps_faces_apart()
+}
+
+// Panels of 6 to 14 A, on inputs that take from none to about four strings of them.
+fn random_currents(edit rng: random.Rng, shortest: Int, longest: Int) -> Limits {
+  isc = Amps.units(rng.between(600, 1400))
+  each_limit =
+    List.filled_by(rng.between(2, 4), _ => Amps.units(isc.units * rng.between(100, 550) / 100))
+  max_amps: MaxAmps = if rng.chance(0.2) { :for_all(each_limit[0]) } else { :for_each(each_limit) }
+  unrated = samples.limits(shortest, longest, each_limit.size, rng.between(2, 4)).equipment
+  figures = samples.rated(unrated, isc, Amps.units(rng.between(3, 6) * 500), max_amps)
+  Limits.checked(figures, shortest, longest) else panic("the voltages were made to fit")
+}
+
+test "small roofs with currents get the best plan, and are refused only if there's none" {
+  set_time_limit(120s)
+  var refused = 0, recut = 0, sharing = 0, misses = List<(Int, Int)>()
+  for seed in 0..400 {
+    var rng = random.new(seed)
+    faces = List.filled_by(rng.between(1, 3), _ => random_shades(edit rng, rng.between(4, 10)))
+    limits = random_currents(edit rng, 2, rng.between(3, 5))
+    before = old_plan_for(faces, limits)
+    best = best_plan.find(before.roof, limits, 250)
+    rooms = best_plan.rooms_of(limits.equipment)
+
+    // The old plan is on the fewest inputs, if its strings fit at all.
+    old_pools = samples.pools_of(before.strings.map(string => Int(string.panels.size)))
+    old_inputs: Int = Set.of(before.strings.map(string => string.input)).size
+    expect samples.fewest_to_hold(old_pools, rooms)
+      == if before.fits_inverter() { some(old_inputs) } else { none }
+
+    after = make(before, 0.25) catch reason {
+      expect reason is :too_little_room(_)
+      expect (seed, best) == (seed, none)
+      refused += 1
+      continue
+    }
+
+    found = Best { cost: cost(after, 0.25).units, is_apart: after.keeps_faces_apart() }
+    expect (seed, best?.is_apart) == (seed, some(found.is_apart))
+    if best is some(least) and found != least { misses.push((seed, found.cost - least.cost)) }
+    for input, room in rooms { expect after.strings_on(input).size <= room }
+    if not before.fits_inverter() { recut += 1 }
+    if not found.is_apart { sharing += 1 }
+  }
+
+  // The search isn't exact. On this one roof, whose rooms hold nothing back, it lays 0.5 m too
+  // much, just as it does without currents.
+  expect misses == [(51, 500)]
+  expect refused > 50 and recut > 3 and sharing > 10
+}
+
+test "a refusal has a room for each figure in max_amps" {
+  var work = shed()
+  (max_amps, listed) =
+    each((MaxAmps.for_each([20, 15]), "1, 0"), (:for_all(20), "1"), (:for_all(1), "0"))
+  work.equipment = samples.rated(work.equipment, 13.9, 25, max_amps)
+  reason = {
+    _ = make(old_plan.make(work), 0.25)
+    "accepted"
+  } catch e {
+    "{e}"
+  }
+
+  expect reason == "no allowed strings fit the inverter (room for strings: {listed})"
 }

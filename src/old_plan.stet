@@ -1,4 +1,5 @@
 // Asks the old module for its limits and its plan, and checks both.
+import ./inputs
 import ./job { Job }
 import ./old_module { Lengths, OldModule }
 import ./plan { Limits, Plan }
@@ -27,5 +28,12 @@ pub fn make(work: Job) -> Plan {
     fail Refusal.unwirable_face(work.roof.faces[e.face].name, panel_count, shortest, longest)
   }
 
-  Plan.checked(work.roof, limits, strings) catch violation { fail Refusal.bad_old_plan(violation) }
+  wiring = Plan.checked(work.roof, limits, strings) catch violation {
+    fail Refusal.bad_old_plan(violation)
+  }
+
+  // The old module knows nothing of currents, so its strings may only fit on other inputs.
+  if work.equipment.inverter.max_amps is none { return wiring }
+  moved = inputs.on_fewest(limits.rooms, strings) else return wiring
+  Plan.checked(work.roof, limits, moved) catch _ { panic("moving the old strings broke a rule") }
 }

@@ -1,6 +1,7 @@
 // The rules of a wiring plan. Nothing is proved about the Python or the search that propose
 // strings, so they're checked here, and the claims say that no Plan can skip the check.
-import ./equipment { Celsius, Equipment, Inverter, datasheet_volts }
+import ./currents
+import ./equipment { Celsius, Equipment, datasheet_volts }
 import ./roof { Panel, PanelIndex, Roof }
 import ./rooms { Rooms }
 
@@ -140,18 +141,21 @@ fn is_on_one_face(string: PanelString, panels: [Panel]) -> Bool {
   string.panels.all(panel => panels[panel].face == panels[string.panels[0]].face)
 }
 
-// This isn't a rule of Plan, since an old plan that needs too many inputs is still measured.
+// This isn't a rule of Plan, since an old plan that doesn't fit is still measured.
 pub fn Plan.fits_inverter(self) -> Bool {
-  claim result == every string in @strings {
-    string.input < @limits.equipment.inverter.inputs
-      and @strings.count(other => other.input == string.input)
-        <= @limits.equipment.inverter.strings_per_input
-  }
+  claim result == every string in @strings { is_within_room(self, string.input) }
 
-  Inverter { inputs, strings_per_input, .. } = @limits.equipment.inverter
   @strings.all(
-    string => string.input < inputs
-      and @strings.count(other => other.input == string.input) <= strings_per_input
+    string => @strings.count(other => other.input == string.input)
+      <= currents.room(@limits.equipment, string.input)
+  )
+}
+
+pub spec fn is_within_room(wiring: Plan, input: Size) -> Bool {
+  currents.may_take(
+    wiring.limits.equipment,
+    input,
+    wiring.strings.count(string => string.input == input),
   )
 }
 
@@ -197,11 +201,8 @@ pub fn Plan.keeps_faces_apart(self) -> Bool {
 
 // Each string is on one of the inverter's inputs, which has room for it and has no other face.
 pub spec fn fits_apart(wiring: Plan) -> Bool {
-  inverter = wiring.limits.equipment.inverter
   every string in wiring.strings {
-    string.input < inverter.inputs
-      and wiring.strings.count(other => other.input == string.input) <= inverter.strings_per_input
-      and not is_mixed(wiring, string.input)
+    is_within_room(wiring, string.input) and not is_mixed(wiring, string.input)
   }
 }
 

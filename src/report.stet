@@ -116,9 +116,12 @@ fn comparison(before: Plan, after: Plan) -> Table {
   var notes: List<Text> = [
     "A shade penalty of 100 is one panel's output, lost to shadier panels in series.",
   ]
-  if not before.fits_inverter() {
-    inputs = before.limits.equipment.inverter.inputs.with_noun("input", "inputs")
+  input_count = before.limits.equipment.inverter.inputs
+  if before.strings.any(string => string.input >= input_count) {
+    inputs = input_count.with_noun("input", "inputs")
     notes.push("The old plan can't be built, since the inverter has only {inputs}.")
+  } else if not before.fits_inverter() {
+    notes.push("The old plan can't be built, since it would overload an input.")
   }
 
   if apart.only_old_must_mix(before, after) {

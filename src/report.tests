@@ -1,3 +1,4 @@
+import ./equipment { MaxAmps }
 import ./old_plan
 import ./plan { PanelString }
 import ./samples { shed }
@@ -90,4 +91,25 @@ test "an old plan that needs too many inputs is still measured" {
   compared = comparison(old_plan.make(work), old_plan.make(shed()))
   expect compared.rows[0] == ["Old (row by row)", "3", "2", "27.00 m", "127"]
   expect compared.notes[1] == "The old plan can't be built, since the inverter has only 1 input."
+}
+
+test "an old plan that would overload an input says so, unless it has too few inputs anyway" {
+  (inputs, note) = each(
+    (2, "The old plan can't be built, since it would overload an input."),
+    (1, "The old plan can't be built, since the inverter has only 1 input."),
+  )
+  var work = shed()
+  work.equipment.inverter.inputs = inputs
+  work.equipment = samples.rated(work.equipment, 13.9, 25, :for_all(20))
+  compared = comparison(old_plan.make(work), old_plan.make(shed()))
+  expect compared.rows[0][2] == "2" and compared.notes[1..] == [note]
+}
+
+test "an old plan that fits on other inputs is given the fewest that it needs" {
+  var work = shed()
+  work.equipment.inverter.inputs = 3
+  (max_amps, needed) = each((MaxAmps.for_all(20), "3"), (:for_each([20, 20, 40]), "2"))
+  work.equipment = samples.rated(work.equipment, 13.9, 25, max_amps)
+  compared = comparison(old_plan.make(work), old_plan.make(shed()))
+  expect compared.rows[0][2] == needed and compared.notes.size == 1
 }

@@ -10,7 +10,7 @@ pub type Rooms {
 }
 
 pub fn Rooms.of(figures: Equipment) -> Rooms {
-  listed = List.filled_by(figure_count(figures), input => currents.room(figures, input))
+  listed = for_each_figure(figures)
   roomiest = listed.max() else panic("an inverter has an input")
 
   // An inverter with no room at all counts as one with no inputs, so that nothing divides by zero.
@@ -20,8 +20,11 @@ pub fn Rooms.of(figures: Equipment) -> Rooms {
   Rooms { listed: if are_equal { [] } else { listed }, count: figures.inverter.inputs, roomiest }
 }
 
-fn figure_count(figures: Equipment) -> Size {
-  if figures.inverter.max_amps is some(:for_each(limits)) { limits.size } else { 1 }
+// A room for each figure in `max_amps`, which is just one if that's for every input, or isn't
+// given.
+pub fn for_each_figure(figures: Equipment) -> List<Size> {
+  count = if figures.inverter.max_amps is some(:for_each(limits)) { limits.size } else { 1 }
+  List.filled_by(count, input => currents.room(figures, input))
 }
 
 pub fn Rooms.are_equal(self) -> Bool { @listed.is_empty() }
