@@ -1,6 +1,8 @@
 // The tables that go with a plan.
 import unicode { Align }
 import ./apart
+import ./circuits
+import ./currents { ExactAmps, Ratings }
 import ./equipment { ExactVolts, PercentPerDegree, Volts }
 import ./measure { Totals }
 import ./plan { Plan }
@@ -13,6 +15,8 @@ fn left(heading: Str) -> Column { Column { heading, align: :left } }
 fn right(heading: Str) -> Column { Column { heading, align: :right } }
 
 pub fn string_name(index: Int) -> Text { "S{index + 1}" }
+fn string_names(indexes: [Int]) -> Text { indexes.map(index => string_name(index)).join(", ") }
+pub fn fuse_name(amps: Int) -> Text { "{amps} A" }
 
 // Each voltage is rounded toward the limit that it's checked against, so a string never looks safer
 // than it is.
@@ -34,13 +38,19 @@ fn rounded_down(volts: ExactVolts) -> Hundredths {
   Hundredths.units(volts.units.floor_div(1_000_000))
 }
 
+fn amps_rounded_up(amps: ExactAmps) -> Hundredths {
+  claim 0 <= result.units * 100 - amps.units < 100
+
+  Hundredths.units(amps.units.ceil_div(100))
+}
+
 // A coefficient in the wrong unit can look real, so the clerk needs these to check the datasheet.
 fn panel_figure(name: Str, rated: Volts, coefficient: PercentPerDegree) -> Text {
   "A panel's {name} is {rated} V at 25 °C, and changes by {coefficient} percent per °C."
 }
 
 fn mixed_input_note(wiring: Plan, input: Int) -> Text {
-  names = wiring.strings_on(input).map(index => string_name(index)).join(", ")
+  names = string_names(wiring.strings_on(input))
   "Input {input + 1} has strings from different faces: {names}."
 }
 
@@ -88,6 +98,32 @@ fn voltages(wiring: Plan) -> Table {
       "The inverter takes {figures.inverter.min_volts} V to {figures.inverter.max_volts} V, "
         + "which allows strings of {wiring.limits.shortest} to {wiring.limits.longest} panels.",
     ] + mixing_notes(wiring),
+  }
+}
+
+fn input_currents(wiring: Plan, ratings: Ratings) -> Table {
+  rows: List<List<Text>> = circuits.of(wiring, ratings).map(circuit => [
+    "{circuit.input + 1}",
+    string_names(circuit.strings),
+    "{amps_rounded_up(circuit.current)} A",
+    "{circuit.limit} A",
+    circuit.fuse.map(amps => fuse_name(amps)) else "none",
+  ])
+
+  Table {
+    title: "Currents",
+    columns: [
+      right("Input"),
+      left("Strings"),
+      right("Current"),
+      right("Limit"),
+      right("Fuse per string"),
+    ],
+    rows,
+    notes: [
+      "A panel's Isc is {ratings.isc} A, counted at 125 percent, "
+        + "and its largest fuse is {ratings.max_fuse} A.",
+    ],
   }
 }
 
@@ -158,7 +194,12 @@ fn Table.plain_text(self) -> Text {
 }
 
 pub fn tables(before: Plan, after: Plan) -> List<Table> {
-  [voltages(after), wiring_order(after), comparison(before, after)]
+  var parts: List<Table> = [voltages(after)]
+  if Ratings.of(after.limits.equipment) is some(ratings) {
+    parts.push(input_currents(after, ratings))
+  }
+
+  parts + [wiring_order(after), comparison(before, after)]
 }
 
 pub fn text(before: Plan, after: Plan) -> Text {

@@ -113,3 +113,22 @@ test "an old plan that fits on other inputs is given the fewest that it needs" {
   compared = comparison(old_plan.make(work), old_plan.make(shed()))
   expect compared.rows[0][2] == needed and compared.notes.size == 1
 }
+
+expect amps_rounded_up(14.2625) == 14.27 and amps_rounded_up(37.5) == 37.5
+
+test "the table of currents has a row for each input in use, in order" {
+  // Each panel is a string by itself.
+  inputs: List<Size> = [2, 0, 0, 0]
+  strings = List.filled_by(4, panel => PanelString { input: inputs[panel], panels: [panel] })
+  figures = samples.rated(samples.limits(1, 1, 3, 3).equipment, 13.9, 25, :for_each([60, 15, 20]))
+  limits = plan.Limits.checked(figures, 1, 1) else panic("the voltages were made to fit")
+  wiring = Plan.checked(samples.grid_roof([[0, 0, 0, 0]]), limits, strings)
+  expect tables(wiring, wiring)[1].plain_text() == """
+    Currents
+    Input  Strings     Current    Limit  Fuse per string
+        1  S2, S3, S4  52.13 A  60.00 A             25 A
+        3  S1          17.38 A  20.00 A             none
+    A panel's Isc is 13.90 A, counted at 125 percent, and its largest fuse is 25.00 A.
+
+    """
+}
