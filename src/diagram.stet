@@ -1,7 +1,10 @@
-// The sheet for the permitting clerk: each face's strings, a key, and the tables.
+// The sheet for the permitting clerk: each face's strings, a key, the inverter and the tables.
 import markup
+import ./circuits
+import ./currents { Ratings }
 import ./drawing { Block, Pixel, Style, line_of_text, stack }
 import ./face_map
+import ./inverter_map
 import ./plan { Plan }
 import ./report { Table }
 
@@ -14,6 +17,9 @@ const key: List<Text> = [
   "Both ends of a string run to the face's junction box, JB. Those runs are counted as cable but not drawn.",
 ]
 
+const inverter_key =
+  "Each string is joined to its input. A small box on its line is a fuse, of the size above it."
+
 pub fn svg(title: Str, before: Plan, after: Plan) -> Text {
   var sections: List<Block> = [
     line_of_text("String diagram: {title}", :title),
@@ -22,6 +28,12 @@ pub fn svg(title: Str, before: Plan, after: Plan) -> Text {
   for index, face in after.roof.faces {
     picture = face_map.draw(after, index) else continue
     sections.push(stack([line_of_text("Face: {face.name}", :heading), picture], 4))
+  }
+
+  if Ratings.of(after.limits.equipment) is some(ratings) {
+    picture = inverter_map.draw(circuits.of(after, ratings))
+    heading = line_of_text("Inverter inputs", :heading)
+    sections.push(stack([heading, line_of_text(inverter_key, :body), picture], 4))
   }
 
   for part in report.tables(before, after) { sections.push(draw_table(part)) }

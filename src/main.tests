@@ -620,3 +620,24 @@ test "a list of limits needs one for each input" with scenarios {
     expect outcome.stderr.contains("max_amps")
   })
 }
+
+test "the diagram draws the inverter, with a fuse for each string that needs one" with scenarios {
+  faces = [face("Front", [0, 0, 0, 0, 0, 0]), face("Back", [0, 0])]
+  unrated = job_file(faces, volts: (60, 120), inputs: 3, per_input: 3)
+  with_job(with_currents(unrated, isc: "9.6", max_fuse: "20", max_amps: "[10, 20, 60]"), () => {
+    expect run_command("job plan.svg").exit_code == 0
+    (_, some(below)) =
+      (read_file("plan.svg") else "").cut_text(">Inverter<") else panic("no inverter")
+    (picture, _) = below.cut_text(">Voltages<")
+    expect ["Input 1", "Input 2", "Input 3", "S1", "S4", "15 A"].map(
+      words => picture.count(">{words}<")
+    ) == [0, 1, 1, 1, 1, 3]
+  })
+}
+
+test "without currents, the diagram has no inverter" with scenarios {
+  with_job(shed_file, () => {
+    expect run_command("job plan.svg").exit_code == 0
+    expect read_file("plan.svg") is some(svg) and not svg.contains("Inverter")
+  })
+}
