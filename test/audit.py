@@ -22,10 +22,12 @@ from diagram_audit import audit_diagram
 
 EXAMPLES = Path(__file__).resolve().parent.parent / "examples"
 HUNDREDTH = Decimal("0.01")
+MARGIN = Decimal("1.25")
+FUSES = [10, 12, 15, 20, 25, 30, 35, 40]
 
 
 def rows_of(table):
-    return [re.split(r"  +", line) for line in table.splitlines()[2:] if "  " in line]
+    return [re.split(r"  +", line.strip()) for line in table.splitlines()[2:] if "  " in line]
 
 
 def notes_of(table):
@@ -81,6 +83,78 @@ def fewest_inputs(size, shortest, longest, per_input):
     )
 
 
+def limit_of(inverter, number):
+    limits = inverter["max_amps"]
+    return limits[number - 1] if isinstance(limits, list) else limits
+
+
+def fuse_for(panel, strings):
+    """Returns what the sheet should say, or None if these strings need a fuse that can't be had."""
+    current = MARGIN * panel["isc"]
+    if (strings - 1) * current <= panel["max_fuse"]:
+        return "none"
+    return next((f"{size} A" for size in FUSES if MARGIN * current <= size <= panel["max_fuse"]), None)
+
+
+def rooms_of(equipment):
+    panel, inverter = equipment["panel"], equipment["inverter"]
+    return tuple(
+        max(
+            strings for strings in range(inverter["strings_per_input"] + 1)
+            if "isc" not in panel or strings * MARGIN * panel["isc"] <= limit_of(inverter, number) and fuse_for(panel, strings)
+        )
+        for number in range(1, inverter["inputs"] + 1)
+    )
+
+
+@cache
+def fewest_to_hold(pools, rooms):
+    """The inputs that pools of strings take, with no two on one input. It tries each input on every pool."""
+    if not pools:
+        return 0
+    if not rooms:
+        return inf
+    if set(rooms) == {rooms[0]} != {0}:
+        needed = sum(ceil(strings / rooms[0]) for strings in pools)
+        return needed if needed <= len(rooms) else inf
+    rests = ((*pools[:at], strings - rooms[0], *pools[at + 1:]) for at, strings in enumerate(pools))
+    return min(
+        fewest_to_hold(pools, rooms[1:]),
+        *(1 + fewest_to_hold(tuple(sorted(strings for strings in rest if strings > 0)), rooms[1:]) for rest in rests),
+    )
+
+
+@cache
+def fewest_extras(sizes, rooms, shortest, longest, roomiest):
+    """The further inputs that keep faces of these sizes apart. It tries each input with every load."""
+    if set(rooms) <= {roomiest}:
+        return max(0, sum(fewest_inputs(size, shortest, longest, roomiest) for size in sizes) - len(rooms))
+    return min(
+        fewest_extras(tuple(sorted((*sizes[:at], size - strings * length, *sizes[at + 1:]))), rooms[1:], shortest, longest, roomiest)
+        for at, size in enumerate(sizes)
+        for length in range(shortest, longest + 1)
+        for strings in range(min(rooms[0], size // length) + 1)
+    )
+
+
+def audit_currents(equipment, voltages, table):
+    """Returns each string's input and fuse, by its name."""
+    panel, rows, circuits = equipment["panel"], [], {}
+    for number in sorted({int(row[2]) for row in voltages}):
+        names = [row[0] for row in voltages if int(row[2]) == number]
+        current, limit = len(names) * MARGIN * panel["isc"], limit_of(equipment["inverter"], number)
+        fuse = fuse_for(panel, len(names))
+        assert current <= limit and fuse
+        rows.append([str(number), ", ".join(names), f"{current.quantize(HUNDREDTH, ROUND_UP)} A", f"{limit:.2f} A", fuse])
+        circuits.update({name: (f"Input {number}", fuse) for name in names})
+
+    assert table.startswith("Currents\n") and rows_of(table) == rows
+    assert notes_of(table) == [
+        f"A panel's Isc is {panel['isc']:.2f} A, counted at 125 percent, and its largest fuse is {panel['max_fuse']:.2f} A."
+    ]
+    return circuits
+
+
 def mixing_notes(voltages, fewest):
     notes = []
     for number in sorted({row[2] for row in voltages}, key=int):
@@ -93,7 +167,7 @@ def mixing_notes(voltages, fewest):
 def old_plan(job, longest):
     """The old plan snakes along each face's rows, and is cut evenly into the fewest strings.
 
-    Returns its row's figures, and the inputs that its strings would take with the faces apart.
+    Returns its strings' faces and lengths, and its row's cable and shade penalty.
     """
     strings, total_cable, total_penalty = [], 0, 0
     for face in job["faces"]:
@@ -110,9 +184,25 @@ def old_plan(job, longest):
             total_cable += cable
             total_penalty += penalty
 
-    per_input = job["equipment"]["inverter"]["strings_per_input"]
-    inputs = inputs_for([length for _, length in strings], per_input)
-    return [str(len(strings)), str(inputs), f"{total_cable:.2f} m", str(total_penalty)], inputs_for(strings, per_input)
+    return strings, [f"{total_cable:.2f} m", str(total_penalty)]
+
+
+def audit_old_plan(job, longest, rooms, is_new_apart, table):
+    inverter = job["equipment"]["inverter"]
+    strings, figures = old_plan(job, longest)
+    lengths = [length for _, length in strings]
+    as_wired = inputs_for(lengths, inverter["strings_per_input"])
+    shared, apart = (fewest_to_hold(tuple(Counter(kinds).values()), rooms) for kinds in [lengths, strings])
+    assert rows_of(table)[0] == ["Old (row by row)", str(len(strings)), str(as_wired if shared == inf else shared), *figures]
+
+    notes = []
+    if as_wired > len(rooms):
+        notes = [f"The old plan can't be built, since the inverter has only {len(rooms)} input{'s' * (len(rooms) > 1)}."]
+    elif shared == inf:
+        notes = ["The old plan can't be built, since it would overload an input."]
+    elif is_new_apart and apart == inf:
+        notes = ["The old plan only fits by putting different faces on one input."]
+    assert notes_of(table)[1:] == notes
 
 
 def audit(path):
@@ -120,7 +210,9 @@ def audit(path):
     job = json.loads(path.read_text(), parse_float=Decimal)
     output = subprocess.check_output([os.environ["PROGRAM"], path, "plan.svg"], encoding="utf-8")
     tables = output.split("\n\n")
-    voltages, orders, (old, new) = map(rows_of, tables)
+    has_currents = "isc" in job["equipment"]["panel"]
+    assert len(tables) == 3 + has_currents
+    voltages, *_, orders, (old, new) = map(rows_of, tables)
     faces = {face["name"]: face for face in job["faces"]}
 
     strings, inputs, total_cable, total_penalty = {}, defaultdict(list), 0, 0
@@ -138,27 +230,25 @@ def audit(path):
     wired = [panel_id for ids in strings.values() for panel_id in ids]
     assert sorted(wired) == sorted(panel["id"] for face in job["faces"] for panel in face["panels"])
     inverter = job["equipment"]["inverter"]
+    rooms = rooms_of(job["equipment"])
     for number, lengths in inputs.items():
-        assert 1 <= number <= inverter["inputs"] and len(lengths) <= inverter["strings_per_input"]
+        assert 1 <= number <= inverter["inputs"] and len(lengths) <= rooms[number - 1]
         assert len(set(lengths)) == 1
+    assert len(inputs) == min(len(strings), sum(room > 0 for room in rooms)), "strings share only if they have to"
 
     cold, hot = extreme_volts(job["equipment"], 1)
     shortest, longest = ceil(inverter["min_volts"] / hot), floor(inverter["max_volts"] / cold)
-    fewest = sum(fewest_inputs(len(face["panels"]), shortest, longest, inverter["strings_per_input"]) for face in job["faces"])
+    sizes = tuple(len(face["panels"]) for face in job["faces"])
+    fewest = len(rooms) + fewest_extras(sizes, tuple(sorted(rooms)), shortest, longest, max(rooms))
     mixing = mixing_notes(voltages, fewest)
     assert bool(mixing) == (fewest > inverter["inputs"]), "faces share an input only if they have to"
     assert notes_of(tables[0]) == equipment_notes(job["equipment"], shortest, longest) + mixing
 
-    old_figures, old_inputs_apart = old_plan(job, longest)
-    assert old == ["Old (row by row)", *old_figures]
+    audit_old_plan(job, longest, rooms, not mixing, tables[-1])
     assert new == ["New", str(len(strings)), str(len(inputs)), f"{total_cable:.2f} m", str(total_penalty)]
-    old_fits = int(old[2]) <= inverter["inputs"]
-    if old_fits and not mixing and old_inputs_apart > inverter["inputs"]:
-        assert notes_of(tables[2])[1:] == ["The old plan only fits by putting different faces on one input."]
-    else:
-        assert "only fits" not in tables[2]
 
-    audit_diagram("plan.svg", job, strings, tables)
+    circuits = audit_currents(job["equipment"], voltages, tables[1]) if has_currents else {}
+    audit_diagram("plan.svg", job, strings, circuits, tables)
     return int(old[4]), total_penalty
 
 
@@ -258,6 +348,31 @@ def write_random_roof(seed):
     return path
 
 
+def add_currents(path, isc, max_fuse, max_amps):
+    job = json.loads(path.read_text())
+    job["equipment"]["panel"].update(isc=isc, max_fuse=max_fuse)
+    job["equipment"]["inverter"].update(max_amps=max_amps)
+    path.write_text(json.dumps(job))
+    return path
+
+
+def write_roof_with_currents(seed):
+    """Faces that are made of strings which fit some unequal inputs, so that there's always a plan."""
+    rng = random.Random(seed)
+    isc, max_fuse, per_input = rng.choice([9.6, 11.41, 13.9]), rng.choice([15, 20, 25, 30]), rng.randint(2, 4)
+    max_amps = [rng.choice([20, 40, 60])] + [rng.choice([10, 14.26, 20, 26, 40, 60]) for _ in range(rng.randint(1, 4))]
+    rng.shuffle(max_amps)
+    inverter = dict(min_volts=90, max_volts=340, inputs=len(max_amps), strings_per_input=per_input)
+    rooms = rooms_of({"panel": {"isc": Decimal(str(isc)), "max_fuse": max_fuse}, "inverter": {**inverter, "max_amps": max_amps}})
+
+    sizes = [0] * rng.randint(1, 4)
+    for room in rooms:
+        length, face = rng.randint(3, 6), rng.randrange(len(sizes))
+        for _ in range(room):
+            sizes[face if seed % 2 else rng.randrange(len(sizes))] += length
+    return add_currents(write_tight_roof(sizes, **inverter), isc, max_fuse, max_amps)
+
+
 for job_path in [EXAMPLES / "shed.json", EXAMPLES / "house.json", write_warehouse(), write_odd_roof(), write_shaded_corners()]:
     old_penalty, new_penalty = audit(job_path)
     assert new_penalty < old_penalty / 4, "these roofs have shade that regrouping can mostly avoid"
@@ -272,4 +387,16 @@ for seed in range(100):
         audit(write_random_roof(seed))
     except AssertionError as error:
         error.add_note(f"on the random roof with seed {seed}")
+        raise
+
+# These have 60 fuses on one input, inputs with three digits, and twelve rooms that all differ.
+audit(add_currents(write_tight_roof([2] * 60, inputs=1, strings_per_input=60), 8, 20, 1000))
+audit(add_currents(write_tight_roof([2] * 110, inputs=120), 13.9, 25, 20))
+audit(add_currents(write_tight_roof([100], inputs=12, strings_per_input=12), 8, 20, list(range(10, 130, 10))))
+
+for seed in range(100):
+    try:
+        audit(write_roof_with_currents(seed))
+    except AssertionError as error:
+        error.add_note(f"on the roof with currents with seed {seed}")
         raise

@@ -7,6 +7,7 @@ belongs to the panel that it's on, and a panel to the heading above it.
 import re
 from collections import defaultdict
 from decimal import Decimal
+from itertools import chain, combinations, product
 from xml.etree import ElementTree
 
 SIGNS = {"m -5 0 h 10": "-", "m -5 0 h 10 m -5 -5 v 10": "+"}
@@ -15,6 +16,7 @@ KEY = [
     "S2-5 is the fifth panel of string S2. Below that are the panel's id and its shade, also shown in gray.",
     "Both ends of a string run to the face's junction box, JB. Those runs are counted as cable but not drawn.",
 ]
+INVERTER_KEY = "Each string is joined to its input. A small box on its line is a fuse, of the size above it."
 
 
 class Shape:
@@ -191,21 +193,77 @@ def audit_wires(shapes, routes):
     assert sorted(ring.center for ring in having(shapes, "circle", "fill", "white")) == sorted(at for at, _ in ends)
 
 
+def extent_of(text):
+    """A text's left, top, right and bottom, if its letters are 0.6 of its size wide."""
+    size = int(text.get("font-size"))
+    width = 0.6 * size * len(text.text)
+    left = text.x - {"start": 0, "middle": width / 2, "end": width}[text.get("text-anchor")]
+    return left, text.y - 0.8 * size, left + width, text.y + 0.2 * size
+
+
+def stretches_of(wire):
+    return [(min(x1, x2) - 1, min(y1, y2) - 1, max(x1, x2) + 1, max(y1, y2) + 1)
+            for (x1, y1), (x2, y2) in zip(wire.points, wire.points[1:])]
+
+
+def overlap(a, b):
+    return a[0] < b[2] and b[0] < a[2] and a[1] < b[3] and b[1] < a[3]
+
+
+def audit_inverter(shapes, circuits):
+    """Following each string's line leads through its fuse, if it has one, to its input.
+
+    `circuits` has each string's input and fuse, as they should read, by its name.
+    """
+    key, *texts = having(shapes, "text")
+    [case] = having(shapes, "rect", "fill", "#eee")
+    terminals, fuses, wires = having(shapes, "rect", "fill", "white"), having(shapes, "rect", "fill", "none"), having(shapes, "path")
+    assert key.text == INVERTER_KEY
+
+    def words_in(box):
+        return [text.text for text in texts for left, top, right, bottom in [extent_of(text)] if box.covers(left, top) and box.covers(right, bottom)]
+
+    found, joined = {}, defaultdict(list)
+    for wire in wires:
+        [name] = [text.text for text in texts if 0 < wire.x - text.x < 16 and abs(wire.y - text.y) < 8]
+        [terminal] = [box for box in terminals if box.covers(*wire.points[-1])]
+        sizes = [
+            text.text
+            for fuse in fuses if fuse.center[1] == wire.y and wire.x < fuse.x < wire.points[1][0] - fuse.width
+            for text in texts if text.x == fuse.center[0] and 0 < fuse.y - text.y < 8
+        ]
+        found[name] = (*words_in(terminal), *(sizes or ["none"]))
+        joined[terminal] += stretches_of(wire)
+
+    assert found == circuits and len(wires) == len(circuits) and len(joined) == len(terminals)
+    assert len(fuses) == sum(fuse != "none" for _, fuse in circuits.values())
+    assert len(texts) == 1 + len(wires) + len(fuses) + len(terminals)
+    assert words_in(case) == ["Inverter", *sorted({number for number, _ in circuits.values()}, key=lambda name: int(name.split()[1]))]
+
+    # No text touches another, a line or a fuse, and no two inputs' lines touch.
+    extents = [extent_of(text) for text in [key, *texts]]
+    drawn = [*chain(*joined.values()), *((fuse.x, fuse.y, fuse.x + fuse.width, fuse.y + fuse.height) for fuse in fuses)]
+    assert all(left >= 0 for left, *_ in extents)
+    assert not any(overlap(a, b) for a, b in chain(combinations(extents, 2), product(extents, drawn)))
+    assert not any(overlap(a, b) for one, other in combinations(joined.values(), 2) for a, b in product(one, other))
+
+
 def audit_table(shapes, printed):
     """It has the printed table's words, with each cell under its column's heading."""
     lines = lines_of(shapes)
-    assert words_of(lines) == [re.split(r"  +", line) for line in printed.splitlines()[1:]]
+    assert words_of(lines) == [re.split(r"  +", line.strip()) for line in printed.splitlines()[1:]]
     columns = {tuple((cell.x, cell.get("text-anchor")) for cell in line) for line in lines if len(line) > 1}
     assert len(columns) == 1
 
 
-def audit_diagram(path, job, strings, tables):
+def audit_diagram(path, job, strings, circuits, tables):
     """`strings` has each string's panel ids by its name, and `tables` is what was printed."""
     sections = read_sections(path)
     faces = [face for face in job["faces"] if face["panels"]]
     assert [heading for heading, _ in sections] == [
         f"String diagram: {job['title']}",
         *(f"Face: {face['name']}" for face in faces),
+        *(["Inverter inputs"] if circuits else []),
         *(table.splitlines()[0] for table in tables),
     ]
 
@@ -218,6 +276,9 @@ def audit_diagram(path, job, strings, tables):
         audit_wires(shapes, [[centers[panel_id] for panel_id in ids] for ids in strings.values() if ids[0] in centers])
         audit_clearance(shapes)
         audit_lettering(shapes)
+
+    if circuits:
+        audit_inverter(below.pop(len(faces)), circuits)
 
     for table, shapes in zip(tables, below[len(faces):], strict=True):
         audit_table(shapes, table)
