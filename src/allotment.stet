@@ -13,8 +13,15 @@ type Allotment {
   extras: List<List<Int>>,  // extras[set][panels] is the fewest that one face needs beside a set
   totals: List<List<Int>>,  // totals[faces][set] is the fewest that the first faces need beside one
 }
+  claim are_extras(@extras, @limits.rooms.listed.size, @limits)
+  claim @totals.size == @sizes.size + 1 and @totals[0] == List.filled(@extras.size, 0)
+  claim every face, size in @sizes {
+    adds_face(@totals[face + 1], @totals[face], @extras, size, @limits.rooms.listed.size)
+  }
 
 fn Allotment.of(wiring: Plan) -> Allotment {
+  claim result.limits == wiring.limits and has_sizes(wiring, result.sizes)
+
   limits = wiring.limits
   sizes = List.filled_by(wiring.roof.faces.size, face => Size(wiring.roof.panels_on(face).size))
   splits = all_splits(limits.rooms.listed.size)
@@ -22,6 +29,11 @@ fn Allotment.of(wiring: Plan) -> Allotment {
 
   var totals: List<List<Int>> = [List.filled(extras.size, 0)]
   for face, size in sizes {
+    invariant totals.size == face + 1 and totals[0] == List.filled(extras.size, 0)
+    invariant every done in 0..face {
+      adds_face(totals[done + 1], totals[done], extras, sizes[done], limits.rooms.listed.size)
+    }
+
     totals.push(with_face(totals[face], extras.map(by_size => by_size[size]), splits))
   }
 
@@ -33,8 +45,12 @@ fn Allotment.fewest_extras(self) -> Int {
 }
 
 fn all_splits(input_count: Size) -> List<Split> {
+  claim has_every_split(result, input_count)
+
   var splits: List<Split> = [Split { earlier: 0, own: 0 }], bit = 1
-  for _ in 0..input_count {
+  for input in 0..input_count {
+    invariant bit == pow2(input) and has_every_split(splits, input)
+
     splits += splits.map(split => Split { ..split, earlier: split.earlier + bit })
       + splits.map(split => Split { ..split, own: split.own + bit })
     bit *= 2
@@ -44,14 +60,30 @@ fn all_splits(input_count: Size) -> List<Split> {
 }
 
 fn extras_by_set(largest: Size, limits: Limits) -> List<List<Int>> {
+  claim are_extras(result, limits.rooms.listed.size, limits)
+
+  known = best_by_size(largest, limits)
+
   // No face takes more inputs than it has panels, so this stands for a size that can't be wired.
   too_many = largest + 1
-  var extras: List<List<Int>> = [
-    best_by_size(largest, limits).map(best => best?.inputs else too_many),
-  ]
-  for room in limits.rooms.listed {
+  var extras: List<List<Int>> = [known.map(best => best?.inputs else too_many)]
+  prove every loads: List<Load> {
+    every size in 0..=largest {
+      if can_take(loads, size, limits) { extras[0][size] <= loads.size }
+    }
+  } by {
+    no_loads_are_fewer(loads, size, known, limits)
+  }
+
+  for input, room in limits.rooms.listed {
+    invariant are_extras(extras, input, limits)
+    invariant every by_size in extras { by_size.size == largest + 1 }
+
     loads = loads_within(room, largest, limits)
-    extras += extras.map(by_size => with_input(by_size, loads))
+    added = extras.map(by_size => with_input(by_size, loads))
+    prove every set in 0..extras.size { adds_input(added[set], extras[set], room, limits) }
+    proof one_more_row_each(extras, added, input, limits)
+    extras += added
   }
 
   extras
@@ -60,9 +92,25 @@ fn extras_by_set(largest: Size, limits: Limits) -> List<List<Int>> {
 // Every load for an input with this room that takes at most `largest` panels, shortest strings
 // first.
 fn loads_within(room: Size, largest: Size, limits: Limits) -> List<Load> {
+  claim every load: Load {
+    if is_allowed_within(load, room, limits) and load.strings * load.length <= largest {
+      result.has(load)
+    }
+  }
+
   var loads = List<Load>()
   for length in limits.shortest..=min(limits.longest, largest) {
-    for strings in 1..=min(room, largest / length) { loads.push(Load { strings, length }) }
+    for strings in 1..=min(room, largest / length) {
+      invariant every load: Load {
+        if is_allowed_within(load, room, limits)
+            and load.strings * load.length <= largest
+            and (load.length < length or load.length == length and load.strings < strings) {
+          loads.has(load)
+        }
+      }
+
+      loads.push(Load { strings, length })
+    }
   }
 
   loads
@@ -70,10 +118,24 @@ fn loads_within(room: Size, largest: Size, limits: Limits) -> List<Load> {
 
 // The extras for each number of panels, with one more input that may take one of these loads.
 fn with_input(by_size: [Int], loads: [Load]) -> List<Int> {
+  claim has_tried(result, by_size, 0)
+  claim every load in loads { has_tried(result, by_size, load.strings * load.length) }
+
   var fewest = copy by_size
-  for load in loads {
+  for done, load in loads {
+    invariant has_tried(fewest, by_size, 0)
+    invariant every tried in loads[..done] {
+      has_tried(fewest, by_size, tried.strings * tried.length)
+    }
+
+    spec before = fewest
     taken = load.strings * load.length
-    for size in taken..by_size.size { fewest[size] = min(fewest[size], by_size[size - taken]) }
+    for size in taken..by_size.size {
+      invariant has_tried(fewest, before, 0)
+      invariant every lower in max(taken, 0)..size { fewest[lower] <= by_size[lower - taken] }
+
+      fewest[size] = min(fewest[size], by_size[size - taken])
+    }
   }
 
   fewest
@@ -81,8 +143,12 @@ fn with_input(by_size: [Int], loads: [Load]) -> List<Int> {
 
 // The totals for each set, given those of the earlier faces and one more face's own extras.
 fn with_face(earlier: [Int], own: [Int], splits: [Split]) -> List<Int> {
+  claim every split in splits { has_tried_split(result, earlier, own, split) }
+
   var fewest = earlier.map(total => total + own[0])
-  for split in splits {
+  for done, split in splits {
+    invariant every tried in splits[..done] { has_tried_split(fewest, earlier, own, tried) }
+
     set = split.earlier + split.own
     fewest[set] = min(fewest[set], earlier[split.earlier] + own[split.own])
   }

@@ -1,6 +1,6 @@
 // The fewest inputs that keep the roof's faces apart. Faces that share no input only affect each
 // other through which inputs they take, so this is worked out exactly, and never gives up.
-part allotment, proofs/fewest_inputs, proofs/fewest_loads
+part allotment, proofs/fewest_extras, proofs/fewest_inputs, proofs/fewest_loads
 
 import ./plan { Limits, PanelString, Plan }
 
@@ -11,7 +11,11 @@ pub data Load { strings: Int, length: Int }
 data Best { inputs: Int, last: Load }
 
 spec fn is_allowed(load: Load, limits: Limits) -> Bool {
-  1 <= load.strings <= limits.rooms.roomiest and limits.shortest <= load.length <= limits.longest
+  is_allowed_within(load, limits.rooms.roomiest, limits)
+}
+
+spec fn is_allowed_within(load: Load, room: Int, limits: Limits) -> Bool {
+  1 <= load.strings <= room and limits.shortest <= load.length <= limits.longest
 }
 
 // These loads are allowed, and take just this many panels.
@@ -105,7 +109,17 @@ pub fn fewest_inputs(wiring: Plan) -> Int {
     if is_apart_for_job(other, wiring) { result <= wiring.limits.rooms.count }
   }
 
-  wiring.limits.rooms.listed.size + Allotment.of(wiring).fewest_extras()
+  allotment = Allotment.of(wiring)
+  extras = allotment.fewest_extras()
+  prove every other: Plan {
+    if is_apart_for_job(other, wiring) {
+      wiring.limits.rooms.listed.size + extras <= wiring.limits.rooms.count
+    }
+  } by {
+    no_plan_has_fewer_extras(other, allotment)
+  }
+
+  wiring.limits.rooms.listed.size + extras
 }
 
 fn lengths_by_face(wiring: Plan) -> List<List<Int>> {

@@ -39,6 +39,11 @@ fn Ratings.most_unfused(self) -> Size { @strings_within(@max_fuse) + 1 }
 
 // Returns none if no fuse suits the panel.
 fn Ratings.fuse_size(self) -> Int? {
+  claim if result is some(size) { is_right_fuse(@isc, @max_fuse, size) }
+  claim every other: Int {
+    if is_right_fuse(@isc, @max_fuse, other) { result is some(size) and size <= other }
+  }
+
   size = try fuse_sizes.first_where(size => size * 10_000 * 100 >= @current(1).units * 125)
   if size * 100 > @max_fuse.units { return none }
   size
@@ -46,11 +51,17 @@ fn Ratings.fuse_size(self) -> Int? {
 
 // The fuse for each string on an input that has room for this many, or none if they need none.
 pub fn Ratings.fuse(self, strings: Int) -> Int? {
+  claim (result is not none) == needs_fuse(@isc, @max_fuse, strings)
+  claim if result is some(size) {
+    is_right_fuse(@isc, @max_fuse, size)
+      and every other in 0..size { not is_right_fuse(@isc, @max_fuse, other) }
+  }
+
   if strings <= @most_unfused() { return none }
   @fuse_size() else panic("the input has room for these strings")
 }
 
-// The rules as the ticket gives them, in hundredths of an amp. They share nothing with the code.
+// The rules for currents, in hundredths of an amp. They share nothing with the code.
 pub spec fn needs_fuse(isc: Amps, max_fuse: Amps, strings: Int) -> Bool {
   (strings - 1) * isc.units * 5 > max_fuse.units * 4
 }

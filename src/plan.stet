@@ -14,6 +14,7 @@ pub type Limits {
   pub readonly rooms: Rooms,
 }
   claim 1 <= @shortest <= @longest
+  claim rooms.are_for(@rooms, @equipment)
   claim is_safe_length(@equipment, @shortest) and is_safe_length(@equipment, @longest)
 
 spec fn is_safe_length(figures: Equipment, length: Int) -> Bool {
@@ -208,7 +209,15 @@ pub spec fn fits_apart(wiring: Plan) -> Bool {
 
 // The indexes of an input's strings, in order.
 pub fn Plan.strings_on(self, input: Int) -> List<Int> {
-  List.filled_by(@strings.size, index => index).filter(index => @strings[index].input == input)
+  claim result.size == @strings.count(string => string.input == input)
+  claim every index, string in @strings { result.has(index) == (string.input == input) }
+
+  var found = List<Int>()
+  for index, string in @strings {
+    if string.input == input { found.push(index) }
+  }
+
+  found
 }
 
 pub fn Plan.face_of(self, string: PanelString) -> Size { @roof.panels[string.panels[0]].face }
@@ -236,4 +245,16 @@ pub proof fn no_day_is_unsafe(wiring: Plan, index: Size, cell: Celsius) {
   claim lowest <= length * datasheet_volts(panel.vmp, panel.vmp_coefficient, cell) <= highest
 
   equipment.extremes_are_worst(figures, cell)
+}
+
+// The harm, from the job's own figures: in a plan that fits, no input carries more than its limit.
+pub proof fn no_input_is_overloaded(wiring: Plan, input: Size) {
+  spec figures = wiring.limits.equipment
+  spec strings = wiring.strings.count(string => string.input == input)
+
+  require every string in wiring.strings { is_within_room(wiring, string.input) }
+
+  claim if (figures.panel.isc, figures.inverter.max_amps) is (some(isc), some(max_amps)) {
+    strings * isc.units * 125 <= currents.limit_of(max_amps, input) * 100
+  }
 }

@@ -8,8 +8,26 @@ pub type Rooms {
   pub readonly count: Size,
   pub readonly roomiest: Count,
 }
+  claim @listed.size <= @count
+
+pub spec fn has_room(rooms: Rooms, input: Int, strings: Int) -> Bool {
+  input < rooms.count and strings <= (rooms.listed.get(input) else rooms.roomiest)
+}
+
+// The rooms allow just what the job's figures do.
+pub spec fn are_for(rooms: Rooms, figures: Equipment) -> Bool {
+  every input: Size {
+    every strings: Size {
+      if strings > 0 {
+        has_room(rooms, input, strings) == currents.may_take(figures, input, strings)
+      }
+    }
+  }
+}
 
 pub fn Rooms.of(figures: Equipment) -> Rooms {
+  claim are_for(result, figures)
+
   listed = for_each_figure(figures)
   roomiest = listed.max() else panic("an inverter has an input")
 

@@ -1,5 +1,5 @@
-// Why no plan keeps the faces apart with fewer inputs than `fewest_inputs` gives. Such a plan's
-// inputs are loads that take each face's panels, and no input is counted for two faces.
+// A plan that keeps the faces apart, seen as loads. Its inputs are loads that take each face's
+// panels, and no input is counted for two faces.
 part of apart
 
 spec fn is_on(wiring: Plan, string: PanelString, face: Int) -> Bool {
@@ -10,12 +10,12 @@ spec fn serves(wiring: Plan, input: Int, face: Int) -> Bool {
   wiring.strings.any(string => string.input == input and is_on(wiring, string, face))
 }
 
-// A face's loads on the inputs below `end`.
-spec fn loads_below(wiring: Plan, face: Int, end: Int) -> [Load] {
-  claim result.size <= max(end, 0)
+// A face's loads on the inputs from `start` to below `end`.
+spec fn loads_between(wiring: Plan, face: Int, start: Int, end: Int) -> [Load] {
+  decreases max(end - start, 0)
 
-  if end <= 0 { return [] }
-  earlier = loads_below(wiring, face, end - 1)
+  if end <= start { return [] }
+  earlier = loads_between(wiring, face, start, end - 1)
   if serves(wiring, end - 1, face) { earlier + [load_on(wiring, end - 1)] } else { earlier }
 }
 
@@ -59,8 +59,11 @@ proof fn an_input_is_a_load(wiring: Plan, face: Int, input: Int) {
 
   spec load = load_on(wiring, input)
   claim if serves(wiring, input, face) {
-    is_allowed(load, wiring.limits)
-      and panels_between(wiring, face, input, input + 1) == load.strings * load.length
+    is_allowed_within(
+      load,
+      wiring.limits.rooms.listed.get(input) else wiring.limits.rooms.roomiest,
+      wiring.limits,
+    ) and panels_between(wiring, face, input, input + 1) == load.strings * load.length
   } else {
     panels_between(wiring, face, input, input + 1) == 0
   }
@@ -70,44 +73,52 @@ proof fn an_input_is_a_load(wiring: Plan, face: Int, input: Int) {
   }
 }
 
-proof fn loads_take_their_panels(wiring: Plan, face: Int, end: Int) {
-  require plan.fits_apart(wiring)
+proof fn one_more_input(wiring: Plan, face: Int, start: Int, input: Int) {
+  require start <= input
+  claim panels_between(wiring, face, start, input + 1)
+    == panels_between(wiring, face, start, input) + panels_between(wiring, face, input, input + 1)
+}
+
+// Beyond the listed inputs, all are like the roomiest.
+proof fn loads_take_their_panels(wiring: Plan, face: Int, start: Int, end: Int) {
+  require plan.fits_apart(wiring), start == wiring.limits.rooms.listed.size
   claim can_take(
-    loads_below(wiring, face, end),
-    panels_between(wiring, face, 0, end),
+    loads_between(wiring, face, start, end),
+    panels_between(wiring, face, start, end),
     wiring.limits,
   )
 
-  if end > 0 {
-    loads_take_their_panels(wiring, face, end - 1)
+  if end > start {
+    loads_take_their_panels(wiring, face, start, end - 1)
     an_input_is_a_load(wiring, face, end - 1)
-    prove panels_between(wiring, face, 0, end)
-      == panels_between(wiring, face, 0, end - 1) + panels_between(wiring, face, end - 1, end)
+    one_more_input(wiring, face, start, end - 1)
   }
 }
 
-// The loads of the faces below `face_count`, on the inputs below `end`.
-spec fn load_count(wiring: Plan, face_count: Int, end: Int) -> Int {
+// The loads of the faces below `face_count`, on the inputs from `start` to below `end`.
+spec fn load_count(wiring: Plan, face_count: Int, start: Int, end: Int) -> Int {
   if face_count <= 0 { return 0 }
-  load_count(wiring, face_count - 1, end) + loads_below(wiring, face_count - 1, end).size
+  load_count(wiring, face_count - 1, start, end)
+    + loads_between(wiring, face_count - 1, start, end).size
 }
 
-proof fn an_input_counts_once(wiring: Plan, face_count: Int, input: Int) {
-  require plan.fits_apart(wiring), input >= 0
-  claim load_count(wiring, face_count, input + 1)
-    == load_count(wiring, face_count, input)
+proof fn an_input_counts_once(wiring: Plan, face_count: Int, start: Int, input: Int) {
+  require plan.fits_apart(wiring), input >= start
+  claim load_count(wiring, face_count, start, input + 1)
+    == load_count(wiring, face_count, start, input)
       + if any face in 0..face_count { serves(wiring, input, face) } { 1 } else { 0 }
 
-  if face_count > 0 { an_input_counts_once(wiring, face_count - 1, input) }
+  if face_count > 0 { an_input_counts_once(wiring, face_count - 1, start, input) }
 }
 
-proof fn loads_fit_the_inputs(wiring: Plan, face_count: Int, end: Int) {
-  require plan.fits_apart(wiring), end >= 0
-  claim load_count(wiring, face_count, end) <= end
+proof fn loads_fit_the_inputs(wiring: Plan, face_count: Int, start: Int, end: Int) {
+  require plan.fits_apart(wiring), end >= start
+  decreases end - start
+  claim load_count(wiring, face_count, start, end) <= end - start
 
-  if end > 0 {
-    loads_fit_the_inputs(wiring, face_count, end - 1)
-    an_input_counts_once(wiring, face_count, end - 1)
+  if end > start {
+    loads_fit_the_inputs(wiring, face_count, start, end - 1)
+    an_input_counts_once(wiring, face_count, start, end - 1)
   }
 }
 
@@ -156,24 +167,22 @@ proof fn panels_count_once(wiring: Plan, face: Int, end: Int) {
   }
 }
 
-proof fn loads_take_the_face(wiring: Plan, face: Int) {
-  spec inputs = wiring.limits.equipment.inverter.inputs
+proof fn inputs_take_the_face(wiring: Plan, face: Int) {
+  spec rooms = wiring.limits.rooms
 
   require plan.fits_apart(wiring)
 
-  claim can_take(
-    loads_below(wiring, face, inputs),
-    wiring.roof.panels.count(panel => panel.face == face),
-    wiring.limits,
-  )
+  claim wiring.roof.panels.count(panel => panel.face == face)
+    == panels_between(wiring, face, 0, rooms.listed.size)
+      + panels_between(wiring, face, rooms.listed.size, rooms.count)
 
-  loads_take_their_panels(wiring, face, inputs)
   panels_count_once(wiring, face, wiring.roof.panels.size)
   prove every string in wiring.strings {
     in_string_below(wiring, string, face, wiring.roof.panels.size)
       == if is_on(wiring, string, face) { string.panels.size } else { 0 }
   }
 
+  prove every string in wiring.strings { string.input < rooms.count }
   prove wired_below(wiring, face, wiring.roof.panels.size)
-    == panels_between(wiring, face, 0, inputs)
+    == panels_between(wiring, face, 0, rooms.count)
 }
