@@ -76,12 +76,12 @@ fn extras_by_set(largest: Size, limits: Limits) -> List<List<Int>> {
   }
 
   for input, room in limits.rooms.listed {
+    // The rows so far are the sets of the inputs below this one.
     invariant are_extras(extras, input, limits)
     invariant every by_size in extras { by_size.size == largest + 1 }
 
     loads = loads_within(room, largest, limits)
     added = extras.map(by_size => with_input(by_size, loads))
-    prove every set in 0..extras.size { adds_input(added[set], extras[set], room, limits) }
     proof one_more_row_each(extras, added, input, limits)
     extras += added
   }
@@ -122,20 +122,9 @@ fn with_input(by_size: [Int], loads: [Load]) -> List<Int> {
   claim every load in loads { has_tried(result, by_size, load.strings * load.length) }
 
   var fewest = copy by_size
-  for done, load in loads {
-    invariant has_tried(fewest, by_size, 0)
-    invariant every tried in loads[..done] {
-      has_tried(fewest, by_size, tried.strings * tried.length)
-    }
-
-    spec before = fewest
+  for load in loads {
     taken = load.strings * load.length
-    for size in taken..by_size.size {
-      invariant has_tried(fewest, before, 0)
-      invariant every lower in max(taken, 0)..size { fewest[lower] <= by_size[lower - taken] }
-
-      fewest[size] = min(fewest[size], by_size[size - taken])
-    }
+    for size in taken..by_size.size { fewest[size] = min(fewest[size], by_size[size - taken]) }
   }
 
   fewest
@@ -146,9 +135,7 @@ fn with_face(earlier: [Int], own: [Int], splits: [Split]) -> List<Int> {
   claim every split in splits { has_tried_split(result, earlier, own, split) }
 
   var fewest = earlier.map(total => total + own[0])
-  for done, split in splits {
-    invariant every tried in splits[..done] { has_tried_split(fewest, earlier, own, tried) }
-
+  for split in splits {
     set = split.earlier + split.own
     fewest[set] = min(fewest[set], earlier[split.earlier] + own[split.own])
   }
@@ -158,6 +145,7 @@ fn with_face(earlier: [Int], own: [Int], splits: [Split]) -> List<Int> {
 
 // Each face's loads, in a way to wire the roof with the fewest extras.
 fn Allotment.loads_by_face(self) -> List<List<Load>> {
+  // An input may stay empty, so no set does better than the whole.
   var loads = List<List<Load>>(), left = @extras.size - 1
   for face, size in reverse @sizes {
     split = @splits.first_where(

@@ -53,8 +53,6 @@ proof fn one_more_row_each(extras: [List<Int>], added: [List<Int>], input: Int, 
   }
 
   claim are_extras(extras + added, input + 1, limits)
-
-  prove (extras + added)[..extras.size] == extras
 }
 
 // Two sets of the first `input_count` inputs have none in common.

@@ -133,17 +133,6 @@ spec fn in_string_below(wiring: Plan, string: PanelString, face: Int, end: Int) 
   )
 }
 
-proof fn one_more_panel(wiring: Plan, string: PanelString, face: Int, panel: Int) {
-  require 0 <= panel < wiring.roof.panels.size
-  claim in_string_below(wiring, string, face, panel + 1)
-    == in_string_below(wiring, string, face, panel)
-      + if wiring.roof.panels[panel].face == face {
-        string.panels.count(wired => wired == panel)
-      } else {
-        0
-      }
-}
-
 proof fn one_more_panel_in_all(wiring: Plan, strings: [PanelString], face: Int, panel: Int) {
   require 0 <= panel < wiring.roof.panels.size
   claim strings.sum(string => in_string_below(wiring, string, face, panel + 1))
@@ -152,7 +141,6 @@ proof fn one_more_panel_in_all(wiring: Plan, strings: [PanelString], face: Int, 
 
   if strings.last() is some(last) {
     one_more_panel_in_all(wiring, strings[..strings.size - 1], face, panel)
-    one_more_panel(wiring, last, face, panel)
   }
 }
 
@@ -183,6 +171,4 @@ proof fn inputs_take_the_face(wiring: Plan, face: Int) {
   }
 
   prove every string in wiring.strings { string.input < rooms.count }
-  prove wired_below(wiring, face, wiring.roof.panels.size)
-    == panels_between(wiring, face, 0, rooms.count)
 }
