@@ -59,6 +59,11 @@ fn draw_circuit(circuit: Circuit, columns: Columns, top: Int) -> Html {
     if circuit.fuse is some(amps) { parts.push(draw_fuse(amps, Pixel { x: columns.fuse, y })) }
   }
 
+  // Without a dot, lines that meet could be read as only crossing.
+  if circuit.strings.size > 1 {
+    parts.push("<circle cx='{columns.joint}' cy='{middle}' r='4'/>\n")
+  }
+
   center = Pixel { x: (columns.input + columns.input_end) / 2, y: middle }
   terminal = Area {
     left: columns.input,

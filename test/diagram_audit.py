@@ -5,7 +5,7 @@ belongs to the panel that it's on, and a panel to the heading above it.
 """
 
 import re
-from collections import defaultdict
+from collections import Counter, defaultdict
 from decimal import Decimal
 from itertools import chain, combinations, product
 from xml.etree import ElementTree
@@ -237,6 +237,8 @@ def audit_inverter(shapes, circuits):
 
     assert found == circuits and len(wires) == len(circuits) and len(joined) == len(terminals)
     assert len(fuses) == sum(fuse != "none" for _, fuse in circuits.values())
+    joints = Counter(wire.points[-2] for wire in wires)
+    assert sorted(dot.center for dot in having(shapes, "circle")) == sorted(at for at, count in joints.items() if count > 1)
     assert len(texts) == 1 + len(wires) + len(fuses) + len(terminals)
     assert words_in(case) == ["Inverter", *sorted({number for number, _ in circuits.values()}, key=lambda name: int(name.split()[1]))]
 
