@@ -20,7 +20,11 @@ spec fn is_as_wired(circuit: Circuit, wiring: Plan, ratings: Ratings) -> Bool {
     and circuit.current.units * 4 == isc.units * 100 * 5 * count
     and circuit.limit.units == currents.limit_of(max_amps, circuit.input)
     and (circuit.fuse is not none) == currents.needs_fuse(isc, max_fuse, count)
-    and if circuit.fuse is some(amps) { currents.is_right_fuse(isc, max_fuse, amps) } else { true }
+    and if circuit.fuse is some(amps) {
+      currents.is_smallest_fuse(isc, max_fuse, amps)
+    } else {
+      true
+    }
 }
 
 // One for each input in use, in order. The plan has to fit the inverter.

@@ -52,10 +52,7 @@ fn Ratings.fuse_size(self) -> Int? {
 // The fuse for each string on an input that has room for this many, or none if they need none.
 pub fn Ratings.fuse(self, strings: Int) -> Int? {
   claim (result is not none) == needs_fuse(@isc, @max_fuse, strings)
-  claim if result is some(size) {
-    is_right_fuse(@isc, @max_fuse, size)
-      and every other in 0..size { not is_right_fuse(@isc, @max_fuse, other) }
-  }
+  claim if result is some(size) { is_smallest_fuse(@isc, @max_fuse, size) }
 
   if strings <= @most_unfused() { return none }
   @fuse_size() else panic("the input has room for these strings")
@@ -66,10 +63,15 @@ pub spec fn needs_fuse(isc: Amps, max_fuse: Amps, strings: Int) -> Bool {
   (strings - 1) * isc.units * 5 > max_fuse.units * 4
 }
 
-pub spec fn is_right_fuse(isc: Amps, max_fuse: Amps, size: Int) -> Bool {
+spec fn is_right_fuse(isc: Amps, max_fuse: Amps, size: Int) -> Bool {
   size is 10 | 12 | 15 | 20 | 25 | 30 | 35 | 40
     and size * 100 * 16 >= isc.units * 25
     and size * 100 <= max_fuse.units
+}
+
+pub spec fn is_smallest_fuse(isc: Amps, max_fuse: Amps, size: Int) -> Bool {
+  is_right_fuse(isc, max_fuse, size)
+    and every other in 0..size { not is_right_fuse(isc, max_fuse, other) }
 }
 
 pub spec fn limit_of(max_amps: MaxAmps, input: Int) -> Int {
