@@ -18,13 +18,14 @@ None.
 
 ## Other rules
 - A job has one panel model and one inverter. For several identical inverters, add up their inputs.
-- `isc`, `max_fuse` and `max_amps` are given all together or not at all, and a null is rejected. Without them, the sheet has no currents, fuses or drawing of the inverter.
+- `isc`, `max_fuse` and `max_amps` are given all together or not at all, and a null or a figure in quotes is rejected. Without them, the sheet has no currents, fuses or drawing of the inverter.
 - The same job and weight always give the same plan.
 - A string may land exactly on a voltage limit. In the table, cold voltages are rounded up and hot ones down. An input may land exactly on its current limit too, and currents are rounded up.
 - A fuse is the smallest of 10, 12, 15, 20, 25, 30, 35 and 40 A that's at least 1.25 times the string's current. If there's none, or it's above `max_fuse`, an input takes only as many strings as need no fuse.
 - The old module doesn't know the inverter's inputs. Its plan fits if its strings can somehow be put on them, and its row then gives the fewest inputs that they need. Otherwise it's still compared, with the module's own count of inputs, and the new plan may cost more. A note then says that the inverter has too few inputs, or if it has enough, that the plan would overload one.
 - Where faces have to share, the search for lengths that fit the inputs can give up, as it may with a dozen or more faces and no input to spare. The refusal then says that a plan may exist.
 - Strings share an input only when every input with room is in use. An input with no room stays empty.
+- Fuses don't count as a cost. An input may be filled to its room, with fuses, where a more even split would need none.
 - Inputs keep the inverter's numbers. Where the same groups of strings could go on other inputs, S1's group gets the lowest number that it can, then S2's, and so on.
 - If the job gives currents, the refusal that no allowed strings fit ends with a room for each figure in `max_amps`.
 - Where the faces can't all be kept apart, strings are chosen by cable and shade alone, and not to mix the fewest inputs. The sheet then gives the fewest inputs with which any allowed strings would keep them all apart, which may be other strings than the plan's. That counts all the inverter's inputs, even those with no room, plus the fewest extra ones like its roomiest.
@@ -33,7 +34,7 @@ None.
 - The sheet repeats the panel's Voc and Vmp with two decimal places, and their coefficients with three.
 - A refused job prints no tables, and leaves any earlier diagram as it was. A diagram is replaced whole, and never replaces the job file.
 - A job file is rejected for an unknown field, a repeated panel id or face name, panels that overlap, or no panels at all. Names count as repeated if they differ only in extra spaces, in characters that can't be seen or printed, or in how an accent is encoded. A name with nothing else is blank, and is rejected. Letters that only look alike, such as a Latin and a Cyrillic B, count as different. A face with no panels is left off the diagram.
-- It's also rejected for a temperature coefficient outside -1 to -0.15 percent per °C, a voltage above 2,000, a `vmp` that isn't below `voc` at 25 °C and at both of the job's temperatures, or a temperature outside -100 to 120 °C. A wrong figure inside those ranges is taken on trust.
+- It's also rejected for a temperature coefficient outside -1 to -0.15 percent per °C, a voltage above 2,000, a `vmp` that isn't below `voc` at 25 °C and at both of the job's temperatures, or a temperature outside -100 to 120 °C. A wrong figure inside those ranges is taken on trust, and so are the currents: `max_fuse` isn't compared with `isc`.
 - A figure with too many decimal places is rejected. Volts and amps may have two, temperatures one, and lengths and coefficients three.
 - In the wiring order, a panel id that has a comma or a quote is put in quotes, and its own quotes are doubled.
 - Cable is shown to the nearest centimeter. A plan's total is rounded after adding, so it can differ a little from the sum of its rows.
