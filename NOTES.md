@@ -1,7 +1,7 @@
 # Notes
 
 ## Open questions
-None.
+- Where the faces can't all be kept apart, is a fuse worth mixing more of them? The ticket says to save as many as can be, and to divide strings by shade, so for now it is, and more inputs may be mixed than before. Where they can all be kept apart, rule 8 wins, and the fuses stay.
 
 ## Rules that must always hold
 1. Every panel is in exactly one string, or the plan is refused.
@@ -15,6 +15,8 @@ None.
 9. The sheet names every input that has more than one face, and no other.
 10. No input carries more current than its own limit, counting each string at 1.25 times `isc`.
 11. Every string that needs a fuse is shown with one, never above the panel's largest. It needs one if the other strings on its input together give more than `max_fuse`.
+12. No job gets more fuses than it would if its strings were put on inputs without counting fuses.
+13. Saving a fuse never changes a string's panels, cable or shade penalty.
 
 ## Other rules
 - A job has one panel model and one inverter. For several identical inverters, add up their inputs.
@@ -25,7 +27,9 @@ None.
 - The old module doesn't know the inverter's inputs. Its plan fits if its strings can somehow be put on them, and its row then gives the fewest inputs that they need. Otherwise it's still compared, with the module's own count of inputs, and the new plan may cost more. A note then says that the inverter has too few inputs, or if it has enough, that the plan would overload one.
 - Where faces have to share, the search for lengths that fit the inputs can give up, as it may with a dozen or more faces and no input to spare. The refusal then says that a plan may exist.
 - Strings share an input only when every input with room is in use. An input with no room stays empty.
-- Fuses don't count as a cost. An input may be filled to its room, with fuses, where a more even split would need none.
+- Fuses play no part in choosing the strings, or in first putting them on inputs. The new plan's strings are then moved if that saves fuses, to leave the fewest that the rules above allow. Each string that needs a fuse counts as one.
+- Strings are moved in pools, and as few pools as possible are divided afresh. The others keep their groups, though their inputs' numbers may change. A pool is one face's strings of one length. Where faces have to share, those of one length that were mixed are one pool, and another face's only join it if that saves a fuse.
+- A pool that's divided afresh is taken by its strings' worst shade, least first, then by number, and its largest group is filled first.
 - Inputs keep the inverter's numbers. Where the same groups of strings could go on other inputs, S1's group gets the lowest number that it can, then S2's, and so on.
 - If the job gives currents, the refusal that no allowed strings fit ends with a room for each figure in `max_amps`.
 - Where the faces can't all be kept apart, strings are chosen by cable and shade alone, and not to mix the fewest inputs. The sheet then gives the fewest inputs with which any allowed strings would keep them all apart, which may be other strings than the plan's. That counts all the inverter's inputs, even those with no room, plus the fewest extra ones like its roomiest.
