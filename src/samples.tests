@@ -70,6 +70,25 @@ pub fn fewest_to_hold(pools: [Int], rooms: [Int]) -> Int? {
   counts.filter_map(count => count).min()
 }
 
+// The fewest fuses for these numbers of strings with no two pools on one input, or none if the
+// inputs can't hold them. It tries each input with every number of strings from every pool.
+pub fn fewest_fuses(pools: [Int], rooms: [Int], most_unfused: Int) -> Int? {
+  if pools.sum() > rooms.sum() { return none }
+  room = rooms.first() else return 0
+
+  var counts: List<Int?> = [fewest_fuses(pools, rooms[1..], most_unfused)]
+  for pool, strings in pools {
+    for taken in 1..=min(room, strings) {
+      var left = copy pools
+      left[pool] -= taken
+      fuses = if taken > most_unfused { taken } else { 0 }
+      counts.push(fewest_fuses(left, rooms[1..], most_unfused).map(count => count + fuses))
+    }
+  }
+
+  counts.filter_map(count => count).min()
+}
+
 // Each face is given as its panels' shades. The panels are a meter square, in rows of `columns`.
 pub fn grid_roof(faces: [List<Shade>], columns: Int = 4) -> Roof {
   var layout = Roof { faces: [], panels: [] }
