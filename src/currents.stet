@@ -35,7 +35,7 @@ pub fn Ratings.current(self, strings: Int) -> ExactAmps {
 fn Ratings.strings_within(self, limit: Amps) -> Size { limit.units * 100 / @current(1).units }
 
 // A string that fails takes the current of all the others on its input.
-fn Ratings.most_unfused(self) -> Size { @strings_within(@max_fuse) + 1 }
+pub fn Ratings.most_unfused(self) -> Size { @strings_within(@max_fuse) + 1 }
 
 // Returns none if no fuse suits the panel.
 fn Ratings.fuse_size(self) -> Int? {

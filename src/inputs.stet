@@ -1,6 +1,10 @@
 // Decides which strings share an inverter input.
+part fuse_saving
+
+import ./currents { Ratings }
+import ./fuses { Divider, Groups }
 import ./measure
-import ./plan { PanelString }
+import ./plan { PanelString, Plan }
 import ./roof { PanelIndex, Roof }
 import ./rooms { Rooms }
 
@@ -79,17 +83,29 @@ type Lot = List<Member>
 // An input tracks one operating point, so strings share only when they have to, and then with the
 // same face and like shade if they can. The inputs have to be able to hold the strings.
 pub fn assign(layout: Roof, rooms: Rooms, strings: [List<PanelIndex>]) -> List<PanelString> {
-  var members = List.filled_by(strings.size, index => Member {
+  members =
+    members_of(layout, strings).sorted_by(member => (member.length, member.face, member.shade))
+
+  var bundles = pack(members, rooms)
+  spread(edit bundles, rooms)
+  numbered(bundles, rooms, strings)
+}
+
+fn members_of(layout: Roof, strings: [List<PanelIndex>]) -> List<Member> {
+  List.filled_by(strings.size, index => Member {
     index,
     length: strings[index].size,
     face: layout.panels[strings[index][0]].face,
     shade: measure.worst_shade(layout, strings[index]),
   })
+}
 
-  members.sort_by(member => (member.length, member.face, member.shade))
-
-  var bundles = pack(members, rooms)
-  spread(edit bundles, rooms)
+// Gives each bundle an input, starting with S1's.
+fn numbered(
+  take bundles: List<Bundle>,
+  rooms: Rooms,
+  strings: [List<PanelIndex>],
+) -> List<PanelString> {
   bundles.sort_by(bundle => bundle.map(member => member.index).sorted())
 
   var assigned = strings.map(panels => PanelString { input: 0, panels })

@@ -1,5 +1,5 @@
 import random
-import ./equipment { Count }
+import ./equipment { Amps, Count }
 import ./samples
 
 // Each panel is a string by itself.
@@ -136,4 +136,57 @@ test "strings go on unequal inputs by the rules" {
   }
 
   expect apart > 300 and sharing > 200
+}
+
+// A string's face, its length, and its last panel's shade. Its other panels have none.
+type Shape = (Int, Int, roof.Shade)
+
+// These strings, as `assign` leaves them. Each gives 10 A, so by default two need no fuse.
+fn draft_of(rooms: [Int], shapes: [Shape], max_fuse: Amps = 15) -> Plan {
+  var layout = samples.grid_roof([[], [], [], [], []]), strings = List<List<PanelIndex>>()
+  for (face, length, shade) in shapes {
+    strings.push(List.filled_by(length, at => Size(layout.panels.size + at)))
+    row = samples.grid_roof([List.filled(length - 1, roof.Shade(0)) + [shade]])
+    layout.panels.extend(row.panels.map(panel => roof.Panel { ..panel, face }))
+  }
+
+  unrated = samples.limits(1, 2, rooms.size, 1000).equipment
+  max_amps = rooms.map(room => Amps.units(room * 1000 + 500))
+  limits = plan.Limits.checked(samples.rated(unrated, 8, max_fuse, :for_each(max_amps)), 1, 2)
+    else panic("the voltages were made to fit")
+  Plan.checked(layout, limits, assign(layout, limits.rooms, strings))
+}
+
+fn inputs_in(wiring: Plan) -> List<Int> { wiring.strings.map(string => Int(string.input)) }
+
+// Strings of one length, given as each face's shades.
+fn shaped(faces: [List<roof.Shade>], length: Int = 2) -> List<Shape> {
+  var shapes = List<Shape>()
+  for face, shades in faces {
+    for shade in shades { shapes.push((face, length, shade)) }
+  }
+
+  shapes
+}
+
+test "faces that are apart aren't mixed to save fuses" {
+  draft = draft_of([3, 3], shaped([[0, 0, 0], [0]]))
+  expect draft.fuse_count() == 3 and save_fuses(draft) == draft
+}
+
+test "unequal strings don't share to save fuses" {
+  draft = draft_of([3, 3], shaped([[0, 0, 0]]) + shaped([[0]], length: 1))
+  expect draft.fuse_count() == 3 and save_fuses(draft) == draft
+}
+
+test "a face with no fuse to save keeps its groups, though its least shaded is the smaller" {
+  draft = draft_of([3, 3, 3, 3], shaped([[0, 10, 20], [30, 0, 20, 10]]))
+  expect inputs_in(draft) == [0, 1, 1, 2, 3, 3, 3]
+  expect inputs_in(save_fuses(draft)) == [0, 1, 1, 2, 3, 2, 3]
+}
+
+test "an input passes from one face to another" {
+  draft = draft_of([3, 3, 3, 3], shaped([[30, 0, 20, 10], [0, 10, 20]]))
+  expect inputs_in(draft) == [0, 1, 2, 2, 3, 3, 3]
+  expect inputs_in(save_fuses(draft)) == [0, 1, 0, 1, 2, 2, 3]
 }

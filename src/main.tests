@@ -641,3 +641,309 @@ test "without currents, the diagram has no inverter" with scenarios {
     expect read_file("plan.svg") is some(svg) and not svg.contains("Inverter")
   })
 }
+
+test "four strings go two and two, with no fuses" with scenarios {
+  faces = [face("Front", [0, 0, 10, 10, 20, 20, 30, 30], columns: 2)]
+  unrated = job_file(faces, volts: (60, 120), inputs: 2, per_input: 3)
+  contents = with_currents(unrated, isc: "13.9", max_fuse: "25", max_amps: "60")
+  expect_tables(contents, """
+    Voltages
+    String  Face   Input  Panels  Rated Voc  Voc at -10.0 °C  Rated Vmp  Vmp at 70.0 °C
+    S1      Front      1       2   100.00 V         110.50 V    80.00 V         65.60 V
+    S2      Front      1       2   100.00 V         110.50 V    80.00 V         65.60 V
+    S3      Front      2       2   100.00 V         110.50 V    80.00 V         65.60 V
+    S4      Front      2       2   100.00 V         110.50 V    80.00 V         65.60 V
+    A panel's Voc is 50.00 V at 25 °C, and changes by -0.300 percent per °C.
+    A panel's Vmp is 40.00 V at 25 °C, and changes by -0.400 percent per °C.
+    The inverter takes 60.00 V to 120.00 V, which allows strings of 2 to 2 panels.
+
+    Currents
+    Input  Strings  Current    Limit  Fuse per string
+        1  S1, S2   34.75 A  60.00 A             none
+        2  S3, S4   34.75 A  60.00 A             none
+    A panel's Isc is 13.90 A, counted at 125 percent, and its largest fuse is 25.00 A.
+
+    Wiring order
+    String    Cable  Shade penalty  Panels, from - to +
+    S1       6.00 m              0  F1, F2
+    S2      10.00 m              0  F3, F4
+    S3      14.00 m              0  F5, F6
+    S4      18.00 m              0  F7, F8
+
+    Comparison
+    Plan              Strings  Inputs    Cable  Shade penalty
+    Old (row by row)        4       2  48.00 m              0
+    New                     4       2  48.00 m              0
+    A shade penalty of 100 is one panel's output, lost to shadier panels in series.
+    """)
+}
+
+test "moved strings go with like shade" with scenarios {
+  faces = [face("Front", [40, 40, 0, 0, 30, 30, 10, 10], columns: 2)]
+  unrated = job_file(faces, volts: (60, 120), inputs: 2, per_input: 3)
+  contents = with_currents(unrated, isc: "13.9", max_fuse: "25", max_amps: "[40, 60]")
+  expect_tables(contents, """
+    Voltages
+    String  Face   Input  Panels  Rated Voc  Voc at -10.0 °C  Rated Vmp  Vmp at 70.0 °C
+    S1      Front      1       2   100.00 V         110.50 V    80.00 V         65.60 V
+    S2      Front      2       2   100.00 V         110.50 V    80.00 V         65.60 V
+    S3      Front      1       2   100.00 V         110.50 V    80.00 V         65.60 V
+    S4      Front      2       2   100.00 V         110.50 V    80.00 V         65.60 V
+    A panel's Voc is 50.00 V at 25 °C, and changes by -0.300 percent per °C.
+    A panel's Vmp is 40.00 V at 25 °C, and changes by -0.400 percent per °C.
+    The inverter takes 60.00 V to 120.00 V, which allows strings of 2 to 2 panels.
+
+    Currents
+    Input  Strings  Current    Limit  Fuse per string
+        1  S1, S3   34.75 A  40.00 A             none
+        2  S2, S4   34.75 A  60.00 A             none
+    A panel's Isc is 13.90 A, counted at 125 percent, and its largest fuse is 25.00 A.
+
+    Wiring order
+    String    Cable  Shade penalty  Panels, from - to +
+    S1       6.00 m              0  F1, F2
+    S2      10.00 m              0  F3, F4
+    S3      14.00 m              0  F5, F6
+    S4      18.00 m              0  F7, F8
+
+    Comparison
+    Plan              Strings  Inputs    Cable  Shade penalty
+    Old (row by row)        4       2  48.00 m              0
+    New                     4       2  48.00 m              0
+    A shade penalty of 100 is one panel's output, lost to shadier panels in series.
+    """)
+}
+
+test "moved strings of equal shade go by number" with scenarios {
+  faces = [face("Front", [10, 10, 10, 10, 10, 10, 0, 0], columns: 2)]
+  unrated = job_file(faces, volts: (60, 120), inputs: 2, per_input: 3)
+  contents = with_currents(unrated, isc: "13.9", max_fuse: "25", max_amps: "60")
+  expect_tables(contents, """
+    Voltages
+    String  Face   Input  Panels  Rated Voc  Voc at -10.0 °C  Rated Vmp  Vmp at 70.0 °C
+    S1      Front      1       2   100.00 V         110.50 V    80.00 V         65.60 V
+    S2      Front      2       2   100.00 V         110.50 V    80.00 V         65.60 V
+    S3      Front      2       2   100.00 V         110.50 V    80.00 V         65.60 V
+    S4      Front      1       2   100.00 V         110.50 V    80.00 V         65.60 V
+    A panel's Voc is 50.00 V at 25 °C, and changes by -0.300 percent per °C.
+    A panel's Vmp is 40.00 V at 25 °C, and changes by -0.400 percent per °C.
+    The inverter takes 60.00 V to 120.00 V, which allows strings of 2 to 2 panels.
+
+    Currents
+    Input  Strings  Current    Limit  Fuse per string
+        1  S1, S4   34.75 A  60.00 A             none
+        2  S2, S3   34.75 A  60.00 A             none
+    A panel's Isc is 13.90 A, counted at 125 percent, and its largest fuse is 25.00 A.
+
+    Wiring order
+    String    Cable  Shade penalty  Panels, from - to +
+    S1       6.00 m              0  F1, F2
+    S2      10.00 m              0  F3, F4
+    S3      14.00 m              0  F5, F6
+    S4      18.00 m              0  F7, F8
+
+    Comparison
+    Plan              Strings  Inputs    Cable  Shade penalty
+    Old (row by row)        4       2  48.00 m              0
+    New                     4       2  48.00 m              0
+    A shade penalty of 100 is one panel's output, lost to shadier panels in series.
+    """)
+}
+
+test "strings are moved to save just one fuse" with scenarios {
+  faces = [face("Front", [40, 40, 30, 30, 20, 20, 10, 10, 0, 0], columns: 2)]
+  unrated = job_file(faces, volts: (60, 120), inputs: 2, per_input: 4)
+  contents = with_currents(unrated, isc: "13.9", max_fuse: "25", max_amps: "72")
+  expect_tables(contents, """
+    Voltages
+    String  Face   Input  Panels  Rated Voc  Voc at -10.0 °C  Rated Vmp  Vmp at 70.0 °C
+    S1      Front      1       2   100.00 V         110.50 V    80.00 V         65.60 V
+    S2      Front      1       2   100.00 V         110.50 V    80.00 V         65.60 V
+    S3      Front      2       2   100.00 V         110.50 V    80.00 V         65.60 V
+    S4      Front      2       2   100.00 V         110.50 V    80.00 V         65.60 V
+    S5      Front      2       2   100.00 V         110.50 V    80.00 V         65.60 V
+    A panel's Voc is 50.00 V at 25 °C, and changes by -0.300 percent per °C.
+    A panel's Vmp is 40.00 V at 25 °C, and changes by -0.400 percent per °C.
+    The inverter takes 60.00 V to 120.00 V, which allows strings of 2 to 2 panels.
+
+    Currents
+    Input  Strings     Current    Limit  Fuse per string
+        1  S1, S2      34.75 A  72.00 A             none
+        2  S3, S4, S5  52.13 A  72.00 A             25 A
+    A panel's Isc is 13.90 A, counted at 125 percent, and its largest fuse is 25.00 A.
+
+    Wiring order
+    String    Cable  Shade penalty  Panels, from - to +
+    S1       6.00 m              0  F1, F2
+    S2      10.00 m              0  F3, F4
+    S3      14.00 m              0  F5, F6
+    S4      18.00 m              0  F7, F8
+    S5      22.00 m              0  F9, F10
+
+    Comparison
+    Plan              Strings  Inputs    Cable  Shade penalty
+    Old (row by row)        5       2  70.00 m              0
+    New                     5       2  70.00 m              0
+    A shade penalty of 100 is one panel's output, lost to shadier panels in series.
+    """)
+}
+
+test "four and two take fewer fuses than three and three" with scenarios {
+  faces = [face("Front", [0, 0, 10, 10, 20, 20, 30, 30, 40, 40, 50, 50], columns: 2)]
+  unrated = job_file(faces, volts: (60, 120), inputs: 2, per_input: 6)
+  contents = with_currents(unrated, isc: "13.9", max_fuse: "25", max_amps: "110")
+  expect_tables(contents, """
+    Voltages
+    String  Face   Input  Panels  Rated Voc  Voc at -10.0 °C  Rated Vmp  Vmp at 70.0 °C
+    S1      Front      1       2   100.00 V         110.50 V    80.00 V         65.60 V
+    S2      Front      1       2   100.00 V         110.50 V    80.00 V         65.60 V
+    S3      Front      1       2   100.00 V         110.50 V    80.00 V         65.60 V
+    S4      Front      1       2   100.00 V         110.50 V    80.00 V         65.60 V
+    S5      Front      2       2   100.00 V         110.50 V    80.00 V         65.60 V
+    S6      Front      2       2   100.00 V         110.50 V    80.00 V         65.60 V
+    A panel's Voc is 50.00 V at 25 °C, and changes by -0.300 percent per °C.
+    A panel's Vmp is 40.00 V at 25 °C, and changes by -0.400 percent per °C.
+    The inverter takes 60.00 V to 120.00 V, which allows strings of 2 to 2 panels.
+
+    Currents
+    Input  Strings         Current     Limit  Fuse per string
+        1  S1, S2, S3, S4  69.50 A  110.00 A             25 A
+        2  S5, S6          34.75 A  110.00 A             none
+    A panel's Isc is 13.90 A, counted at 125 percent, and its largest fuse is 25.00 A.
+
+    Wiring order
+    String    Cable  Shade penalty  Panels, from - to +
+    S1       6.00 m              0  F1, F2
+    S2      10.00 m              0  F3, F4
+    S3      14.00 m              0  F5, F6
+    S4      18.00 m              0  F7, F8
+    S5      22.00 m              0  F9, F10
+    S6      26.00 m              0  F11, F12
+
+    Comparison
+    Plan              Strings  Inputs    Cable  Shade penalty
+    Old (row by row)        6       1  96.00 m              0
+    New                     6       2  96.00 m              0
+    A shade penalty of 100 is one panel's output, lost to shadier panels in series.
+    """)
+}
+
+test "a face's strings are moved among its own inputs" with scenarios {
+  faces = [
+    face("Front", [0, 0, 10, 10, 20, 20, 30, 30], columns: 2),
+    face("Porch", [40, 40, 50, 50], columns: 2),
+  ]
+  unrated = job_file(faces, volts: (60, 120), inputs: 3, per_input: 3)
+  contents = with_currents(unrated, isc: "13.9", max_fuse: "25", max_amps: "60")
+  expect_tables(contents, """
+    Voltages
+    String  Face   Input  Panels  Rated Voc  Voc at -10.0 °C  Rated Vmp  Vmp at 70.0 °C
+    S1      Front      1       2   100.00 V         110.50 V    80.00 V         65.60 V
+    S2      Front      1       2   100.00 V         110.50 V    80.00 V         65.60 V
+    S3      Front      2       2   100.00 V         110.50 V    80.00 V         65.60 V
+    S4      Front      2       2   100.00 V         110.50 V    80.00 V         65.60 V
+    S5      Porch      3       2   100.00 V         110.50 V    80.00 V         65.60 V
+    S6      Porch      3       2   100.00 V         110.50 V    80.00 V         65.60 V
+    A panel's Voc is 50.00 V at 25 °C, and changes by -0.300 percent per °C.
+    A panel's Vmp is 40.00 V at 25 °C, and changes by -0.400 percent per °C.
+    The inverter takes 60.00 V to 120.00 V, which allows strings of 2 to 2 panels.
+
+    Currents
+    Input  Strings  Current    Limit  Fuse per string
+        1  S1, S2   34.75 A  60.00 A             none
+        2  S3, S4   34.75 A  60.00 A             none
+        3  S5, S6   34.75 A  60.00 A             none
+    A panel's Isc is 13.90 A, counted at 125 percent, and its largest fuse is 25.00 A.
+
+    Wiring order
+    String    Cable  Shade penalty  Panels, from - to +
+    S1       6.00 m              0  F1, F2
+    S2      10.00 m              0  F3, F4
+    S3      14.00 m              0  F5, F6
+    S4      18.00 m              0  F7, F8
+    S5       6.00 m              0  P1, P2
+    S6      10.00 m              0  P3, P4
+
+    Comparison
+    Plan              Strings  Inputs    Cable  Shade penalty
+    Old (row by row)        6       2  64.00 m              0
+    New                     6       3  64.00 m              0
+    A shade penalty of 100 is one panel's output, lost to shadier panels in series.
+    """)
+}
+
+test "strings stay where no fuse can be saved" with scenarios {
+  faces = [face("Front", [0, 0, 10, 10, 20, 20, 30, 30, 40, 40, 50, 50], columns: 2)]
+  unrated = job_file(faces, volts: (60, 120), inputs: 2, per_input: 4)
+  contents = with_currents(unrated, isc: "13.9", max_fuse: "25", max_amps: "72")
+  expect_tables(contents, """
+    Voltages
+    String  Face   Input  Panels  Rated Voc  Voc at -10.0 °C  Rated Vmp  Vmp at 70.0 °C
+    S1      Front      1       2   100.00 V         110.50 V    80.00 V         65.60 V
+    S2      Front      1       2   100.00 V         110.50 V    80.00 V         65.60 V
+    S3      Front      1       2   100.00 V         110.50 V    80.00 V         65.60 V
+    S4      Front      1       2   100.00 V         110.50 V    80.00 V         65.60 V
+    S5      Front      2       2   100.00 V         110.50 V    80.00 V         65.60 V
+    S6      Front      2       2   100.00 V         110.50 V    80.00 V         65.60 V
+    A panel's Voc is 50.00 V at 25 °C, and changes by -0.300 percent per °C.
+    A panel's Vmp is 40.00 V at 25 °C, and changes by -0.400 percent per °C.
+    The inverter takes 60.00 V to 120.00 V, which allows strings of 2 to 2 panels.
+
+    Currents
+    Input  Strings         Current    Limit  Fuse per string
+        1  S1, S2, S3, S4  69.50 A  72.00 A             25 A
+        2  S5, S6          34.75 A  72.00 A             none
+    A panel's Isc is 13.90 A, counted at 125 percent, and its largest fuse is 25.00 A.
+
+    Wiring order
+    String    Cable  Shade penalty  Panels, from - to +
+    S1       6.00 m              0  F1, F2
+    S2      10.00 m              0  F3, F4
+    S3      14.00 m              0  F5, F6
+    S4      18.00 m              0  F7, F8
+    S5      22.00 m              0  F9, F10
+    S6      26.00 m              0  F11, F12
+
+    Comparison
+    Plan              Strings  Inputs    Cable  Shade penalty
+    Old (row by row)        6       2  96.00 m              0
+    New                     6       2  96.00 m              0
+    A shade penalty of 100 is one panel's output, lost to shadier panels in series.
+    """)
+}
+
+test "strings stay where none needs a fuse" with scenarios {
+  faces = [face("Front", [0, 0, 10, 10, 20, 20, 30, 30], columns: 2)]
+  unrated = job_file(faces, volts: (60, 120), inputs: 2, per_input: 3)
+  contents = with_currents(unrated, isc: "10", max_fuse: "25", max_amps: "60")
+  expect_tables(contents, """
+    Voltages
+    String  Face   Input  Panels  Rated Voc  Voc at -10.0 °C  Rated Vmp  Vmp at 70.0 °C
+    S1      Front      1       2   100.00 V         110.50 V    80.00 V         65.60 V
+    S2      Front      1       2   100.00 V         110.50 V    80.00 V         65.60 V
+    S3      Front      1       2   100.00 V         110.50 V    80.00 V         65.60 V
+    S4      Front      2       2   100.00 V         110.50 V    80.00 V         65.60 V
+    A panel's Voc is 50.00 V at 25 °C, and changes by -0.300 percent per °C.
+    A panel's Vmp is 40.00 V at 25 °C, and changes by -0.400 percent per °C.
+    The inverter takes 60.00 V to 120.00 V, which allows strings of 2 to 2 panels.
+
+    Currents
+    Input  Strings     Current    Limit  Fuse per string
+        1  S1, S2, S3  37.50 A  60.00 A             none
+        2  S4          12.50 A  60.00 A             none
+    A panel's Isc is 10.00 A, counted at 125 percent, and its largest fuse is 25.00 A.
+
+    Wiring order
+    String    Cable  Shade penalty  Panels, from - to +
+    S1       6.00 m              0  F1, F2
+    S2      10.00 m              0  F3, F4
+    S3      14.00 m              0  F5, F6
+    S4      18.00 m              0  F7, F8
+
+    Comparison
+    Plan              Strings  Inputs    Cable  Shade penalty
+    Old (row by row)        4       2  48.00 m              0
+    New                     4       2  48.00 m              0
+    A shade penalty of 100 is one panel's output, lost to shadier panels in series.
+    """)
+}

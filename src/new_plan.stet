@@ -50,10 +50,11 @@ pub fn make(
 
   strings = inputs.assign(before.roof, before.limits.rooms, chains)
 
-  after = Plan.checked(before.roof, before.limits, strings) catch _ {
+  draft = Plan.checked(before.roof, before.limits, strings) catch _ {
     panic("the new plan breaks a rule")
   }
 
+  after = inputs.save_fuses(draft)
   if not after.fits_inverter() { panic("the new plan doesn't fit the inverter") }
   if after.keeps_faces_apart() != can_keep_apart {
     panic("the new plan doesn't keep the faces apart just when that's possible")

@@ -1,6 +1,6 @@
 // The rules of a wiring plan. Nothing is proved about the Python or the search that propose
 // strings, so they're checked here, and the claims say that no Plan can skip the check.
-import ./currents
+import ./currents { Ratings }
 import ./equipment { Celsius, Equipment, datasheet_volts }
 import ./roof { Panel, PanelIndex, Roof }
 import ./rooms { Rooms }
@@ -157,6 +157,14 @@ pub spec fn is_within_room(wiring: Plan, input: Size) -> Bool {
     wiring.limits.equipment,
     input,
     wiring.strings.count(string => string.input == input),
+  )
+}
+
+// The number of strings that need a fuse.
+pub fn Plan.fuse_count(self) -> Int {
+  ratings = Ratings.of(@limits.equipment) else return 0
+  @strings.count(
+    string => @strings.count(other => other.input == string.input) > ratings.most_unfused()
   )
 }
 

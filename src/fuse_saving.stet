@@ -1,0 +1,70 @@
+// Moves strings to other inputs, where that saves fuses.
+part of inputs
+
+// Returns the same strings with the fewest fuses. The plan has to be as `assign` left it, so that
+// if any strings share an input, every input with room is in use.
+pub fn save_fuses(draft: Plan) -> Plan {
+  ratings = Ratings.of(draft.limits.equipment) else return draft
+  if draft.fuse_count() == 0 { return draft }
+
+  strings = draft.strings.map(string => string.panels)
+  bundles =
+    members_of(draft.roof, strings).group_by(member => draft.strings[member.index].input).values()
+  divider = Divider(draft.limits.rooms, ratings.most_unfused())
+  pools = pooled(bundles, Set.of(unmixed_lots(bundles).keys()))
+
+  var divided = List<Bundle>()
+  for index, groups in divider.best_groups(pools.map(groups_in)) {
+    divided.extend(divided_into(pools[index], groups))
+  }
+
+  moved = Plan.checked(
+    draft.roof,
+    draft.limits,
+    numbered(divided, draft.limits.rooms, strings),
+  ) catch _ {
+    panic("moving strings broke a rule")
+  }
+
+  if moved.fuse_count() < draft.fuse_count() { moved } else { draft }
+}
+
+// Bundles whose strings may be divided afresh among them.
+type Pool = List<Bundle>
+
+data LotId { length: Int, face: Int }
+
+fn Member.lot(self) -> LotId { LotId { length: @length, face: @face } }
+
+// The lots that share no input with another, and the number of strings in each.
+fn unmixed_lots(bundles: [Bundle]) -> Map<LotId, Int> {
+  var sizes = Map<LotId, Int>(), mixed = Set<LotId>()
+  for bundle in bundles {
+    lots = bundle.map(member => member.lot())
+    for lot in lots { sizes.increment(lot) }
+    if lots.any(lot => lot != lots[0]) { mixed.extend(lots) }
+  }
+
+  sizes.retain((lot, _) => not mixed.has(lot))
+  sizes
+}
+
+// Each lot in `alone` is a pool, and so are all the other strings of each length.
+fn pooled(bundles: [Bundle], alone: Set<LotId>) -> List<Pool> {
+  bundles
+    .group_by(bundle => {
+      lot = bundle[0].lot()
+      (lot.length, if alone.has(lot) { some(lot.face) } else { none })
+    })
+    .values()
+}
+
+fn groups_in(pool: Pool) -> Groups { pool.map(bundle => Int(bundle.size)).sorted().reversed() }
+
+// The least shaded strings fill the largest group. A pool that already has these groups stays.
+fn divided_into(pool: Pool, groups: Groups) -> Pool {
+  if groups == groups_in(pool) { return pool }
+
+  var left = pool.flat_map(bundle => bundle).sorted_by(member => (member.shade, member.index))
+  groups.map(size => remove_first(edit left, size))
+}
