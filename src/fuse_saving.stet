@@ -11,18 +11,20 @@ pub fn save_fuses(draft: Plan) -> Plan {
   bundles =
     members_of(draft.roof, strings).group_by(member => draft.strings[member.index].input).values()
   divider = Divider(draft.limits.rooms, ratings.most_unfused())
-  pools = pooled(bundles, Set.of(unmixed_lots(bundles).keys()))
+  alone = if draft.keeps_faces_apart() {
+    unmixed_lots(bundles).keys()
+  } else {
+    lots_left_alone(bundles, divider)
+  }
 
+  pools = pooled(bundles, alone)
   var divided = List<Bundle>()
   for index, groups in divider.best_groups(pools.map(groups_in)) {
     divided.extend(divided_into(pools[index], groups))
   }
 
-  moved = Plan.checked(
-    draft.roof,
-    draft.limits,
-    numbered(divided, draft.limits.rooms, strings),
-  ) catch _ {
+  assigned = numbered(divided, draft.limits.rooms, strings)
+  moved = Plan.checked(draft.roof, draft.limits, assigned) catch _ {
     panic("moving strings broke a rule")
   }
 
@@ -49,12 +51,35 @@ fn unmixed_lots(bundles: [Bundle]) -> Map<LotId, Int> {
   sizes
 }
 
+// Where faces have to share anyway, an unmixed lot only stays so if that costs no fuse. Larger lots
+// get the first chance. A roof may have thousands of lots, so like ones are tried together.
+fn lots_left_alone(bundles: [Bundle], divider: Divider) -> List<LotId> {
+  var alone = List<LotId>()
+  fewest = fewest_fuses(bundles, alone, divider)
+  sizes = unmixed_lots(bundles)
+  largest_first = sizes.keys().sorted_by(lot => -sizes[lot])
+  for _, alike in largest_first.group_by(lot => (lot.length, sizes[lot])) {
+    count = List.filled_by(alike.size, last => last).partition_point(last => {
+      fewest_fuses(bundles, copy alone + alike[..=last], divider) == fewest
+    })
+
+    alone.extend(alike[..count])
+  }
+
+  alone
+}
+
+fn fewest_fuses(bundles: [Bundle], alone: [LotId], divider: Divider) -> Int {
+  divider.best_groups(pooled(bundles, alone).map(groups_in)).sum(groups => divider.fuses(groups))
+}
+
 // Each lot in `alone` is a pool, and so are all the other strings of each length.
-fn pooled(bundles: [Bundle], alone: Set<LotId>) -> List<Pool> {
+fn pooled(bundles: [Bundle], alone: [LotId]) -> List<Pool> {
+  separate = Set.of(alone)
   bundles
     .group_by(bundle => {
       lot = bundle[0].lot()
-      (lot.length, if alone.has(lot) { some(lot.face) } else { none })
+      (lot.length, if separate.has(lot) { some(lot.face) } else { none })
     })
     .values()
 }
@@ -66,5 +91,5 @@ fn divided_into(pool: Pool, groups: Groups) -> Pool {
   if groups == groups_in(pool) { return pool }
 
   var left = pool.flat_map(bundle => bundle).sorted_by(member => (member.shade, member.index))
-  groups.map(size => remove_first(edit left, size))
+  groups.reversed().map(size => left.split_off(left.size - size))
 }

@@ -110,7 +110,7 @@ fn Divider.rooms_in(self, share: Share, pool: Groups) -> List<Size> {
 
 fn Divider.fewest_inputs(self, pool: Groups) -> Int { pool.sum().ceil_div(@rooms.roomiest) }
 
-fn Divider.fuses(self, groups: Groups) -> Int {
+pub fn Divider.fuses(self, groups: Groups) -> Int {
   groups.sum(strings => if strings > @most_unfused { strings } else { 0 })
 }
 

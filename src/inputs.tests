@@ -190,3 +190,78 @@ test "an input passes from one face to another" {
   expect inputs_in(draft) == [0, 1, 2, 2, 3, 3, 3]
   expect inputs_in(save_fuses(draft)) == [0, 1, 0, 1, 2, 2, 3]
 }
+
+test "where faces have to share, one that was alone joins them to save fuses, by shade" {
+  draft = draft_of([3, 3], shaped([[0], [30], [10], [20]]))
+  expect inputs_in(draft) == [0, 1, 1, 1] and inputs_in(save_fuses(draft)) == [0, 1, 0, 1]
+}
+
+test "where faces have to share, one stays alone if joining them would save no more" {
+  draft = draft_of([3, 3, 3], shaped([[0, 50], [0], [30], [10], [20]]))
+  expect inputs_in(draft) == [0, 0, 1, 2, 2, 2]
+  expect inputs_in(save_fuses(draft)) == [0, 0, 1, 2, 1, 2]
+}
+
+fn lot_of(wiring: Plan, string: PanelString) -> LotId {
+  LotId { length: string.panels.size, face: wiring.face_of(string) }
+}
+
+fn mixed_lots(wiring: Plan) -> Set<LotId> {
+  mixed = wiring.mixed_inputs()
+  Set.of(
+    wiring.strings.filter(string => mixed.has(string.input)).map(string => lot_of(wiring, string))
+  )
+}
+
+// The fewest fuses if only the lots in `mixed` may share with other faces.
+fn fuses_to_mix(mixed: Set<LotId>, wiring: Plan, rooms: [Int], most_unfused: Int) -> Int? {
+  pools = wiring.strings
+    .map(string => lot_of(wiring, string))
+    .group_by(lot => (lot.length, if mixed.has(lot) { -1 } else { lot.face }))
+  samples.fewest_fuses(pools.map((_, pool) => Int(pool.size)), rooms, most_unfused)
+}
+
+test "moved strings keep the rules, and get the fewest fuses that trying every way finds" {
+  var rng = random.new(1), saved_apart = 0, saved_sharing = 0, joined = 0
+  for round in 0..3000 {
+    (most_unfused, usual, faces) = (rng.between(2, 3), rng.between(3, 6), rng.between(1, 5))
+    rooms =
+      List.filled_by(rng.between(2, 4), _ => if round % 2 == 0 { usual } else { rng.below(7) })
+    shapes: List<Shape> = List.filled_by(rng.between(4, 12), _ => {
+      (rng.below(faces), if rng.chance(0.15) { 1 } else { 2 }, roof.Shade(rng.below(4)))
+    })
+
+    pools = samples.pools_of(shapes.map(((_, length, _)) => length))
+    if samples.fewest_to_hold(pools, rooms) is none { continue }
+
+    draft = draft_of(rooms, shapes, max_fuse: Amps.units(most_unfused * 1000 - 500))
+    moved = save_fuses(draft)
+    groups = moved.strings.group_by(string => Int(string.input))
+    sizes = groups.map((_, group) => Int(group.size))
+    expect groups.size == Set.of(inputs_in(draft)).size
+    expect first_numbering(sizes, rooms, []) == groups.keys()
+    expect moved.keeps_faces_apart() == draft.keeps_faces_apart()
+
+    fuse_count = sizes.filter(size => size > most_unfused).sum()
+    may_mix = if draft.keeps_faces_apart() {
+      Set<LotId>()
+    } else {
+      Set.of(draft.strings.map(string => lot_of(draft, string)))
+    }
+
+    expect (round, fuses_to_mix(may_mix, draft, rooms, most_unfused)) == (round, some(fuse_count))
+    expect (moved == draft) == (fuse_count == draft.fuse_count())
+
+    // No lot is newly mixed unless that saves a fuse.
+    mixed = mixed_lots(moved).union(mixed_lots(draft))
+    for lot in mixed.difference(mixed_lots(draft)) {
+      expect fuses_to_mix(mixed.difference(Set.of([lot])), draft, rooms, most_unfused) != fuse_count
+      joined += 1
+    }
+
+    if moved == draft { continue }
+    if moved.keeps_faces_apart() { saved_apart += 1 } else { saved_sharing += 1 }
+  }
+
+  expect saved_apart > 100 and saved_sharing > 100 and joined > 100
+}
