@@ -4,6 +4,19 @@ part of inputs
 // Returns the same strings with the fewest fuses. The plan has to be as `assign` left it, so that
 // if any strings share an input, every input with room is in use.
 pub fn save_fuses(draft: Plan) -> Plan {
+  claim result == draft or plan.fuses_needed(result) < plan.fuses_needed(draft)
+  claim if draft.limits.equipment.panel.isc is none { result == draft }
+
+  // Only the strings' inputs change.
+  claim result.roof == draft.roof and result.limits == draft.limits
+  claim result.strings.map(string => string.panels) == draft.strings.map(string => string.panels)
+
+  // The harm: a fuse is never saved at a cost in cable or shade.
+  claim every index, string in draft.strings {
+    Totals.of_string(result.roof, result.strings[index].panels)
+      == Totals.of_string(draft.roof, string.panels)
+  }
+
   ratings = Ratings.of(draft.limits.equipment) else return draft
   if draft.fuse_count() == 0 { return draft }
 

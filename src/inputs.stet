@@ -3,7 +3,7 @@ part fuse_saving
 
 import ./currents { Ratings }
 import ./fuses { Divider, Groups }
-import ./measure
+import ./measure { Totals }
 import ./plan { PanelString, Plan }
 import ./roof { PanelIndex, Roof }
 import ./rooms { Rooms }

@@ -33,6 +33,10 @@ pub fn make(
     if apart.is_apart_for_job(other, before) { succeeds and plan.fits_apart(result) }
   }
 
+  // Saving fuses is the last step, so what it claims holds for the plan that's shown.
+  claim if succeeds { inputs.save_fuses returned result }
+  claim before inputs.save_fuses(given) { inputs.assign returned given.strings }
+
   can_keep_apart = apart.fewest_inputs(before) <= before.limits.rooms.count
   (sharing, start) = if can_keep_apart {
     (Sharing.within_faces, chains_kept_apart(before))

@@ -162,10 +162,20 @@ pub spec fn is_within_room(wiring: Plan, input: Size) -> Bool {
 
 // The number of strings that need a fuse.
 pub fn Plan.fuse_count(self) -> Int {
+  claim result == fuses_needed(self)
+
   ratings = Ratings.of(@limits.equipment) else return 0
   @strings.count(
     string => @strings.count(other => other.input == string.input) > ratings.most_unfused()
   )
+}
+
+pub spec fn fuses_needed(wiring: Plan) -> Int {
+  isc = wiring.limits.equipment.panel.isc else return 0
+  max_fuse = wiring.limits.equipment.panel.max_fuse else return 0
+  wiring.strings.count(string => {
+    currents.needs_fuse(isc, max_fuse, wiring.strings.count(other => other.input == string.input))
+  })
 }
 
 // The inputs that have strings from more than one face, in order.
