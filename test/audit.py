@@ -137,6 +137,26 @@ def fewest_extras(sizes, rooms, shortest, longest, roomiest):
     )
 
 
+@cache
+def fewest_fuses(pools, rooms, fused_sizes):
+    """Tries each input with every number of strings from every pool."""
+    if not rooms:
+        return inf if any(pools) else 0
+    return min(
+        taken * (taken in fused_sizes)
+        + fewest_fuses(tuple(sorted((*pools[:at], strings - taken, *pools[at + 1:]))), rooms[1:], fused_sizes)
+        for at, strings in enumerate(pools)
+        for taken in range(min(strings, rooms[0]) + 1)
+    )
+
+
+def audit_fuse_count(panel, rooms, voltages, is_apart, circuits):
+    pools = Counter((face if is_apart else None, length) for _, face, _, length, *_ in voltages)
+    fused_sizes = tuple(strings for strings in range(max(rooms) + 1) if fuse_for(panel, strings) != "none")
+    shown = sum(fuse != "none" for _, fuse in circuits.values())
+    assert shown == fewest_fuses(tuple(pools.values()), rooms, fused_sizes), "no fuse can be saved"
+
+
 def audit_currents(equipment, voltages, table):
     """Returns each string's input and fuse, by its name."""
     panel, rows, circuits = equipment["panel"], [], {}
@@ -248,6 +268,8 @@ def audit(path):
     assert new == ["New", str(len(strings)), str(len(inputs)), f"{total_cable:.2f} m", str(total_penalty)]
 
     circuits = audit_currents(job["equipment"], voltages, tables[1]) if has_currents else {}
+    if has_currents:
+        audit_fuse_count(job["equipment"]["panel"], rooms, voltages, not mixing, circuits)
     audit_diagram("plan.svg", job, strings, circuits, tables)
     return int(old[4]), total_penalty
 
@@ -373,6 +395,18 @@ def write_roof_with_currents(seed):
     return add_currents(write_tight_roof(sizes, **inverter), isc, max_fuse, max_amps)
 
 
+def write_roof_with_fuses(seed):
+    """Strings of two panels, about two or three for each input, on inputs that take two without fuses."""
+    rng = random.Random(seed)
+    inputs = rng.randint(2, 5)
+    max_amps = [rng.choice([60, 72, 110]) for _ in range(inputs)]
+    sizes = [0] * rng.randint(1, 6)
+    for _ in range(rng.randint(2 * inputs, 3 * inputs)):
+        sizes[rng.randrange(len(sizes))] += 2
+    path = write_tight_roof(sizes, max_volts=120, inputs=inputs, strings_per_input=6)
+    return add_currents(path, 13.9, 25, max_amps if seed % 2 else max_amps[0])
+
+
 for job_path in [EXAMPLES / "shed.json", EXAMPLES / "house.json", write_warehouse(), write_odd_roof(), write_shaded_corners()]:
     old_penalty, new_penalty = audit(job_path)
     assert new_penalty < old_penalty / 4, "these roofs have shade that regrouping can mostly avoid"
@@ -399,4 +433,11 @@ for seed in range(100):
         audit(write_roof_with_currents(seed))
     except AssertionError as error:
         error.add_note(f"on the roof with currents with seed {seed}")
+        raise
+
+for seed in range(50):
+    try:
+        audit(write_roof_with_fuses(seed))
+    except AssertionError as error:
+        error.add_note(f"on the roof with fuses with seed {seed}")
         raise

@@ -33,3 +33,8 @@ limits = list(range(30, 150, 10))
 assert currents_of([11 * 17] * 6, inputs=12, max_amps=limits) == [(limit, limit) for limit in limits]
 
 assert set(currents_of([500, 500], inputs=1_000_000, max_amps=1000)) == {(10, 1000)}
+
+# Three strings need no fuse, so of these 50, all that don't fit that way go on one input.
+for max_amps in [1000, list(range(100, 220, 10))]:
+    currents = currents_of([11 * 50], min_volts=380, inputs=12, max_amps=max_amps)
+    assert sorted(current for current, _ in currents) == [30] * 11 + [170]
