@@ -48,8 +48,10 @@ A string counts as 1.25 times `isc`, and an input's strings together may reach i
 
 The diagram then also draws the inverter's inputs, with their strings and fuses. If no allowed strings fit, the refusal gives a room for each figure in `max_amps`, as in `(room for strings: 2, 0)`.
 
+Fuses play no part in choosing the strings, but the strings are then moved to other inputs to save as many fuses as can be. If two on an input need none, four strings on two inputs go two and two, and six go four and two where there's room. Strings that are divided afresh are taken by their worst panel's shade, least first, then by number, and fill the largest group first. If no fuse can be saved, nothing moves.
+
 ## Faces and inputs
-An input tracks one operating point, so each face gets its own inputs whenever any allowed strings fit the inverter that way, whatever it costs in cable or shade. Otherwise faces may share, and the sheet says so under the voltage table:
+An input tracks one operating point, so each face gets its own inputs whenever any allowed strings fit the inverter that way, whatever it costs in cable, shade or fuses. Otherwise faces may share, on more inputs if that saves a fuse, and the sheet says so under the voltage table:
 
     Input 2 has strings from different faces: S2, S3, S5.
     Keeping the faces apart would take 5 inputs.
@@ -63,11 +65,12 @@ The new plan is never worse than an old plan that fits the inverter, unless it k
 - Strings that share an input have the same number of panels.
 - Every string is within the inverter's voltages, both with its circuit open and at maximum power, at every cell temperature from the job's coldest to its hottest.
 
-**Also checked on every run:** the new plan has every input within its own room, and keeps the faces apart if there are enough inputs for that. Its weighted sum is no more than the old plan's, if that one fits too, apart from the exception above.
+**Also checked on every run:** the new plan has every input within its own room, and keeps the faces apart if there are enough inputs for that. Its weighted sum is no more than the old plan's, if that one fits too, apart from the exception above. Moved strings are only kept if they need fewer fuses than before, by a count that's proved right, so moving them never adds a fuse.
 
 **Proved:**
 - An input's room is just the most strings that its limit, the fuses and `strings_per_input` allow. So in a plan that passes the check above, no input carries more current than its own limit.
 - Each input in use is listed with its strings, its exact current and its own limit. It's given a fuse just when its strings need one, and that's the smallest size that will do, never above the panel's largest. Turning that list into the table and the drawing is only tested.
+- Saving fuses changes only the strings' inputs, and never their panels, order, numbers, cable or shade penalty. It changes nothing at all if it saves none, or the job gives no currents.
 - If any allowed plan keeps the faces apart with each input within its room, the program finds that there are enough inputs, so the check above applies. Once the old module's answer has passed its checks, such a job isn't refused. That the search's plan then passes the checks, and doesn't stop the program, is only tested.
 - The inputs that are found to have more than one face are just those that do, each once and in order. Turning them into the sheet's lines is only tested.
 - A panel's voltage is exactly its rated one, changed by the coefficient for each degree from 25 °C. The job's figures are only checked against the ranges in NOTES.md, so a wrong one that looks real gives wrong voltages.
@@ -78,9 +81,10 @@ The new plan is never worse than an old plan that fits the inverter, unless it k
 
 **Only tested:**
 - The Python module, and reading the job.
-- What the tables and the diagram show. test/audit.py shares no code with the program. On eleven fixed roofs and 200 random ones, about half with currents, it checks the allowed lengths, the panel's and both plans' figures, the currents and fuses, which end of a string is its - end, and the lines about mixed faces against the job, and reads the diagram by position: headings, each panel's place, labels and shade, wires, - and + ends, junction boxes, tables, and each string's line through its fuse to its input. It checks that no wire touches the center of a panel that it only passes, that the labels on a face and on the inverter don't overlap, and that no line is cut off. It doesn't render the diagram, so it only estimates the size of text.
-- That the number of inputs given for keeping the faces apart is the fewest, whether the old plan's strings fit and on how few inputs, when the exception for the old plan applies, and that each group of strings has the lowest input that it can. All are compared with trying every way.
+- What the tables and the diagram show. test/audit.py shares no code with the program. On eleven fixed roofs and 250 random ones, over half with currents, it checks the allowed lengths, the panel's and both plans' figures, the currents and fuses, which end of a string is its - end, and the lines about mixed faces against the job, and reads the diagram by position: headings, each panel's place, labels and shade, wires, - and + ends, junction boxes, tables, and each string's line through its fuse to its input. It checks that no wire touches the center of a panel that it only passes, that the labels on a face and on the inverter don't overlap, and that no line is cut off. It doesn't render the diagram, so it only estimates the size of text.
+- That the number of inputs given for keeping the faces apart is the fewest, whether the old plan's strings fit and on how few inputs, when the exception for the old plan applies, that each group of strings has the lowest input that it can, and that no more fuses can be saved. All are compared with trying every way.
+- That strings which are moved to save fuses go together by shade, and use as many inputs as before.
 - That the search finds a plan, and a good one. It matches an exact model on the small roofs in the tests, which have up to four faces of up to ten panels, often with no input to spare, except that it lays 0.5 m too much on one of the 400 with currents. It can still miss the best, most of all with dozens of faces, or a face with too many choices of lengths to try. Without currents, against planning each face alone and dividing the inputs in the best way, it was 0.1% to 0.8% worse on 2 of 40 houses, and under 2% worse on 16 larger roofs.
 - That a roof which is refused as impossible has no plan.
 - That the same job and weight give the same plan, on one core or several. The compiler also keeps the clock and outside randomness out of the search.
-- That strings share an input only when they have to, that where faces must share, no face's strings are mixed with others if they could be taken out, and that a crash never leaves part of a diagram.
+- That strings share an input only when they have to, that where faces must share, no face's strings are mixed with others if they could be taken out, except where strings are moved to save fuses, and that a crash never leaves part of a diagram.
