@@ -59,32 +59,43 @@ An input tracks one operating point, so each face gets its own inputs whenever a
 The new plan is never worse than an old plan that fits the inverter, unless it keeps the faces apart and the old plan's strings couldn't be kept apart. The comparison then ends with "The old plan only fits by putting different faces on one input."
 
 ## What's proved, checked and tested
+All of this takes the job's figures on trust. They're only checked against the ranges above and in NOTES.md, so a mistyped one can give wrong voltages, currents or fuses, with no warning.
+
 **Checked on every run, by checks that are proved** to accept exactly the plans that keep these rules. They apply to both plans, whatever Python or the search returns.
 - Every panel is in exactly one string.
 - No string mixes roof faces, or falls outside the lengths that the old module gave.
 - Strings that share an input have the same number of panels.
 - Every string is within the inverter's voltages, both with its circuit open and at maximum power, at every cell temperature from the job's coldest to its hottest.
 
-**Also checked on every run:** the new plan has every input within its own room, and keeps the faces apart if there are enough inputs for that. Its weighted sum is no more than the old plan's, if that one fits too, apart from the exception above. Moved strings are only kept if they need fewer fuses than before, by a count that's proved right, so moving them never adds a fuse.
+**Also checked on every run,** for the new plan alone. If one of these fails, the program stops with no plan.
+- Every input is within its own room.
+- The faces are kept apart if there are enough inputs for that.
+- It's no worse in cable and shade together than an old plan that fits, apart from the exception under "Faces and inputs".
 
 **Proved:**
-- An input's room is just the most strings that its limit, the fuses and `strings_per_input` allow. So in a plan that passes the check above, no input carries more current than its own limit.
+- An input's room is just the most strings that its limit, the fuses and `strings_per_input` allow. So no input of the new plan carries more current than its own limit.
 - Each input in use is listed with its strings, its exact current and its own limit. It's given a fuse just when its strings need one, and that's the smallest size that will do, never above the panel's largest. Turning that list into the table and the drawing is only tested.
-- Saving fuses changes only the strings' inputs, and never their panels, order, numbers, cable or shade penalty. It changes nothing at all if it saves none, or the job gives no currents.
-- If any allowed plan keeps the faces apart with each input within its room, the program finds that there are enough inputs, so the check above applies. Once the old module's answer has passed its checks, such a job isn't refused. That the search's plan then passes the checks, and doesn't stop the program, is only tested.
+- Saving fuses changes only the strings' inputs, and never their panels, order, numbers, cable or shade penalty. It changes nothing at all if it saves none, or the job gives no currents. It never adds a fuse, because every run counts them before and after, and only keeps a move that saves some.
+- If any allowed plan fits the inverter with its faces apart, the program finds that there are enough inputs. So it never gives that job a plan that mixes faces, or refuses it for lack of inputs. That it does find a plan, and isn't stopped by one of the checks above, is only tested.
 - The inputs that are found to have more than one face are just those that do, each once and in order. Turning them into the sheet's lines is only tested.
-- A panel's voltage is exactly its rated one, changed by the coefficient for each degree from 25 °C. The job's figures are only checked against the ranges in NOTES.md, so a wrong one that looks real gives wrong voltages.
+- A panel's voltage is exactly its rated one, changed by the coefficient for each degree from 25 °C.
 - Rounding a voltage up or down moves it that way, by less than 0.01 V, and rounding a current moves it up by less than 0.01 A. Which way each column is rounded is only tested.
 - One string's cable and shade penalty, and the weighted sum, are as defined above. Adding up a plan's strings is only tested.
-- The diagram isn't saved, and the tables aren't printed, unless a new plan passed its checks. The code that draws them is given this job's old plan and new plan, in that order. A run that succeeds has saved and printed just what that code returned. What it draws is only tested.
-- The diagram is only saved once its path has been found not to be the job file's.
+- No diagram is saved, and no tables are printed, unless the new plan passed its checks. A run that succeeds has done both, from this job's old and new plans. What they show is only tested.
+- Before it saves the diagram, the program always checks that it won't replace the job file.
 
 **Only tested:**
 - The Python module, and reading the job.
 - What the tables and the diagram show. test/audit.py shares no code with the program. On eleven fixed roofs and 250 random ones, over half with currents, it checks the allowed lengths, the panel's and both plans' figures, the currents and fuses, which end of a string is its - end, and the lines about mixed faces against the job, and reads the diagram by position: headings, each panel's place, labels and shade, wires, - and + ends, junction boxes, tables, and each string's line through its fuse to its input. It checks that no wire touches the center of a panel that it only passes, that the labels on a face and on the inverter don't overlap, and that no line is cut off. It doesn't render the diagram, so it only estimates the size of text.
-- That the number of inputs given for keeping the faces apart is the fewest, whether the old plan's strings fit and on how few inputs, when the exception for the old plan applies, that each group of strings has the lowest input that it can, and that no more fuses can be saved. All are compared with trying every way.
+- These, which are compared with trying every way:
+  - No more fuses can be saved.
+  - The number of inputs given for keeping the faces apart is the fewest.
+  - Each group of strings has the lowest input that it can.
+  - Whether the old plan fits, on how few inputs, and whether it has to mix faces.
 - That strings which are moved to save fuses go together by shade, and use as many inputs as before.
-- That the search finds a plan, and a good one. It matches an exact model on the small roofs in the tests, which have up to four faces of up to ten panels, often with no input to spare, except that it lays 0.5 m too much on one of the 400 with currents. It can still miss the best, most of all with dozens of faces, or a face with too many choices of lengths to try. Without currents, against planning each face alone and dividing the inputs in the best way, it was 0.1% to 0.8% worse on 2 of 40 houses, and under 2% worse on 16 larger roofs.
+- That the search finds a plan, and a good one. On the tests' small roofs, of up to four faces of up to ten panels, it finds the best plan on all but one, where it lays 0.5 m too much. On larger roofs it's usually within 2% of the best plan known. It can do much worse, most of all with dozens of faces, or a face with too many choices of lengths to try. REVIEWS.md has a face of 120 panels that gets 27% more cable than it needs.
 - That a roof which is refused as impossible has no plan.
 - That the same job and weight give the same plan, on one core or several. The compiler also keeps the clock and outside randomness out of the search.
-- That strings share an input only when they have to, that where faces must share, no face's strings are mixed with others if they could be taken out, except where strings are moved to save fuses, and that a crash never leaves part of a diagram.
+- That strings share an input only when they have to.
+- That where faces must share, a face's strings of one length get their own inputs if there's room, unless mixing them saves a fuse.
+- That a crash never leaves part of a diagram.
