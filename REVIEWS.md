@@ -22,3 +22,25 @@ README.md or NOTES.md names each of these gaps, but each could hurt a user.
 3. **Saving fuses can mix more inputs than it has to.** This is NOTES.md's open question.
    - The job has strings of just 11 panels, `isc` 13.9, `max_fuse` 25, and three 60 A inputs of three strings. One face has three rows of 11, shaded 0, 15 and 30%. Three more have one row each, shaded 25, 5 and 35%.
    - The strings go two, two and two, with no fuses, and all three inputs mix faces. Keeping S1 and S2 together would also need no fuses, and mix only two. The ticket's order by shade asks for what the program does. Should faces count before shade?
+
+## 2027-01-08, at 1eb3b13
+**No bug found.** This review looked where the one above didn't.
+
+### What was tried
+- 1,200 random jobs with currents, through both this build and the one from before the ticket (f4f94ca). None got more fuses, or other strings or another comparison. The 877 that saved no fuse got the same tables and diagram byte for byte, and the same 73 were refused. In the other 250, each pool that was divided afresh was in the ticket's order of shade.
+- 320 roofs built from a known plan, with up to 30 faces and 12 inputs, and few or none to spare. None was refused. The search for lengths never gave up, on these or on 220 nearly full random roofs. The slowest took 40 s, with three running at once.
+- 268 shaded roofs, planned again with other shade weights, a higher `min_volts` and one input fewer. That found a plan over 2% better for seven, and the worst miss was 5%.
+- Strings of 1 to 990 panels, a million inputs, and a panel of 0.02 V.
+- Looking at two diagrams, drawn by a throwaway renderer in DejaVu Sans. Wires, ends, labels, fuses and tables were all legible, and only the title in 3 below was cut off. No browser was at hand.
+- 48 runs stopped by a signal, and a save that hit a limit on file size. Each left the earlier diagram whole, and no stray file or process.
+- A job with a byte order mark or exponents, or from a pipe. Options before the files, swapped files, a hard link to the job, an empty environment, and other Python modules in the folder and on PYTHONPATH.
+
+### For the owner to decide
+README.md or NOTES.md names each of these gaps. The three above are still open too.
+
+1. **A lost minus sign gives strings that overload the inverter, with no warning.** Take examples/house.json's equipment with `voc` 48, and one face of 24 unshaded panels in two rows. With `coldest` 12 for -12, it gets two strings of 12, shown at 596.22 V. At -12 °C they give 633.55 V, on a 600 V inverter. The column's heading does say "12.0 °C". Should a `coldest` well above freezing get a line of warning?
+2. **Two small faces can make every input mix faces, where one input would do.**
+   - The job has examples/shed.json's panel and temperatures, and an inverter of 195.8 to 664 V (strings of 6 to 12), with three inputs of two strings. Its faces have 20, 20, 7 and 7 panels of 1 by 2 m, in rows of four, with the first center at (0.5, 1) and the junction box at (0, -1). The large faces' left columns are shaded 30%.
+   - Each large face gets a string of 8 and one of 12, so all three inputs mix faces, and the sheet says so. Strings of 10, as in the old plan, would mix only the small faces' input.
+   - The comparison shows just the gain: 130 m and a penalty of 180, against 138 m and 900. Nothing counts the loss from mixing the two main faces, which may point opposite ways. Should the faces that can be kept apart stay apart?
+3. **A long title in capitals can run off the sheet.** Give examples/shed.json the title `MOHAMMED & WANDA HOWARD, 1400 NORTH MEADOWOOD COMMONS, WOODMONT`. In DejaVu Sans, a usual stand-in where there's no Helvetica or Arial, it ends at 1,414 pixels on a sheet of 1,328, and loses "MONT". The title was chosen for its wide letters, and those two narrower fonts weren't tried.
