@@ -1,7 +1,7 @@
 # Notes
 
 ## Open questions
-- Where the faces can't all be kept apart, is a fuse worth mixing more of them? The ticket says to save as many as can be, and to divide strings by shade, so for now it is, and more inputs may be mixed than before. Where they can all be kept apart, rule 8 wins, and the fuses stay.
+None.
 
 ## Rules that must always hold
 1. Every panel is in exactly one string, or the plan is refused.
@@ -28,6 +28,7 @@
 - Where faces have to share, the search for lengths that fit the inputs can give up, as it may with a dozen or more faces and no input to spare. The refusal then says that a plan may exist.
 - Strings share an input only when every input with room is in use. An input with no room stays empty.
 - Fuses play no part in choosing the strings, or in first putting them on inputs. The new plan's strings are then moved if that saves fuses, to leave the fewest that the rules above allow. Each string that needs a fuse counts as one.
+- Where faces have to share anyway, saving a fuse is worth mixing more of them. Where they can all be kept apart, rule 8 wins, and the fuses stay.
 - Strings are moved in pools, and as few pools as possible are divided afresh. The others keep their groups, though their inputs' numbers may change. A pool is one face's strings of one length. Where faces have to share, those of one length that were mixed are one pool, and another face's only join it if that saves a fuse.
 - A pool that's divided afresh is taken by its strings' worst shade, least first, then by number, and its largest group is filled first.
 - Inputs keep the inverter's numbers. Where the same groups of strings could go on other inputs, S1's group gets the lowest number that it can, then S2's, and so on.
