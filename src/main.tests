@@ -947,3 +947,96 @@ test "strings stay where none needs a fuse" with scenarios {
     A shade penalty of 100 is one panel's output, lost to shadier panels in series.
     """)
 }
+
+test "a coldest temperature above freezing is planned for, with a warning" with scenarios {
+  faces = [face("Front", [0, 0, 40, 40], columns: 2)]
+  unrated = job_file(faces, volts: (60, 120), inputs: 2, per_input: 3)
+  contents = with_currents(unrated, isc: "15", max_fuse: "15", max_amps: "60")
+  expect_tables(contents.replace(`"coldest": -10`, `"coldest": 12`), """
+    Voltages
+    String  Face   Input  Panels  Rated Voc  Voc at 12.0 °C  Rated Vmp  Vmp at 70.0 °C
+    S1      Front      1       2   100.00 V        103.90 V    80.00 V         65.60 V
+    S2      Front      2       2   100.00 V        103.90 V    80.00 V         65.60 V
+    A panel's Voc is 50.00 V at 25 °C, and changes by -0.300 percent per °C.
+    A panel's Vmp is 40.00 V at 25 °C, and changes by -0.400 percent per °C.
+    The inverter takes 60.00 V to 120.00 V, which allows strings of 2 to 2 panels.
+    The coldest temperature, 12.0 °C, is above freezing. Check that no minus sign is missing.
+
+    Currents
+    Input  Strings  Current    Limit  Fuse per string
+        1  S1       18.75 A  60.00 A             none
+        2  S2       18.75 A  60.00 A             none
+    A panel's Isc is 15.00 A, counted at 125 percent, and its largest fuse is 15.00 A.
+
+    Wiring order
+    String    Cable  Shade penalty  Panels, from - to +
+    S1       6.00 m              0  F1, F2
+    S2      10.00 m              0  F3, F4
+
+    Comparison
+    Plan              Strings  Inputs    Cable  Shade penalty
+    Old (row by row)        2       2  16.00 m              0
+    New                     2       2  16.00 m              0
+    A shade penalty of 100 is one panel's output, lost to shadier panels in series.
+    """)
+}
+
+test "the warning starts just above freezing, and comes before the mixed inputs" with scenarios {
+  faces = [face("Front", [0, 0]), face("Back", [10, 10])]
+  contents = job_file(faces, volts: (60, 120), inputs: 1, per_input: 2)
+  expect_tables(contents.replace(`"coldest": -10`, `"coldest": 0.1`), """
+    Voltages
+    String  Face   Input  Panels  Rated Voc  Voc at 0.1 °C  Rated Vmp  Vmp at 70.0 °C
+    S1      Front      1       2   100.00 V       107.47 V    80.00 V         65.60 V
+    S2      Back       1       2   100.00 V       107.47 V    80.00 V         65.60 V
+    A panel's Voc is 50.00 V at 25 °C, and changes by -0.300 percent per °C.
+    A panel's Vmp is 40.00 V at 25 °C, and changes by -0.400 percent per °C.
+    The inverter takes 60.00 V to 120.00 V, which allows strings of 2 to 2 panels.
+    The coldest temperature, 0.1 °C, is above freezing. Check that no minus sign is missing.
+    Input 1 has strings from different faces: S1, S2.
+    Keeping the faces apart would take 2 inputs.
+
+    Wiring order
+    String   Cable  Shade penalty  Panels, from - to +
+    S1      6.00 m              0  F1, F2
+    S2      6.00 m              0  B1, B2
+
+    Comparison
+    Plan              Strings  Inputs    Cable  Shade penalty
+    Old (row by row)        2       1  12.00 m              0
+    New                     2       1  12.00 m              0
+    A shade penalty of 100 is one panel's output, lost to shadier panels in series.
+    """)
+}
+
+test "there's no warning at freezing" with scenarios {
+  faces = [face("Front", [0, 0, 40, 40], columns: 2)]
+  unrated = job_file(faces, volts: (60, 120), inputs: 2, per_input: 3)
+  contents = with_currents(unrated, isc: "2.5", max_fuse: "20", max_amps: "20")
+  expect_tables(contents.replace(`"coldest": -10`, `"coldest": 0`), """
+    Voltages
+    String  Face   Input  Panels  Rated Voc  Voc at 0.0 °C  Rated Vmp  Vmp at 70.0 °C
+    S1      Front      1       2   100.00 V       107.50 V    80.00 V         65.60 V
+    S2      Front      2       2   100.00 V       107.50 V    80.00 V         65.60 V
+    A panel's Voc is 50.00 V at 25 °C, and changes by -0.300 percent per °C.
+    A panel's Vmp is 40.00 V at 25 °C, and changes by -0.400 percent per °C.
+    The inverter takes 60.00 V to 120.00 V, which allows strings of 2 to 2 panels.
+
+    Currents
+    Input  Strings  Current    Limit  Fuse per string
+        1  S1        3.13 A  20.00 A             none
+        2  S2        3.13 A  20.00 A             none
+    A panel's Isc is 2.50 A, counted at 125 percent, and its largest fuse is 20.00 A.
+
+    Wiring order
+    String    Cable  Shade penalty  Panels, from - to +
+    S1       6.00 m              0  F1, F2
+    S2      10.00 m              0  F3, F4
+
+    Comparison
+    Plan              Strings  Inputs    Cable  Shade penalty
+    Old (row by row)        2       1  16.00 m              0
+    New                     2       2  16.00 m              0
+    A shade penalty of 100 is one panel's output, lost to shadier panels in series.
+    """)
+}
