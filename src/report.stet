@@ -63,6 +63,11 @@ fn mixing_notes(wiring: Plan) -> List<Text> {
 }
 
 fn voltages(wiring: Plan) -> Table {
+  // The three notes on the equipment are followed by a warning just when it's above freezing.
+  spec coldest = wiring.limits.equipment.cell_temperatures.coldest
+  claim if coldest > 0 { result.notes[3].starts_with("The coldest temperature, ") }
+  claim if coldest <= 0 { result.notes[3..] == mixing_notes(wiring) }
+
   figures = wiring.limits.equipment
   var rows = List<List<Text>>()
   for index, string in wiring.strings {

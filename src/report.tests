@@ -1,4 +1,5 @@
-import ./equipment { MaxAmps }
+import ./diagram
+import ./equipment { Celsius, MaxAmps }
 import ./old_plan
 import ./plan { PanelString }
 import ./samples { shed }
@@ -19,6 +20,25 @@ test "the voltage table has a row for each string" {
     The inverter takes 60.00 V to 200.00 V, which allows strings of 2 to 3 panels.
 
     """
+}
+
+test "the tables and the diagram warn of every coldest temperature above freezing, and no other" {
+  wiring = old_plan.make(shed())
+  var figures = samples.limits(1, 9).equipment
+  figures.cell_temperatures.hottest = 120
+  for tenths in -1000..=1200 {
+    figures.cell_temperatures.coldest = Celsius.units(tenths)
+    limits = plan.Limits.checked(figures, 2, 3) else panic("these lengths suit any temperature")
+    sited = Plan.checked(wiring.roof, limits, wiring.strings)
+
+    warning = "The coldest temperature, {tenths / 10}.{tenths % 10} °C, is above freezing. "
+      + "Check that no minus sign is missing."
+    times = if tenths > 0 { 1 } else { 0 }
+    (printed, drawn) = (text(sited, sited), diagram.svg("Test", sited, sited))
+    expect printed.count("freezing") == times and drawn.count("freezing") == times
+    expect printed.count("which allows strings of 2 to 3 panels.\n{warning}\n") == times
+    expect drawn.count(">{warning}<") == times
+  }
 }
 
 test "just the mixed inputs are named, in order, with all of their strings" {
