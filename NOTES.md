@@ -17,6 +17,7 @@ None.
 11. Every string that needs a fuse is shown with one, never above the panel's largest. It needs one if the other strings on its input together give more than `max_fuse`.
 12. No job gets more fuses than it would if its strings were put on inputs without counting fuses.
 13. Saving a fuse never changes a string's panels, cable or shade penalty.
+14. The sheet warns exactly when `coldest` is above freezing.
 
 ## Other rules
 - A job has one panel model and one inverter. For several identical inverters, add up their inputs.

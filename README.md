@@ -32,6 +32,10 @@ Lengths are in meters. Each face has its own coordinates, with x to the right an
 
 **Check the coefficients' unit.** Some datasheets give volts per °C, and typing that as a percentage isn't always caught. A 68.2 V panel's -0.167 V per °C, typed as -0.167, shows 591 V for a string that really gives 612 V. To turn volts per °C into a percentage, divide by the voltage at 25 °C (`voc` or `vmp`) and multiply by 100: -0.167 / 68.2 × 100 is -0.245. The sheet repeats the panel's figures under the voltage table, to be checked against the datasheet.
 
+**Check the sign of `coldest`.** Typing 12 for -12 can show 596.22 V for a string that really gives 633.55 V. Warm sites exist, so a job whose `coldest` is above 0 is planned as usual, but the tables and the diagram both say:
+
+    The coldest temperature, 12.0 °C, is above freezing. Check that no minus sign is missing.
+
 ## How plans are measured
 - **Cable** runs from the face's junction box, through each panel's center, and back. It follows rows and columns, never diagonals.
 - **The shade penalty** adds up how much less shaded each panel is than the worst one in its string.

@@ -3,7 +3,7 @@ import unicode { Align }
 import ./apart
 import ./circuits
 import ./currents { ExactAmps, Ratings }
-import ./equipment { ExactVolts, PercentPerDegree, Volts }
+import ./equipment { Celsius, ExactVolts, PercentPerDegree, Volts }
 import ./measure { Totals }
 import ./plan { Plan }
 import ./roof { Meters }
@@ -47,6 +47,13 @@ fn amps_rounded_up(amps: ExactAmps) -> Hundredths {
 // A coefficient in the wrong unit can look real, so the clerk needs these to check the datasheet.
 fn panel_figure(name: Str, rated: Volts, coefficient: PercentPerDegree) -> Text {
   "A panel's {name} is {rated} V at 25 °C, and changes by {coefficient} percent per °C."
+}
+
+// A lost minus sign hides strings that overload the inverter. Warm sites exist, so it's only a
+// warning.
+fn freezing_notes(coldest: Celsius) -> List<Text> {
+  if coldest <= 0 { return [] }
+  ["The coldest temperature, {coldest} °C, is above freezing. Check that no minus sign is missing."]
 }
 
 fn mixed_input_note(wiring: Plan, input: Int) -> Text {
@@ -102,7 +109,9 @@ fn voltages(wiring: Plan) -> Table {
       panel_figure("Vmp", figures.panel.vmp, figures.panel.vmp_coefficient),
       "The inverter takes {figures.inverter.min_volts} V to {figures.inverter.max_volts} V, "
         + "which allows strings of {wiring.limits.shortest} to {wiring.limits.longest} panels.",
-    ] + mixing_notes(wiring),
+    ]
+      + freezing_notes(figures.cell_temperatures.coldest)
+      + mixing_notes(wiring),
   }
 }
 

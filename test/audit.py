@@ -51,12 +51,14 @@ def audit_voltages(equipment, length, printed):
 
 
 def equipment_notes(equipment, shortest, longest):
-    panel, inverter = equipment["panel"], equipment["inverter"]
+    panel, inverter, coldest = equipment["panel"], equipment["inverter"], equipment["cell_temperatures"]["coldest"]
+    warning = f"The coldest temperature, {coldest:.1f} °C, is above freezing. Check that no minus sign is missing."
     return [
         f"A panel's Voc is {panel['voc']:.2f} V at 25 °C, and changes by {panel['voc_coefficient']:.3f} percent per °C.",
         f"A panel's Vmp is {panel['vmp']:.2f} V at 25 °C, and changes by {panel['vmp_coefficient']:.3f} percent per °C.",
         f"The inverter takes {inverter['min_volts']:.2f} V to {inverter['max_volts']:.2f} V, "
         f"which allows strings of {shortest} to {longest} panels.",
+        *([warning] if coldest > 0 else []),
     ]
 
 
@@ -294,10 +296,11 @@ def write_warehouse():
 
 
 def write_odd_roof():
-    """Empty faces, lone panels, full shade, negative coordinates, and names that look like markup."""
+    """A warm site, empty faces, lone panels, full shade, negative coordinates, and names that look like markup."""
     job = json.loads((EXAMPLES / "shed.json").read_text())
     job["title"] = "<b>Müller & Söhne</b>"
     job["equipment"]["inverter"].update(min_volts=30, inputs=3)
+    job["equipment"]["cell_temperatures"].update(coldest=12)
     sizes = {"panel_width": 0.99, "panel_height": 1.65, "junction_box": {"x": 2.5, "y": 4}}
     spots = {
         "Bare": [],
