@@ -1040,3 +1040,19 @@ test "there's no warning at freezing" with scenarios {
     A shade penalty of 100 is one panel's output, lost to shadier panels in series.
     """)
 }
+
+test "a slip in isc or max_fuse gets no plan" with scenarios {
+  (isc, max_fuse, max_amps) = each(
+    ("1.39", "25", "20"),
+    ("13.9", "250", "60"),
+    ("2.5", "20.01", "20"),
+    ("13.9", "13.89", "60"),
+  )
+  faces = [face("Front", [0, 0, 40, 40], columns: 2)]
+  unrated = job_file(faces, volts: (60, 120), inputs: 2, per_input: 3)
+  with_job(with_currents(unrated, isc, max_fuse, max_amps), () => {
+    outcome = run_command("job plan.svg")
+    expect outcome.exit_code == 2 and outcome.stdout == "" and read_file("plan.svg") is none
+    expect outcome.stderr.contains("max_fuse must be from 1 to 8 times isc")
+  })
+}
