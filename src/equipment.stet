@@ -120,6 +120,22 @@ pub proof fn extremes_are_worst(equipment: Equipment, temperature: Celsius) {
     or slope * temperature.units >= slope * equipment.cell_temperatures.hottest.units
 }
 
+// The harm: if equipment is accepted, it isn't also accepted with just one of its panel's currents
+// ten times larger or smaller.
+pub proof fn no_tenfold_slip_is_accepted(meant: Equipment, typed: Equipment) {
+  claim if typed.panel.max_fuse == meant.panel.max_fuse {
+    not differ_tenfold(typed.panel.isc, meant.panel.isc)
+  }
+
+  claim if typed.panel.isc == meant.panel.isc {
+    not differ_tenfold(typed.panel.max_fuse, meant.panel.max_fuse)
+  }
+}
+
+spec fn differ_tenfold(first: Amps?, second: Amps?) -> Bool {
+  (first, second) is (some(a), some(b)) and (a.units >= b.units * 10 or b.units >= a.units * 10)
+}
+
 expect volts_at(50, -0.3, 25) == 50
 expect volts_at(50, -0.3, -10) == 55.25
 expect volts_at(40, -0.4, 70) == 32.8

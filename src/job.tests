@@ -1,3 +1,5 @@
+import ./equipment { Amps }
+
 const shed: Str = embed "../examples/shed.json"
 
 fn complaint_about(contents: Str) -> Text {
@@ -162,4 +164,27 @@ test "a bad current is refused by name" {
   expect complaint_about(with_currents(max_fuse: bad)).contains("panel.max_fuse")
   expect complaint_about(with_currents(max_amps: bad)).contains("inverter.max_amps")
   expect complaint_about(with_currents(max_amps: "[20, {bad}]")).contains("inverter.max_amps")
+}
+
+// A figure as it's typed with its point one place to the left, and one to the right.
+fn slips_of(amps: Amps) -> List<Text> { ["{amps.units}e-3", "{amps.units}e-1"] }
+
+test "max_fuse is from 1 to 8 times isc, so a misplaced point in either is refused" (
+  isc: Amps,
+  max_fuse: Amps,
+) {
+  message = complaint_about(with_currents("{isc}", "{max_fuse}"))
+  if max_fuse < isc or max_fuse > isc * 8 {
+    expect message.contains("max_fuse must be from 1 to 8 times isc")
+    return
+  }
+
+  expect message == "accepted"
+  for slip in slips_of(isc) {
+    expect complaint_about(with_currents(slip, "{max_fuse}")).contains("isc")
+  }
+
+  for slip in slips_of(max_fuse) {
+    expect complaint_about(with_currents("{isc}", slip)).contains("max_fuse")
+  }
 }
