@@ -18,6 +18,7 @@ None.
 12. No job gets more fuses than it would if its strings were put on inputs without counting fuses.
 13. Saving a fuse never changes a string's panels, cable or shade penalty.
 14. The sheet warns exactly when `coldest` is above freezing.
+15. An accepted job is rejected if just `isc`, or just `max_fuse`, becomes ten times larger or smaller.
 
 ## Other rules
 - A job has one panel model and one inverter. For several identical inverters, add up their inputs.
@@ -40,7 +41,7 @@ None.
 - The sheet repeats the panel's Voc and Vmp with two decimal places, and their coefficients with three.
 - A refused job prints no tables, and leaves any earlier diagram as it was. A diagram is replaced whole, and never replaces the job file.
 - A job file is rejected for an unknown field, a repeated panel id or face name, panels that overlap, or no panels at all. Names count as repeated if they differ only in extra spaces, in characters that can't be seen or printed, or in how an accent is encoded. A name with nothing else is blank, and is rejected. Letters that only look alike, such as a Latin and a Cyrillic B, count as different. A face with no panels is left off the diagram.
-- It's also rejected for a temperature coefficient outside -1 to -0.15 percent per °C, a voltage above 2,000, a `vmp` that isn't below `voc` at 25 °C and at both of the job's temperatures, or a temperature outside -100 to 120 °C. A wrong figure inside those ranges is taken on trust, and so are the currents: `max_fuse` isn't compared with `isc`.
+- It's also rejected for a temperature coefficient outside -1 to -0.15 percent per °C, a voltage above 2,000, a `vmp` that isn't below `voc` at 25 °C and at both of the job's temperatures, or a temperature outside -100 to 120 °C. A wrong figure inside those ranges, and README.md's, is taken on trust.
 - A figure with too many decimal places is rejected. Volts and amps may have two, temperatures one, and lengths and coefficients three.
 - In the wiring order, a panel id that has a comma or a quote is put in quotes, and its own quotes are doubled.
 - Cable is shown to the nearest centimeter. A plan's total is rounded after adding, so it can differ a little from the sum of its rows.

@@ -23,7 +23,7 @@ examples/shed.json is a small one to start from. Every field is required, except
 | `title` | The diagram's heading |
 | `equipment.panel` | `voc` and `vmp`, the open-circuit and maximum-power volts at 25 °C, and `voc_coefficient` and `vmp_coefficient`, in percent per °C, such as -0.27 |
 | `equipment.inverter` | `min_volts`, `max_volts`, the number of `inputs`, and `strings_per_input` |
-| for currents | The panel's `isc`, its short-circuit current, and `max_fuse`, its largest series fuse. The inverter's `max_amps`, an input's short-circuit limit: one figure for every input, or a list of at most 12 with one for each, such as `[40, 20, 20]`. All are in amps, above 0 and at most 1,000, with up to two places |
+| for currents | The panel's `isc`, its short-circuit current, and `max_fuse`, its largest series fuse. The inverter's `max_amps`, an input's short-circuit limit: one figure for every input, or a list of at most 12 with one for each, such as `[40, 20, 20]`. All are in amps, above 0 and at most 1,000, with up to two places. `max_fuse` must be from 1 to 8 times `isc`, inclusive |
 | `equipment.cell_temperatures` | `coldest` and `hottest`, in °C. These are the cells' temperatures. The coldest is the site's lowest air temperature, as at dawn, and the hottest is well above the air's |
 | `faces` | Each has a `name`, `panel_width`, `panel_height`, a `junction_box` with `x` and `y`, and `panels` |
 | a face's `panels` | Each has an `id`, its center's `x` and `y`, and `shade`, the whole percentage of its yearly sunlight that it loses |
@@ -35,6 +35,13 @@ Lengths are in meters. Each face has its own coordinates, with x to the right an
 **Check the sign of `coldest`.** Typing 12 for -12 can show 596.22 V for a string that really gives 633.55 V. Warm sites exist, so a job whose `coldest` is above 0 is planned as usual, but the tables and the diagram both say:
 
     The coldest temperature, 12.0 °C, is above freezing. Check that no minus sign is missing.
+
+**Some slips still pass.** A job is rejected if just `isc`, or just `max_fuse`, is ten times too large or too small. But these get no warning, so check the sheet's figures against the datasheets and the site:
+- A smaller slip that leaves `max_fuse` at 1 to 8 times `isc`, such as `isc` 3.9 for 13.9, or `max_fuse` 52 for 25.
+- The same slip in both, such as 1.39 and 2.5 for 13.9 and 25.
+- A slip in `max_amps`, such as 200 for 20.
+- A `coldest` that's too warm but not above 0, such as -1.2 for -12.
+- Any other wrong figure that's inside its range, such as `max_volts` 660 for 600.
 
 ## How plans are measured
 - **Cable** runs from the face's junction box, through each panel's center, and back. It follows rows and columns, never diagonals.

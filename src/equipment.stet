@@ -32,7 +32,15 @@ pub data PanelModel {
   vmp_coefficient: PercentPerDegree,
   isc: Amps? = none,       // the short-circuit current
   max_fuse: Amps? = none,  // the largest series fuse
-} where vmp < voc, "vmp must be below voc"
+}
+  where vmp < voc, "vmp must be below voc",
+    is_plausible_fuse(isc, max_fuse), "max_fuse must be from 1 to 8 times isc"
+
+// The range spans less than a factor of ten, so a misplaced point in either figure leaves it.
+fn is_plausible_fuse(isc: Amps?, max_fuse: Amps?) -> Bool {
+  (some(current), some(fuse)) = (isc, max_fuse) else return true
+  current <= fuse <= current * 8
+}
 
 pub PanelModel is Json { null_is_none = false }
 

@@ -40,11 +40,11 @@ pub fn rated(figures: Equipment, isc: Amps, max_fuse: Amps, max_amps: MaxAmps) -
   }
 }
 
-// The limits of some equipment whose currents leave its inputs these rooms. A string gives 1 A.
+// The limits of some equipment whose currents leave its inputs these rooms. A string gives 2 A.
 pub fn with_rooms(shortest: Int, longest: Int, rooms: [Int]) -> Limits {
-  max_amps = rooms.map(room => Amps.units(room * 100 + 50))
+  max_amps = rooms.map(room => Amps.units(room * 200 + 100))
   figures =
-    rated(limits(shortest, longest, rooms.size, 1000).equipment, 0.8, 15, :for_each(max_amps))
+    rated(limits(shortest, longest, rooms.size, 1000).equipment, 1.6, 12, :for_each(max_amps))
   Limits.checked(figures, shortest, longest) else panic("the voltages were made to fit")
 }
 
