@@ -1056,3 +1056,101 @@ test "a slip in isc or max_fuse gets no plan" with scenarios {
     expect outcome.stderr.contains("max_fuse must be from 1 to 8 times isc")
   })
 }
+
+test "moved strings go by face before shade, where that mixes fewer inputs" with scenarios {
+  faces = [
+    face("South", [0, 0, 15, 15, 30, 30], columns: 2),
+    face("West", [25, 25]),
+    face("East", [5, 5]),
+    face("Garage", [35, 35]),
+  ]
+  unrated = job_file(faces, volts: (60, 120), inputs: 3, per_input: 3)
+  contents = with_currents(unrated, isc: "13.9", max_fuse: "25", max_amps: "60")
+  expect_tables(contents, """
+    Voltages
+    String  Face    Input  Panels  Rated Voc  Voc at -10.0 °C  Rated Vmp  Vmp at 70.0 °C
+    S1      South       1       2   100.00 V         110.50 V    80.00 V         65.60 V
+    S2      South       1       2   100.00 V         110.50 V    80.00 V         65.60 V
+    S3      South       2       2   100.00 V         110.50 V    80.00 V         65.60 V
+    S4      West        3       2   100.00 V         110.50 V    80.00 V         65.60 V
+    S5      East        3       2   100.00 V         110.50 V    80.00 V         65.60 V
+    S6      Garage      2       2   100.00 V         110.50 V    80.00 V         65.60 V
+    A panel's Voc is 50.00 V at 25 °C, and changes by -0.300 percent per °C.
+    A panel's Vmp is 40.00 V at 25 °C, and changes by -0.400 percent per °C.
+    The inverter takes 60.00 V to 120.00 V, which allows strings of 2 to 2 panels.
+    Input 2 has strings from different faces: S3, S6.
+    Input 3 has strings from different faces: S4, S5.
+    Keeping the faces apart would take 4 inputs.
+
+    Currents
+    Input  Strings  Current    Limit  Fuse per string
+        1  S1, S2   34.75 A  60.00 A             none
+        2  S3, S6   34.75 A  60.00 A             none
+        3  S4, S5   34.75 A  60.00 A             none
+    A panel's Isc is 13.90 A, counted at 125 percent, and its largest fuse is 25.00 A.
+
+    Wiring order
+    String    Cable  Shade penalty  Panels, from - to +
+    S1       6.00 m              0  S1, S2
+    S2      10.00 m              0  S3, S4
+    S3      14.00 m              0  S5, S6
+    S4       6.00 m              0  W1, W2
+    S5       6.00 m              0  E1, E2
+    S6       6.00 m              0  G1, G2
+
+    Comparison
+    Plan              Strings  Inputs    Cable  Shade penalty
+    Old (row by row)        6       2  48.00 m              0
+    New                     6       3  48.00 m              0
+    A shade penalty of 100 is one panel's output, lost to shadier panels in series.
+    """)
+}
+
+test "moved strings go by shade alone, where that mixes as few inputs" with scenarios {
+  faces = [
+    face("South", [0, 0, 20, 20, 40, 40], columns: 2),
+    face("West", [45, 45]),
+    face("East", [5, 5]),
+    face("Garage", [55, 55]),
+  ]
+  unrated = job_file(faces, volts: (60, 120), inputs: 3, per_input: 3)
+  contents = with_currents(unrated, isc: "13.9", max_fuse: "25", max_amps: "60")
+  expect_tables(contents, """
+    Voltages
+    String  Face    Input  Panels  Rated Voc  Voc at -10.0 °C  Rated Vmp  Vmp at 70.0 °C
+    S1      South       1       2   100.00 V         110.50 V    80.00 V         65.60 V
+    S2      South       2       2   100.00 V         110.50 V    80.00 V         65.60 V
+    S3      South       2       2   100.00 V         110.50 V    80.00 V         65.60 V
+    S4      West        3       2   100.00 V         110.50 V    80.00 V         65.60 V
+    S5      East        1       2   100.00 V         110.50 V    80.00 V         65.60 V
+    S6      Garage      3       2   100.00 V         110.50 V    80.00 V         65.60 V
+    A panel's Voc is 50.00 V at 25 °C, and changes by -0.300 percent per °C.
+    A panel's Vmp is 40.00 V at 25 °C, and changes by -0.400 percent per °C.
+    The inverter takes 60.00 V to 120.00 V, which allows strings of 2 to 2 panels.
+    Input 1 has strings from different faces: S1, S5.
+    Input 3 has strings from different faces: S4, S6.
+    Keeping the faces apart would take 4 inputs.
+
+    Currents
+    Input  Strings  Current    Limit  Fuse per string
+        1  S1, S5   34.75 A  60.00 A             none
+        2  S2, S3   34.75 A  60.00 A             none
+        3  S4, S6   34.75 A  60.00 A             none
+    A panel's Isc is 13.90 A, counted at 125 percent, and its largest fuse is 25.00 A.
+
+    Wiring order
+    String    Cable  Shade penalty  Panels, from - to +
+    S1       6.00 m              0  S1, S2
+    S2      10.00 m              0  S3, S4
+    S3      14.00 m              0  S5, S6
+    S4       6.00 m              0  W1, W2
+    S5       6.00 m              0  E1, E2
+    S6       6.00 m              0  G1, G2
+
+    Comparison
+    Plan              Strings  Inputs    Cable  Shade penalty
+    Old (row by row)        6       2  48.00 m              0
+    New                     6       3  48.00 m              0
+    A shade penalty of 100 is one panel's output, lost to shadier panels in series.
+    """)
+}
