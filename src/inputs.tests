@@ -265,3 +265,67 @@ test "moved strings keep the rules, and get the fewest fuses that trying every w
 
   expect saved_apart > 100 and saved_sharing > 100 and joined > 100
 }
+
+// Moves the least shaded string that's left, or the first of those, from one face or from any.
+fn take_least_shaded(edit left: List<Member>, face: Int?) -> Member {
+  least = left.find_min_by(
+    member => (face is not none and face != member.face, member.shade, member.index)
+  )
+  left.remove(least else panic("a string is left"))
+}
+
+// README.md's two ways to divide a pool, one string at a time.
+fn dealt_out(take left: List<Member>, groups: Groups, faces_first: Bool) -> Pool {
+  var bundles = List.filled(groups.size, Bundle())
+  for rank, size in groups {
+    if size < 2 or not faces_first { continue }
+    face = [0, 1, 2, 3, 4].first_where(face => left.count(member => member.face == face) >= size)
+      else continue
+    for _ in 0..size { bundles[rank].push(take_least_shaded(edit left, face)) }
+  }
+
+  for rank, size in groups {
+    while bundles[rank].size < size { bundles[rank].push(take_least_shaded(edit left, none)) }
+  }
+
+  bundles
+}
+
+fn with_several_faces(pool: Pool) -> Int {
+  pool.count(bundle => Set.of(bundle.map(member => member.face)).size > 1)
+}
+
+fn numbers_in(pool: Pool) -> List<List<Int>> {
+  pool.map(bundle => bundle.map(member => member.index).sorted()).sorted()
+}
+
+test "a pool is divided with faces first just when that mixes fewer inputs than shade alone" {
+  var rng = random.new(1), fewer = 0, as_many = 0, more = 0
+  for _ in 0..5000 {
+    groups = List.filled_by(rng.between(2, 5), _ => rng.between(1, 4)).sorted().reversed()
+    faces = rng.between(1, 5)
+    var members = List.filled_by(groups.sum(), index => Member {
+      index,
+      length: 2,
+      face: rng.below(faces),
+      shade: rng.below(4),
+    })
+
+    rng.shuffle(edit members)
+
+    shade_alone = dealt_out(members, groups, faces_first: false)
+    faces_first = dealt_out(members, groups, faces_first: true)
+    saved = with_several_faces(shade_alone) - with_several_faces(faces_first)
+    divided = divided_into([members], groups)
+
+    // The groups' sizes decide the fuses.
+    expect groups_in(divided) == groups
+    expect with_several_faces(divided) <= with_several_faces(shade_alone)
+    expect numbers_in(divided) == numbers_in(if saved > 0 { faces_first } else { shade_alone })
+
+    if numbers_in(faces_first) == numbers_in(shade_alone) { continue }
+    if saved > 0 { fewer += 1 } else if saved == 0 { as_many += 1 } else { more += 1 }
+  }
+
+  expect fewer > 1000 and as_many > 100 and more > 0
+}
