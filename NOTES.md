@@ -19,6 +19,7 @@ None.
 13. Saving a fuse never changes a string's panels, cable or shade penalty.
 14. The sheet warns exactly when `coldest` is above freezing.
 15. An accepted job is rejected if just `isc`, or just `max_fuse`, becomes ten times larger or smaller.
+16. Putting faces before shade never adds a fuse or a mixed input.
 
 ## Other rules
 - A job has one panel model and one inverter. For several identical inverters, add up their inputs.
@@ -32,7 +33,6 @@ None.
 - Fuses play no part in choosing the strings, or in first putting them on inputs. The new plan's strings are then moved if that saves fuses, to leave the fewest that the rules above allow. Each string that needs a fuse counts as one.
 - Where faces have to share anyway, saving a fuse is worth mixing more of them. Where they can all be kept apart, rule 8 wins, and the fuses stay.
 - Strings are moved in pools, and as few pools as possible are divided afresh. The others keep their groups, though their inputs' numbers may change. A pool is one face's strings of one length. Where faces have to share, those of one length that were mixed are one pool, and another face's only join it if that saves a fuse.
-- A pool that's divided afresh is taken by its strings' worst shade, least first, then by number, and its largest group is filled first.
 - Inputs keep the inverter's numbers. Where the same groups of strings could go on other inputs, S1's group gets the lowest number that it can, then S2's, and so on.
 - If the job gives currents, the refusal that no allowed strings fit ends with a room for each figure in `max_amps`.
 - Where the faces can't all be kept apart, strings are chosen by cable and shade alone, and not to mix the fewest inputs. The sheet then gives the fewest inputs with which any allowed strings would keep them all apart, which may be other strings than the plan's. That counts all the inverter's inputs, even those with no room, plus the fewest extra ones like its roomiest.

@@ -61,6 +61,8 @@ The diagram then also draws the inverter's inputs, with their strings and fuses.
 
 Fuses play no part in choosing the strings, but the strings are then moved to other inputs to save as many fuses as can be. If two on an input need none, four strings on two inputs go two and two, and six go four and two where there's room. Strings that are divided afresh are taken by their worst panel's shade, least first, then by number, and fill the largest group first. If no fuse can be saved, nothing moves.
 
+Where those strings are from several faces, faces are tried before shade, with groups of the same sizes. Each group of two or more, largest first, is filled from the job's first face that has enough strings left, if any has, in that order of shade. The rest fill the other groups by shade. That division is only used if it mixes fewer inputs than shade alone does.
+
 ## Faces and inputs
 An input tracks one operating point, so each face gets its own inputs whenever any allowed strings fit the inverter that way, whatever it costs in cable, shade or fuses. Otherwise faces may share, on more inputs if that saves a fuse, and the sheet says so under the voltage table:
 

@@ -99,10 +99,57 @@ fn pooled(bundles: [Bundle], alone: [LotId]) -> List<Pool> {
 
 fn groups_in(pool: Pool) -> Groups { pool.map(bundle => Int(bundle.size)).sorted().reversed() }
 
-// The least shaded strings fill the largest group. A pool that already has these groups stays.
+// A pool that already has these groups stays.
 fn divided_into(pool: Pool, groups: Groups) -> Pool {
   if groups == groups_in(pool) { return pool }
+  divided_afresh(pool.flat_map(bundle => bundle), groups)
+}
 
-  var left = pool.flat_map(bundle => bundle).sorted_by(member => (member.shade, member.index))
-  groups.reversed().map(size => left.split_off(left.size - size))
+fn divided_afresh(members: [Member], groups: Groups) -> Pool {
+  // The harm: putting faces first never adds a mixed input, or a fuse. Sizes decide the fuses.
+  claim has_sizes(result, groups)
+  claim mixed_count(result) <= mixed_count(by_shade(members, groups))
+
+  (faces_first, shade_alone) = (by_face(members, groups), by_shade(members, groups))
+  if mixed_count(faces_first) < mixed_count(shade_alone) { faces_first } else { shade_alone }
+}
+
+spec fn has_sizes(pool: [Bundle], groups: [Int]) -> Bool {
+  every size: Int {
+    pool.count(bundle => bundle.size == size) == groups.count(strings => strings == size)
+  }
+}
+
+fn mixed_count(pool: Pool) -> Int {
+  pool.count(bundle => bundle.any(member => member.face != bundle[0].face))
+}
+
+// The least shaded strings fill the largest group.
+fn by_shade(members: [Member], groups: Groups) -> Pool {
+  claim has_sizes(result, groups)
+
+  var left = members.sorted_by(member => (member.shade, member.index)), bundles = Pool()
+  for size in groups { bundles.push(remove_first(edit left, size)) }
+  bundles
+}
+
+// Each group of two or more is filled from the first face that has enough left, if any has. The
+// other strings go by shade.
+fn by_face(members: [Member], groups: Groups) -> Pool {
+  claim has_sizes(result, groups)
+
+  var lots = members
+    .sorted_by(member => (member.face, member.shade, member.index))
+    .group_by(member => member.face)
+    .values()
+  var bundles = Pool(), unfilled = Groups()
+  for size in groups {
+    if size >= 2 and lots.find_where(lot => lot.size >= size) is some(first) {
+      bundles.push(remove_first(edit lots[first], size))
+    } else {
+      unfilled.push(size)
+    }
+  }
+
+  bundles + by_shade(lots.flat_map(lot => lot), unfilled)
 }

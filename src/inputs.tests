@@ -300,7 +300,7 @@ fn numbers_in(pool: Pool) -> List<List<Int>> {
 }
 
 test "a pool is divided with faces first just when that mixes fewer inputs than shade alone" {
-  var rng = random.new(1), fewer = 0, as_many = 0, more = 0
+  var rng = random.new(1), fewer = 0, as_many = 0
   for _ in 0..5000 {
     groups = List.filled_by(rng.between(2, 5), _ => rng.between(1, 4)).sorted().reversed()
     faces = rng.between(1, 5)
@@ -324,8 +324,17 @@ test "a pool is divided with faces first just when that mixes fewer inputs than 
     expect numbers_in(divided) == numbers_in(if saved > 0 { faces_first } else { shade_alone })
 
     if numbers_in(faces_first) == numbers_in(shade_alone) { continue }
-    if saved > 0 { fewer += 1 } else if saved == 0 { as_many += 1 } else { more += 1 }
+    if saved > 0 { fewer += 1 } else if saved == 0 { as_many += 1 }
   }
 
-  expect fewer > 1000 and as_many > 100 and more > 0
+  expect fewer > 1000 and as_many > 100
+}
+
+// Three of the first face's four strings would fill the largest group, and both pairs would mix.
+test "faces don't come first where that would mix more inputs" {
+  faces = [1, 2, 3, 0, 0, 0, 0]
+  members =
+    List.filled_by(7, index => Member { index, length: 2, face: faces[index], shade: index })
+  expect with_several_faces(dealt_out(members, [3, 2, 2], faces_first: true)) == 2
+  expect numbers_in(divided_into([members], [3, 2, 2])) == [[0, 1, 2], [3, 4], [5, 6]]
 }
