@@ -1,0 +1,42 @@
+#!/usr/bin/env python3
+"""Long names stay on the sheet, as measured in DejaVu Sans itself."""
+
+import json
+import os
+import subprocess
+import sys
+from pathlib import Path
+from xml.etree import ElementTree
+
+sys.dont_write_bytecode = True
+
+from dejavu import find_fonts
+from diagram_audit import having, shapes_in
+
+SHED = Path(__file__).resolve().parent.parent / "examples" / "shed.json"
+FONTS = find_fonts()
+
+
+def ends_of(text):
+    width = FONTS[text.get("font-weight")].width(text.text, int(text.get("font-size")))
+    left = text.x - {"start": 0, "middle": width / 2, "end": width}[text.get("text-anchor")]
+    return left, left + width
+
+
+def check_sheet(name, replacement):
+    """Draws the shed with one of its names replaced."""
+    Path("job.json").write_text(SHED.read_text().replace(json.dumps(name), json.dumps(replacement)))
+    subprocess.check_output([os.environ["PROGRAM"], "job.json", "plan.svg"])
+    root = ElementTree.parse("plan.svg").getroot()
+    _background, sheet = root
+    texts = having(shapes_in(sheet), "text")
+    for text in texts:
+        left, right = ends_of(text)
+        assert 0 <= left and right <= int(root.get("width")), f"{text.text} ends at {right:.0f} of {root.get('width')}"
+
+
+if FONTS is None:
+    Path(os.environ["SKIP_FILE"]).write_text("DejaVu Sans isn't installed")
+    sys.exit()
+
+check_sheet("Garden shed", "PROPOSED ROOF MOUNTED PHOTOVOLTAIC SYSTEM FOR 1400 NORTH MEADOW ROAD, WOODMONT")
