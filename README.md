@@ -28,6 +28,8 @@ examples/shed.json is a small one to start from. Every field is required, except
 | `faces` | Each has a `name`, `panel_width`, `panel_height`, a `junction_box` with `x` and `y`, and `panels` |
 | a face's `panels` | Each has an `id`, its center's `x` and `y`, and `shade`, the whole percentage of its yearly sunlight that it loses |
 
+The diagram grows to hold its text. Any ASCII title, face name or panel id stays on the sheet in DejaVu Sans, the usual stand-in for Helvetica, however long it is. That's the limit: other characters get about the room of a W, and they or a wider font may still be cut off.
+
 Lengths are in meters. Each face has its own coordinates, with x to the right and y down the slope.
 
 **Check the coefficients' unit.** Some datasheets give volts per °C, and typing that as a percentage isn't always caught. A 68.2 V panel's -0.167 V per °C, typed as -0.167, shows 591 V for a string that really gives 612 V. To turn volts per °C into a percentage, divide by the voltage at 25 °C (`voc` or `vmp`) and multiply by 100: -0.167 / 68.2 × 100 is -0.245. The sheet repeats the panel's figures under the voltage table, to be checked against the datasheet.

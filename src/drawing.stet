@@ -18,9 +18,12 @@ pub table Style | size: Int | weight: Str {
   small         | 11        | "normal"
 }
 
-// The viewer chooses the font, so this is a generous estimate.
+// The viewer chooses the font. Two thirds of the size for each letter is generous for ordinary
+// text, but wide letters take more, most of all in DejaVu Sans, the usual stand-in for Helvetica.
 pub fn Style.width_of(self, words: Str) -> Int {
-  (unicode.display_width(words) * @size * 2).ceil_div(3)
+  ordinary = (unicode.display_width(words) * @size * 2).ceil_div(3)
+  measured = (lettering.dejavu_width(words, is_bold: @weight == "bold") * @size).ceil_div(100)
+  max(ordinary, measured)
 }
 
 // `at` is on the baseline.
