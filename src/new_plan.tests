@@ -229,3 +229,28 @@ test "a refusal has a room for each figure in max_amps" {
 
   expect reason == "no allowed strings fit the inverter (room for strings: {listed})"
 }
+
+// With the junction box so far away, one more string costs more than any order of the panels.
+test "a plain face whose old strings don't fit gets the fewest that do, if its box is far away" {
+  set_time_limit(120s)
+  var recut = 0, large = 0
+  for seed in 0..1000 {
+    var rng = random.new(seed)
+    size = rng.between(60, if seed % 10 == 0 { 1200 } else { 300 })
+    (shortest, longest) = (rng.between(3, 8), rng.between(14, 22))
+    rooms = samples.tight_rooms(edit rng, size.ceil_div(longest), rng.between(2, 4))
+    figures = samples.with_rooms(shortest, longest, rooms).equipment
+
+    var layout = samples.grid_roof([List.filled(size, Shade(0))], columns: 20)
+    layout.faces[0].junction_box.y = -10_000
+    before = old_plan.make(Job { title: "Test", equipment: figures, roof: layout })
+    if before.fits_inverter() { continue }
+
+    fewest = samples.fewest_strings(size, shortest, longest, rooms) else continue
+    expect (seed, Int(make(before, 0.25, steps_per_panel: 1).strings.size)) == (seed, fewest)
+    recut += 1
+    if fewest > 50 { large += 1 }
+  }
+
+  expect recut > 50 and large > 0
+}

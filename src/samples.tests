@@ -1,4 +1,5 @@
 // Roofs and equipment that the tests share.
+import random
 import ./equipment {
   Amps, CellTemperatures, Count, Equipment, Inverter, MaxAmps, PanelModel, Volts,
 }
@@ -46,6 +47,31 @@ pub fn with_rooms(shortest: Int, longest: Int, rooms: [Int]) -> Limits {
   figures =
     rated(limits(shortest, longest, rooms.size, 1000).equipment, 1.6, 12, :for_each(max_amps))
   Limits.checked(figures, shortest, longest) else panic("the voltages were made to fit")
+}
+
+// Equal or unequal rooms for about this many strings, with few to spare.
+pub fn tight_rooms(edit rng: random.Rng, strings: Int, inputs: Int) -> List<Int> {
+  usual = strings.ceil_div(inputs) + rng.below(3)
+  spread = if rng.chance(0.5) { 0 } else { usual / 2 }
+  List.filled_by(inputs, _ => usual + rng.between(-spread, spread))
+}
+
+// The fewest strings for one face, or none if the inputs can't hold it. It tries each input with
+// every number of strings of every length.
+pub fn fewest_strings(size: Int, shortest: Int, longest: Int, rooms: [Int]) -> Int? {
+  var by_panels = Map<Int, Int>.of_pairs([(0, 0)])
+  for room in rooms {
+    for panels, strings in copy by_panels {
+      for length in shortest..=longest {
+        for count in 1..=min(room, (size - panels) / length) {
+          edit fewest = by_panels.get_or_insert(panels + count * length, strings + count)
+          fewest = min(fewest, strings + count)
+        }
+      }
+    }
+  }
+
+  by_panels.get(size)
 }
 
 // The number of strings of each length.
