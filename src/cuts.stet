@@ -57,7 +57,6 @@ pub fn cheapest(faces: [List<Offer>], limits: Limits, sharing: Sharing) -> List<
       for index, offer in offers {
         var demand = copy earlier.demand
         for length in offer.cut { demand.add(length) }
-        if not demand.fits() { continue }
         if sharing is :within_faces { demand.close_inputs() }
 
         room = demand.footprint()
@@ -67,8 +66,12 @@ pub fn cheapest(faces: [List<Offer>], limits: Limits, sharing: Sharing) -> List<
       }
     }
 
-    combinations = by_room.values().sorted_by(combination => combination.cost)
-    combinations.truncate(max_combinations)
+    // Among unequal inputs it's slow to find out whether one fits, so that's asked last.
+    combinations.clear()
+    for combination in take by_room.values().sorted_by(combination => combination.cost) {
+      if combinations.size == max_combinations { break }
+      if combination.demand.fits() { combinations.push(combination) }
+    }
   }
 
   combinations.first()?.choices

@@ -1,6 +1,6 @@
 // Orders one string's panels to save cable.
 import ./measure { distance }
-import ./roof { PanelIndex, Point, Roof }
+import ./roof { Meters, PanelIndex, Point, Roof }
 
 // The longest run of panels that's moved in one piece.
 const max_run = 3
@@ -67,8 +67,13 @@ fn Route.move_runs(edit self) -> Bool {
 // Moves a run, reversed, into the first gap where that helps, if there is one.
 fn Route.move_run(edit self, first: Int, last: Int) -> Bool {
   saving = @span(first - 1, first) + @span(last, last + 1) - @span(first - 1, last + 1)
+  (head, tail) = (@stops[first], @stops[last])
+  cable_saved = detour(@stops[first - 1], head, tail, @stops[last + 1])
   for gap in 0..=@panels.size {
     if first - 1 <= gap <= last { continue }
+
+    // The search spends most of its time here, and cable alone rules out most gaps more quickly.
+    if detour(@stops[gap], tail, head, @stops[gap + 1]) > cable_saved { continue }
     if @span(gap, last) + @span(first, gap + 1) - @span(gap, gap + 1) >= saving { continue }
 
     // The stops between the run and the gap are flipped twice, so they keep their order.
@@ -84,4 +89,9 @@ fn Route.move_run(edit self, first: Int, last: Int) -> Bool {
   }
 
   false
+}
+
+// The cable that it adds to go from `from` to `to` by way of a run, apart from the run's own.
+fn detour(from: Point, entry: Point, exit: Point, to: Point) -> Meters {
+  distance(from, entry) + distance(exit, to) - distance(from, to)
 }
