@@ -6,7 +6,6 @@ import ./roof { Meters }
 
 // Both jobs can take exponential time. These limits are ample for a house, and keep a large roof
 // fast.
-const max_strings = 50
 const max_partial_cuts = 5000
 const max_cuts = 32
 const max_combinations = 200
@@ -14,30 +13,60 @@ const max_combinations = 200
 // The lengths of one face's strings.
 pub type Cut = List<Int>
 
-// Returns the cuts that fit the inverter by themselves, or if there are many, those that take the
-// fewest inputs. A face that has too many to list gets none.
+// Returns the cuts that fit the inverter by themselves, starting with those that take the fewest
+// inputs, and then the fewest strings. If there are too many to list, those are the ones to try:
+// they leave inputs for other lengths and faces, and each string costs two runs to the junction
+// box.
 pub fn of_face(size: Size, limits: Limits) -> List<Cut> {
-  if size > max_strings * limits.longest { return [] }
-
-  var found = List<(Int, Cut)>(), pending: List<Cut> = [[]]
-  for _ in 0..max_partial_cuts {
-    cut = pending.pop()
-      else return found.sorted().first_items(max_cuts).map(((_, lengths)) => lengths)
-    var demand = Demand(limits.rooms)
-    for length in cut { demand.add(length) }
-    if not demand.fits() { continue }
-
-    left = size - cut.sum()
-    if left == 0 { found.push((demand.inputs, cut)) }
-    for length in limits.shortest..=min(cut.last() else limits.longest, left) {
-      // Lengths never rise, so the rest has to divide into strings of at most this one's.
-      if left - length >= (left - length).ceil_div(length) * limits.shortest {
-        pending.push(cut + [length])
-      }
+  per_input = limits.rooms.roomiest
+  (fewest, most) = (size.ceil_div(limits.longest), size / limits.shortest)
+  var listing = Listing { limits }
+  for input_count in fewest.ceil_div(per_input)..=min(most, limits.rooms.usable()) {
+    for strings in max(fewest, input_count)..=min(most, input_count * per_input) {
+      if listing.is_full() { return listing.found }
+      listing.finish([], Demand(limits.rooms), Rest { panels: size, strings, inputs: input_count })
     }
   }
 
-  []
+  listing.found
+}
+
+type Listing { limits: Limits, found: List<Cut> = [], partial_cuts: Int = 0 }
+
+// What the rest of a cut has to add up to.
+data Rest { panels: Int, strings: Int, inputs: Int }
+
+fn Listing.is_full(self) -> Bool { @found.size == max_cuts or @partial_cuts == max_partial_cuts }
+
+// Lists the ways to finish a cut with shorter strings, adding all those of one length at a time.
+fn Listing.finish(edit self, cut: [Int], demand: Demand, rest: Rest) {
+  @partial_cuts += 1
+  if not demand.fits() { return }
+  if rest.strings == 0 {
+    @found.push(cut)
+    return
+  }
+
+  (shortest, per_input) = (@limits.shortest, @limits.rooms.roomiest)
+  longest = cut.last().map(length => length - 1) else @limits.longest
+  for length in reverse rest.panels.ceil_div(rest.strings)..=min(longest, rest.panels) {
+    for count in reverse 1..=min(rest.strings, rest.panels / length) {
+      if @is_full() { return }
+      next = Rest {
+        panels: rest.panels - count * length,
+        strings: rest.strings - count,
+        inputs: rest.inputs - count.ceil_div(per_input),
+      }
+
+      if next.panels > next.strings * (length - 1) { break }
+      if next.panels < next.strings * shortest { continue }
+      if not (next.inputs <= next.strings <= next.inputs * per_input) { continue }
+
+      var with_these = copy demand
+      with_these.change(length, count)
+      @finish(cut + List.filled(count, length), with_these, next)
+    }
+  }
 }
 
 pub data Offer { cut: Cut, cost: Meters }

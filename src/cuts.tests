@@ -1,15 +1,51 @@
+import random
 import ./samples
 
-test "a face's cuts are listed, with those that take fewer inputs first" {
+test "a face's cuts are listed, with those that take fewer inputs first, and then fewer strings" {
   expect of_face(12, samples.limits(3, 6))
-    == [[6, 6], [3, 3, 3, 3], [4, 4, 4], [6, 3, 3], [5, 4, 3]]
-  expect of_face(12, samples.limits(3, 6, inputs: 1, strings_per_input: 3)) == [[4, 4, 4], [6, 6]]
+    == [[6, 6], [6, 3, 3], [4, 4, 4], [3, 3, 3, 3], [5, 4, 3]]
+  expect of_face(12, samples.limits(3, 6, inputs: 1, strings_per_input: 3)) == [[6, 6], [4, 4, 4]]
   expect of_face(7, samples.limits(4, 6)).is_empty()
 }
 
-test "a large face's cuts are limited" {
+test "a large face's cuts are limited, but it still gets some" {
   expect of_face(60, samples.limits(6, 11)).size == max_cuts
-  expect of_face(each(250, 10_000), samples.limits(6, 11, inputs: 5000)).is_empty()
+  expect of_face(each(250, 10_000), samples.limits(6, 11, inputs: 5000)).size == max_cuts
+}
+
+// Every way to finish a cut, one string at a time from the longest down.
+fn all_cuts(left: Int, cut: Cut, limits: Limits) -> List<Cut> {
+  if left == 0 { return [cut] }
+
+  var found = List<Cut>()
+  for length in limits.shortest..=min(cut.last() else limits.longest, left) {
+    found.extend(all_cuts(left - length, cut + [length], limits))
+  }
+
+  found
+}
+
+fn rank_of(cut: Cut, per_input: Int) -> (Int, Int) {
+  (samples.pools_of(cut).sum(strings => strings.ceil_div(per_input)), cut.size)
+}
+
+test "a face gets the first of the cuts that trying every way finds" {
+  var rng = random.new(1), whole = 0, limited = 0
+  for round in 0..300 {
+    (size, shortest, usual) = (rng.between(1, 40), rng.between(2, 4), rng.between(1, 5))
+    rooms =
+      List.filled_by(rng.between(1, 4), _ => if round % 2 == 0 { usual } else { rng.below(6) })
+    limits = samples.with_rooms(shortest, shortest + rng.below(8), rooms)
+    fitting = all_cuts(size, [], limits).filter(cut => limits.rooms.can_hold(samples.pools_of(cut)))
+    ranks = fitting.map(cut => rank_of(cut, limits.rooms.roomiest)).sorted()
+
+    listed = of_face(size, limits)
+    expect listed.all(cut => fitting.has(cut)) and Set.of(listed).size == listed.size
+    expect listed.map(cut => rank_of(cut, limits.rooms.roomiest)) == ranks.first_items(max_cuts)
+    if fitting.size > max_cuts { limited += 1 } else if fitting.size > 1 { whole += 1 }
+  }
+
+  expect whole > 50 and limited > 10
 }
 
 test "faces change their lengths together to share inputs" {
