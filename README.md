@@ -50,6 +50,11 @@ Lengths are in meters. Each face has its own coordinates, with x to the right an
 - **The shade penalty** adds up how much less shaded each panel is than the worst one in its string.
 - The search lowers their sum, counting a point of penalty as 0.25 m of cable, so it may lay more cable to avoid shade. `--shade-weight METERS` changes that rate, and 0 ignores shade.
 
+The search isn't exact. Where inputs are scarce, it tries up to 32 choices of lengths for each face, starting with those that take the fewest inputs, and then the fewest strings. A plain face usually comes within 1% of the best plan known, and other roofs within 2%. It can still miss:
+- By about 2% on a plain face, when several choices of lengths are close, since each is only tried briefly.
+- By 5% or so on a shaded face, most of all if it's best with many short strings, which are tried last.
+- By more where faces have to share inputs, or dozens of them compete for inputs, since only 200 combinations of their lengths are kept. If none of those fits, the faces start from the first lengths that do, which may be far from the best.
+
 ## Currents and fuses
 A string counts as 1.25 times `isc`, and an input's strings together may reach its limit but not exceed it. If the others on its input give more than `max_fuse`, a string needs a fuse: the smallest standard size from 10 to 40 A that's at least 1.25 times its current, and no more than `max_fuse`. An input's **room** is the most strings that these rules and `strings_per_input` allow, and a plan fits the inverter if every input is within its own. The search chooses lengths to suit the rooms.
 
@@ -74,7 +79,7 @@ An input tracks one operating point, so each face gets its own inputs whenever a
 The new plan is never worse than an old plan that fits the inverter, unless it keeps the faces apart and the old plan's strings couldn't be kept apart. The comparison then ends with "The old plan only fits by putting different faces on one input."
 
 ## What's proved, checked and tested
-All of this takes the job's figures on trust. They're only checked against the ranges above and in NOTES.md, so a mistyped one can give wrong voltages, currents or fuses, with no warning.
+All of this takes the job's figures on trust. They're only checked against the ranges above and in NOTES.md, so a slip that still passes can give wrong voltages, currents or fuses, with no warning.
 
 **Checked on every run, by checks that are proved** to accept exactly the plans that keep these rules. They apply to both plans, whatever Python or the search returns.
 - Every panel is in exactly one string.
@@ -88,9 +93,12 @@ All of this takes the job's figures on trust. They're only checked against the r
 - It's no worse in cable and shade together than an old plan that fits, apart from the exception under "Faces and inputs".
 
 **Proved:**
+- If a job's equipment is accepted, it isn't also accepted with just `isc`, or just `max_fuse`, ten times larger or smaller. The range of 1 to 8 times, its message and the exit code are only tested.
+- The voltage table has a note on the coldest temperature just when that's above 0. Its full wording, and that it's printed and drawn, are only tested, though for every temperature that a job can give.
 - An input's room is just the most strings that its limit, the fuses and `strings_per_input` allow. So no input of the new plan carries more current than its own limit.
 - Each input in use is listed with its strings, its exact current and its own limit. It's given a fuse just when its strings need one, and that's the smallest size that will do, never above the panel's largest. Turning that list into the table and the drawing is only tested.
 - Saving fuses changes only the strings' inputs, and never their panels, order, numbers, cable or shade penalty. It changes nothing at all if it saves none, or the job gives no currents. It never adds a fuse, because every run counts them before and after, and only keeps a move that saves some.
+- When strings are divided afresh, putting faces before shade keeps the groups' sizes, which decide the fuses. It never mixes more of the groups than shade alone, because every run counts them both ways. That counting, and putting the groups on inputs, are only tested.
 - If any allowed plan fits the inverter with its faces apart, the program finds that there are enough inputs. So it never gives that job a plan that mixes faces, or refuses it for lack of inputs. That it does find a plan, and isn't stopped by one of the checks above, is only tested.
 - The inputs that are found to have more than one face are just those that do, each once and in order. Turning them into the sheet's lines is only tested.
 - A panel's voltage is exactly its rated one, changed by the coefficient for each degree from 25 °C.
@@ -102,13 +110,14 @@ All of this takes the job's figures on trust. They're only checked against the r
 **Only tested:**
 - The Python module, and reading the job.
 - What the tables and the diagram show. test/audit.py shares no code with the program. On eleven fixed roofs and 250 random ones, over half with currents, it checks the allowed lengths, the panel's and both plans' figures, the currents and fuses, which end of a string is its - end, and the lines about mixed faces against the job, and reads the diagram by position: headings, each panel's place, labels and shade, wires, - and + ends, junction boxes, tables, and each string's line through its fuse to its input. It checks that no wire touches the center of a panel that it only passes, that the labels on a face and on the inverter don't overlap, and that no line is cut off. It doesn't render the diagram, so it only estimates the size of text.
+- That ASCII names stay on the sheet. test/long_names.py measures them with DejaVu Sans's own files, and is skipped where that font isn't installed.
 - These, which are compared with trying every way:
   - No more fuses can be saved.
   - The number of inputs given for keeping the faces apart is the fewest.
   - Each group of strings has the lowest input that it can.
   - Whether the old plan fits, on how few inputs, and whether it has to mix faces.
-- That strings which are moved to save fuses go together by shade, and use as many inputs as before.
-- That the search finds a plan, and a good one. On the tests' small roofs, of up to four faces of up to ten panels, it finds the best plan on all but one, where it lays 0.5 m too much. On larger roofs it's usually within 2% of the best plan known. It can do much worse, most of all with dozens of faces, or a face with too many choices of lengths to try. REVIEWS.md has a face of 120 panels that gets 27% more cable than it needs.
+- That strings which are moved to save fuses go together by face and shade as described above, and use as many inputs as before.
+- That the search finds a plan, and a good one. On the tests' small roofs, of up to four faces of up to ten panels, it finds the best plan on all but one, where it lays 0.5 m too much. Three plain faces of 120 and 189 panels come within 2% of a known good plan. Drawn ones of 60 to 1,200 panels, with few inputs and a distant junction box, get the fewest strings that fit. "How plans are measured" says where it can miss.
 - That a roof which is refused as impossible has no plan.
 - That the same job and weight give the same plan, on one core or several. The compiler also keeps the clock and outside randomness out of the search.
 - That strings share an input only when they have to.
