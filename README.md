@@ -117,7 +117,7 @@ All of this takes the job's figures on trust. They're only checked against the r
   - Each group of strings has the lowest input that it can.
   - Whether the old plan fits, on how few inputs, and whether it has to mix faces.
 - That strings which are moved to save fuses go together by face and shade as described above, and use as many inputs as before.
-- That the search finds a plan, and a good one. On the tests' small roofs, of up to four faces of up to ten panels, it finds the best plan on all but one, where it lays 0.5 m too much. Three plain faces of 120 and 189 panels come within 2% of a known good plan. Drawn ones of 60 to 1,200 panels, with few inputs and a distant junction box, get the fewest strings that fit. "How plans are measured" says where it can miss.
+- That the search finds a plan, and a good one. On the tests' small roofs, of up to four faces of up to ten panels, it finds the best plan on all but one, where it lays 0.5 m too much. Three plain faces of 120 and 189 panels come within 2% of a known good plan. Drawn ones of 60 to 1,200 panels, whose old strings don't fit and whose junction box is far away, get the fewest strings that do. "How plans are measured" says where it can miss.
 - That a roof which is refused as impossible has no plan.
 - That the same job and weight give the same plan, on one core or several. The compiler also keeps the clock and outside randomness out of the search.
 - That strings share an input only when they have to.
