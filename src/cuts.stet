@@ -1,6 +1,6 @@
 // The ways to cut a face into strings, and the cheapest of them that fit the inverter together.
 // Faces only affect each other through their strings' lengths, which decide the inputs they need.
-import ./inputs { Demand, Footprint, Sharing }
+import ./demand { Demand, Footprint, Sharing }
 import ./plan { Limits }
 import ./roof { Meters }
 

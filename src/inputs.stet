@@ -8,69 +8,6 @@ import ./plan { PanelString, Plan }
 import ./roof { PanelIndex, Roof }
 import ./rooms { Rooms }
 
-// Which equal strings may share an input.
-pub type Sharing = within_faces | across_faces
-
-// Counts the inputs that some strings need, given that only equal strings may share one.
-pub type Demand {
-  rooms: Rooms,
-  by_length: Map<Int, Int> = Map(),
-  closed: List<Int> = [],        // the sizes of earlier pools, sorted, if the inputs are unequal
-  pub readonly inputs: Int = 0,  // if they were all like the roomiest
-}
-
-pub fn Demand.new(rooms: Rooms) -> Demand { Demand { rooms } }
-pub fn Demand.add(edit self, length: Int) { @change(length, 1) }
-pub fn Demand.remove(edit self, length: Int) { @change(length, -1) }
-
-// The number of strings of each length that later ones may still join.
-pub fn Demand.pools(self) -> List<Int> { @by_length.values().filter(count => count > 0) }
-
-pub fn Demand.fits(self) -> Bool {
-  @inputs <= @rooms.usable() and (@rooms.are_equal() or @rooms.can_hold(@pools() + @closed))
-}
-
-// Keeps later strings off the inputs that are counted so far.
-pub fn Demand.close_inputs(edit self) {
-  if not @rooms.are_equal() { @closed = (@pools() + @closed).sorted() }
-  @by_length.clear()
-}
-
-// All that matters to later strings about the earlier ones. `open` has each length that they may
-// join, in order, with its strings. Among equal inputs, those on a full input don't count.
-pub data Footprint { inputs: Int, closed: List<Int>, open: List<(Int, Int)> }
-
-pub fn Demand.footprint(self) -> Footprint {
-  open = @by_length
-    .map(
-      (length, count) => (length, if @rooms.are_equal() { count % @rooms.roomiest } else { count })
-    )
-    .filter(((_, taken)) => taken > 0)
-  Footprint { inputs: @inputs, closed: @closed, open: open.sorted() }
-}
-
-pub fn Demand.change(edit self, length: Int, difference: Int) {
-  edit count = @by_length.get_or_insert(length, 0)
-  @inputs += (count + difference).ceil_div(@rooms.roomiest) - count.ceil_div(@rooms.roomiest)
-  count += difference
-}
-
-// Moves strings onto the fewest inputs that hold them, whatever their faces, if any can.
-pub fn on_fewest(rooms: Rooms, strings: [PanelString]) -> List<PanelString>? {
-  pools = List
-    .filled_by(strings.size, index => index)
-    .group_by(index => strings[index].panels.size)
-    .values()
-
-  var moved = copy strings
-  for pool, share in try rooms.share_out(pools.map(indexes => Int(indexes.size))) {
-    places = share.flat_map(input => List.filled(min(rooms.room(input), pools[pool].size), input))
-    for place, index in pools[pool] { moved[index].input = places[place] }
-  }
-
-  moved
-}
-
 // What matters about a string when choosing its partners.
 data Member { index: Int, length: Int, face: Int, shade: Int }
 

@@ -1,4 +1,5 @@
 import random
+import ./demand { Demand }
 import ./equipment { Amps, Count }
 import ./samples
 

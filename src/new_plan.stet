@@ -1,6 +1,7 @@
 // Makes the new plan, within the old one's limits.
 import ./apart
-import ./inputs { Sharing }
+import ./demand { Sharing }
+import ./inputs
 import ./measure { ShadeWeight, Totals }
 import ./plan { Plan }
 import ./refusal { Refusal }

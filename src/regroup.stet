@@ -6,7 +6,7 @@
 import parallel
 import random { Rng }
 import ./cuts { Cut, Offer }
-import ./inputs { Demand, Sharing }
+import ./demand { Demand, Sharing }
 import ./measure { ShadeWeight, Totals }
 import ./plan { Limits }
 import ./roof { Meters, Panel, PanelIndex, Roof }
@@ -253,25 +253,25 @@ fn Annealer.is_allowed(self, change: Change) -> Bool {
 fn Annealer.suits_each_room(self, change: Change) -> Bool {
   if @limits.rooms.are_equal() or @has_same_lengths(change) { return true }
 
-  var pools = @demand_after(change).pools()
+  var pool_sizes = @demand_after(change).pool_sizes()
   for index, demand in @demands {
-    if index != @demand_index(change.added[0]) { pools.extend(demand.pools()) }
+    if index != @demand_index(change.added[0]) { pool_sizes.extend(demand.pool_sizes()) }
   }
 
-  @limits.rooms.can_hold(pools)
+  @limits.rooms.can_hold(pool_sizes)
 }
 
 fn Annealer.propose(edit self, panel: PanelIndex, partners: [PanelIndex]) -> Change? {
   partner = partners[@rng.below(partners.size)]
   (from, to) = (@owners[panel], @owners[partner])
   if from == to or @rng.chance(0.4) {
-    var pooled: List<Int> = [from]
-    pooled.push_unique(to)
+    var involved: List<Int> = [from]
+    involved.push_unique(to)
     if @rng.chance(0.5) {
-      pooled.push_unique(@owners[partners[@rng.below(partners.size)]])
+      involved.push_unique(@owners[partners[@rng.below(partners.size)]])
     }
 
-    return @recut(pooled, panel)
+    return @recut(involved, panel)
   }
 
   // The panel joins its partner's chain, and the partner may go the other way.
@@ -304,17 +304,17 @@ fn Ordering.key(self, panel: Panel, pivot: Panel) -> (Int, Meters) {
 // Lines up the panels of some chains and cuts them again. A string's penalty only drops when all of
 // its shaded panels leave, which trading one at a time would seldom achieve.
 fn Annealer.recut(edit self, take removed: List<Int>, pivot: PanelIndex) -> Change? {
-  var pool = removed.flat_map(index => @chains[index])
+  var panels = removed.flat_map(index => @chains[index])
   var lengths = if @rng.chance(0.3) {
     removed.map(index => @chains[index].size)
   } else {
-    try @draw_lengths(pool.size, removed.size + @rng.between(-1, 1))
+    try @draw_lengths(panels.size, removed.size + @rng.between(-1, 1))
   }
 
   @rng.shuffle(edit lengths)
   ordering = Ordering.all[@rng.below(Ordering.all.size)]
-  pool.sort_by(panel => ordering.key(@layout.panels[panel], @layout.panels[pivot]))
-  Change { removed, added: cut_up(pool, lengths) }
+  panels.sort_by(panel => ordering.key(@layout.panels[panel], @layout.panels[pivot]))
+  Change { removed, added: cut_up(panels, lengths) }
 }
 
 // Draws `count` allowed lengths that add up to `total`, if there are any.
