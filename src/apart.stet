@@ -129,13 +129,13 @@ fn lengths_by_face(wiring: Plan) -> List<List<Int>> {
 }
 
 // The number of strings of each length.
-fn pools_of(lengths: [Int]) -> List<Int> {
+fn pool_sizes_of(lengths: [Int]) -> List<Int> {
   lengths.group_by(length => length).map((_, equal) => Int(equal.size))
 }
 
 // Whether the plan's own strings could be put on the inverter with no two faces on one input.
 pub fn can_separate(wiring: Plan) -> Bool {
-  wiring.limits.rooms.can_hold(lengths_by_face(wiring).flat_map(lengths => pools_of(lengths)))
+  wiring.limits.rooms.can_hold(lengths_by_face(wiring).flat_map(lengths => pool_sizes_of(lengths)))
 }
 
 // Returns lengths for each face that keep the faces apart, if the inverter has the inputs for it.
@@ -143,7 +143,7 @@ pub fn can_separate(wiring: Plan) -> Bool {
 // this changes no more of the plan's faces than it must, starting with those that gain the fewest.
 pub fn fitting_lengths(wiring: Plan) -> List<List<Int>> {
   rooms = wiring.limits.rooms
-  var chosen = lengths_by_face(wiring), pools = chosen.map(lengths => pools_of(lengths))
+  var chosen = lengths_by_face(wiring), pool_sizes = chosen.map(lengths => pool_sizes_of(lengths))
   loads = Allotment.of(wiring).loads_by_face()
   var recuts = List.filled_by(chosen.size, face => {
     (face, loads[face].flat_map(load => List.filled(load.strings, load.length)))
@@ -152,11 +152,11 @@ pub fn fitting_lengths(wiring: Plan) -> List<List<Int>> {
   recuts.sort_by(((face, lengths)) => lengths.size - chosen[face].size)
   for (face, lengths) in recuts {
     // Among unequal inputs, it can also help to move to smaller ones.
-    saved = pools[face].sum(strings => strings.ceil_div(rooms.roomiest)) - loads[face].size
+    saved = pool_sizes[face].sum(strings => strings.ceil_div(rooms.roomiest)) - loads[face].size
     if rooms.are_equal() and saved <= 0 { continue }
-    if rooms.can_hold(pools.flat_map(of_face => of_face)) { break }
+    if rooms.can_hold(pool_sizes.flat_map(of_face => of_face)) { break }
     chosen[face] = lengths
-    pools[face] = pools_of(lengths)
+    pool_sizes[face] = pool_sizes_of(lengths)
   }
 
   chosen

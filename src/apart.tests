@@ -149,8 +149,10 @@ test "unequal inputs keep the faces apart just when trying every load finds a wa
     lengths = fitting_lengths(before)
     expect lengths.map(of_face => of_face.sum()) == sizes
     expect lengths.all(of_face => of_face.all(length => limits.allows(length)))
-    expect samples.fewest_to_hold(lengths.flat_map(of_face => samples.pools_of(of_face)), rooms)
-      is not none
+    expect samples.fewest_to_hold(
+      lengths.flat_map(of_face => samples.pool_sizes_of(of_face)),
+      rooms,
+    ) is not none
     if not can_separate(before) { recut += 1 }
   }
 

@@ -51,13 +51,13 @@ fn is_safe(figures: Equipment, input: Int, strings: Int) -> Bool {
   )
 }
 
-// `pools` has the earlier faces' numbers of strings of each length.
-fn least_apart(faces: [Costs], pools: [Int], rooms: [Int]) -> Int? {
-  if not can_hold(pools, rooms) { return none }
+// `pool_sizes` has the earlier faces' numbers of strings of each length.
+fn least_apart(faces: [Costs], pool_sizes: [Int], rooms: [Int]) -> Int? {
+  if not can_hold(pool_sizes, rooms) { return none }
   on_face = faces.first() else return 0
   var totals = List<Int>()
   for lengths, cost in on_face {
-    rest = least_apart(faces[1..], pools + samples.pools_of(lengths), rooms) else continue
+    rest = least_apart(faces[1..], pool_sizes + samples.pool_sizes_of(lengths), rooms) else continue
     totals.push(cost + rest)
   }
 
@@ -75,17 +75,17 @@ fn least_shared(faces: [Costs], rooms: [Int]) -> Int? {
     whole = joined
   }
 
-  whole.retain((lengths, _) => can_hold(samples.pools_of(lengths), rooms))
+  whole.retain((lengths, _) => can_hold(samples.pool_sizes_of(lengths), rooms))
   whole.values().min()
 }
 
 // Trying every way is slow on many inputs, and isn't needed if they're equal.
-fn can_hold(pools: [Int], rooms: [Int]) -> Bool {
+fn can_hold(pool_sizes: [Int], rooms: [Int]) -> Bool {
   if rooms.all(room => room == rooms[0] and room > 0) {
-    return pools.sum(strings => strings.ceil_div(rooms[0])) <= rooms.size
+    return pool_sizes.sum(strings => strings.ceil_div(rooms[0])) <= rooms.size
   }
 
-  samples.fewest_to_hold(pools, rooms) is not none
+  samples.fewest_to_hold(pool_sizes, rooms) is not none
 }
 
 fn keep_least(edit costs: Costs, lengths: [Int], cost: Int) {

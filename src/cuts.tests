@@ -26,7 +26,7 @@ fn all_cuts(left: Int, cut: Cut, limits: Limits) -> List<Cut> {
 }
 
 fn rank_of(cut: Cut, per_input: Int) -> (Int, Int) {
-  (samples.pools_of(cut).sum(strings => strings.ceil_div(per_input)), cut.size)
+  (samples.pool_sizes_of(cut).sum(strings => strings.ceil_div(per_input)), cut.size)
 }
 
 test "a face gets the first of the cuts that trying every way finds" {
@@ -36,7 +36,8 @@ test "a face gets the first of the cuts that trying every way finds" {
     rooms =
       List.filled_by(rng.between(1, 4), _ => if round % 2 == 0 { usual } else { rng.below(6) })
     limits = samples.with_rooms(shortest, shortest + rng.below(8), rooms)
-    fitting = all_cuts(size, [], limits).filter(cut => limits.rooms.can_hold(samples.pools_of(cut)))
+    fitting =
+      all_cuts(size, [], limits).filter(cut => limits.rooms.can_hold(samples.pool_sizes_of(cut)))
     ranks = fitting.map(cut => rank_of(cut, limits.rooms.roomiest)).sorted()
 
     listed = of_face(size, limits)
@@ -114,12 +115,13 @@ test "the cheapest choice for unequal inputs is the one that trying them all fin
   for a, first in faces[0] {
     for b, second in faces[1] {
       for c, third in faces[2] {
-        pools = match sharing {
-          :within_faces => [first, second, third].flat_map(offer => samples.pools_of(offer.cut))
-          :across_faces => samples.pools_of(first.cut + second.cut + third.cut)
+        pool_sizes = match sharing {
+          :within_faces =>
+            [first, second, third].flat_map(offer => samples.pool_sizes_of(offer.cut))
+          :across_faces => samples.pool_sizes_of(first.cut + second.cut + third.cut)
         }
 
-        if samples.fewest_to_hold(pools, rooms) is not none {
+        if samples.fewest_to_hold(pool_sizes, rooms) is not none {
           fitting[[a, b, c]] = first.cost + second.cost + third.cost
         }
       }

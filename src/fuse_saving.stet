@@ -21,19 +21,19 @@ pub fn save_fuses(draft: Plan) -> Plan {
   if draft.fuse_count() == 0 { return draft }
 
   strings = draft.strings.map(string => string.panels)
-  bundles =
+  groups =
     members_of(draft.roof, strings).group_by(member => draft.strings[member.index].input).values()
   divider = Divider(draft.limits.rooms, ratings.most_unfused())
   alone = if draft.keeps_faces_apart() {
-    unmixed_lots(bundles).keys()
+    unmixed_lots(groups).keys()
   } else {
-    lots_left_alone(bundles, divider)
+    lots_left_alone(groups, divider)
   }
 
-  pools = pooled(bundles, alone)
-  var divided = List<Bundle>()
-  for index, groups in divider.best_groups(pools.map(groups_in)) {
-    divided.extend(divided_into(pools[index], groups))
+  divisions = by_pool(groups, alone)
+  var divided = List<Group>()
+  for index, sizes in divider.best_sizes(divisions.map(sizes_of)) {
+    divided.extend(divided_into(divisions[index], sizes))
   }
 
   assigned = numbered(divided, draft.limits.rooms, strings)
@@ -44,18 +44,18 @@ pub fn save_fuses(draft: Plan) -> Plan {
   if moved.fuse_count() < draft.fuse_count() { moved } else { draft }
 }
 
-// Bundles whose strings may be divided afresh among them.
-type Pool = List<Bundle>
+// The groups that one pool is divided into.
+type Division = List<Group>
 
 data LotId { length: Int, face: Int }
 
 fn Member.lot(self) -> LotId { LotId { length: @length, face: @face } }
 
 // The lots that share no input with another, and the number of strings in each.
-fn unmixed_lots(bundles: [Bundle]) -> Map<LotId, Int> {
+fn unmixed_lots(groups: [Group]) -> Map<LotId, Int> {
   var sizes = Map<LotId, Int>(), mixed = Set<LotId>()
-  for bundle in bundles {
-    lots = bundle.map(member => member.lot())
+  for group in groups {
+    lots = group.map(member => member.lot())
     for lot in lots { sizes.increment(lot) }
     if lots.any(lot => lot != lots[0]) { mixed.extend(lots) }
   }
@@ -66,14 +66,14 @@ fn unmixed_lots(bundles: [Bundle]) -> Map<LotId, Int> {
 
 // Where faces have to share anyway, an unmixed lot only stays so if that costs no fuse. Larger lots
 // get the first chance. A roof may have thousands of lots, so like ones are tried together.
-fn lots_left_alone(bundles: [Bundle], divider: Divider) -> List<LotId> {
+fn lots_left_alone(groups: [Group], divider: Divider) -> List<LotId> {
   var alone = List<LotId>()
-  fewest = fewest_fuses(bundles, alone, divider)
-  sizes = unmixed_lots(bundles)
+  fewest = fewest_fuses(groups, alone, divider)
+  sizes = unmixed_lots(groups)
   largest_first = sizes.keys().sorted_by(lot => -sizes[lot])
   for _, alike in largest_first.group_by(lot => (lot.length, sizes[lot])) {
     count = List.filled_by(alike.size, last => last).partition_point(last => {
-      fewest_fuses(bundles, copy alone + alike[..=last], divider) == fewest
+      fewest_fuses(groups, copy alone + alike[..=last], divider) == fewest
     })
 
     alone.extend(alike[..count])
@@ -82,74 +82,76 @@ fn lots_left_alone(bundles: [Bundle], divider: Divider) -> List<LotId> {
   alone
 }
 
-fn fewest_fuses(bundles: [Bundle], alone: [LotId], divider: Divider) -> Int {
-  divider.best_groups(pooled(bundles, alone).map(groups_in)).sum(groups => divider.fuses(groups))
+fn fewest_fuses(groups: [Group], alone: [LotId], divider: Divider) -> Int {
+  divider.best_sizes(by_pool(groups, alone).map(sizes_of)).sum(sizes => divider.fuses(sizes))
 }
 
 // Each lot in `alone` is a pool, and so are all the other strings of each length.
-fn pooled(bundles: [Bundle], alone: [LotId]) -> List<Pool> {
+fn by_pool(groups: [Group], alone: [LotId]) -> List<Division> {
   separate = Set.of(alone)
-  bundles
-    .group_by(bundle => {
-      lot = bundle[0].lot()
+  groups
+    .group_by(group => {
+      lot = group[0].lot()
       (lot.length, if separate.has(lot) { some(lot.face) } else { none })
     })
     .values()
 }
 
-fn groups_in(pool: Pool) -> Groups { pool.map(bundle => Int(bundle.size)).sorted().reversed() }
-
-// A pool that already has these groups stays.
-fn divided_into(pool: Pool, groups: Groups) -> Pool {
-  if groups == groups_in(pool) { return pool }
-  divided_afresh(pool.flat_map(bundle => bundle), groups)
+fn sizes_of(division: Division) -> GroupSizes {
+  division.map(group => Int(group.size)).sorted().reversed()
 }
 
-fn divided_afresh(members: [Member], groups: Groups) -> Pool {
-  // The harm: putting faces first never adds a mixed input, or a fuse. Sizes decide the fuses.
-  claim has_sizes(result, groups)
-  claim mixed_count(result) <= mixed_count(by_shade(members, groups))
+// A division that already has these sizes stays.
+fn divided_into(division: Division, sizes: GroupSizes) -> Division {
+  if sizes == sizes_of(division) { return division }
+  divided_afresh(division.flat_map(group => group), sizes)
+}
 
-  (faces_first, shade_alone) = (by_face(members, groups), by_shade(members, groups))
+fn divided_afresh(pool: Pool, sizes: GroupSizes) -> Division {
+  // The harm: putting faces first never adds a mixed input, or a fuse. Sizes decide the fuses.
+  claim has_sizes(result, sizes)
+  claim mixed_count(result) <= mixed_count(by_shade(pool, sizes))
+
+  (faces_first, shade_alone) = (by_face(pool, sizes), by_shade(pool, sizes))
   if mixed_count(faces_first) < mixed_count(shade_alone) { faces_first } else { shade_alone }
 }
 
-spec fn has_sizes(pool: [Bundle], groups: [Int]) -> Bool {
+spec fn has_sizes(division: [Group], sizes: [Int]) -> Bool {
   every size: Int {
-    pool.count(bundle => bundle.size == size) == groups.count(strings => strings == size)
+    division.count(group => group.size == size) == sizes.count(strings => strings == size)
   }
 }
 
-fn mixed_count(pool: Pool) -> Int {
-  pool.count(bundle => bundle.any(member => member.face != bundle[0].face))
+fn mixed_count(division: Division) -> Int {
+  division.count(group => group.any(member => member.face != group[0].face))
 }
 
 // The least shaded strings fill the largest group.
-fn by_shade(members: [Member], groups: Groups) -> Pool {
-  claim has_sizes(result, groups)
+fn by_shade(pool: Pool, sizes: GroupSizes) -> Division {
+  claim has_sizes(result, sizes)
 
-  var left = members.sorted_by(member => (member.shade, member.index)), bundles = Pool()
-  for size in groups { bundles.push(remove_first(edit left, size)) }
-  bundles
+  var left = pool.sorted_by(member => (member.shade, member.index)), groups = Division()
+  for size in sizes { groups.push(remove_first(edit left, size)) }
+  groups
 }
 
 // Each group of two or more is filled from the first face that has enough left, if any has. The
 // other strings go by shade.
-fn by_face(members: [Member], groups: Groups) -> Pool {
-  claim has_sizes(result, groups)
+fn by_face(pool: Pool, sizes: GroupSizes) -> Division {
+  claim has_sizes(result, sizes)
 
-  var lots = members
+  var lots = pool
     .sorted_by(member => (member.face, member.shade, member.index))
     .group_by(member => member.face)
     .values()
-  var bundles = Pool(), unfilled = Groups()
-  for size in groups {
+  var groups = Division(), unfilled = GroupSizes()
+  for size in sizes {
     if size >= 2 and lots.find_where(lot => lot.size >= size) is some(first) {
-      bundles.push(remove_first(edit lots[first], size))
+      groups.push(remove_first(edit lots[first], size))
     } else {
       unfilled.push(size)
     }
   }
 
-  bundles + by_shade(lots.flat_map(lot => lot), unfilled)
+  groups + by_shade(lots.flat_map(lot => lot), unfilled)
 }

@@ -1,9 +1,8 @@
 // Works out how many strings to put on each input, so that the fewest need fuses.
 import ./rooms { Rooms }
 
-// The number of strings on each of a pool's inputs, largest first. A pool is some strings that may
-// share inputs with each other, and with no others.
-pub type Groups = List<Int>
+// The number of strings on each of one pool's inputs, largest first.
+pub type GroupSizes = List<Int>
 
 // Some of the inputs. If they're equal, it's a number of them, beyond the fewest that hold the
 // strings. Otherwise it's a bit mask of those that have room, with the roomiest lowest. Either way,
@@ -25,11 +24,12 @@ pub fn Divider.new(rooms: Rooms, most_unfused: Size) -> Divider {
   Divider { rooms, ranked: rooms.listed.filter(room => room > 0).sorted().reversed(), most_unfused }
 }
 
-// Returns the groups for each pool that need the fewest fuses in all, and changes the fewest pools
-// to do it. The given groups have to fit the inputs and use each that has room, and so do the new.
-pub fn Divider.best_groups(self, pools: [Groups]) -> List<Groups> {
+// Returns the sizes for each pool's groups that need the fewest fuses in all, and changes the
+// fewest pools to do it. The given groups have to fit the inputs and use each that has room, and so
+// do the new.
+pub fn Divider.best_sizes(self, by_pool: [GroupSizes]) -> List<GroupSizes> {
   whole = if @rooms.are_equal() {
-    @rooms.count - pools.sum(pool => @fewest_inputs(pool))
+    @rooms.count - by_pool.sum(given => @fewest_inputs(given))
   } else {
     (1 << @ranked.size) - 1
   }
@@ -38,12 +38,12 @@ pub fn Divider.best_groups(self, pools: [Groups]) -> List<Groups> {
   // parts[pool][share] is the part of them that the latest pool took.
   var least: List<Cost?> = List.filled(whole + 1, none), parts = List<List<Share>>()
   least[0] = Cost { fuses: 0, changes: 0 }
-  for pool in pools { parts.push(@add_pool(edit least, pool)) }
+  for given in by_pool { parts.push(@add_pool(edit least, given)) }
 
-  var best = List<Groups>(), left = whole
-  for index, pool in reverse pools {
+  var best = List<GroupSizes>(), left = whole
+  for index, given in reverse by_pool {
     own = parts[index][left]
-    best.push(@groups_on(own, pool) else panic("the given groups fit the inputs"))
+    best.push(@sizes_on(own, given) else panic("the given groups fit the inputs"))
     left -= own
   }
 
@@ -51,10 +51,10 @@ pub fn Divider.best_groups(self, pools: [Groups]) -> List<Groups> {
 }
 
 // Brings the least costs up to date with one more pool, and returns its part of each share.
-fn Divider.add_pool(self, edit least: List<Cost?>, pool: Groups) -> List<Share> {
+fn Divider.add_pool(self, edit least: List<Cost?>, given: GroupSizes) -> List<Share> {
   whole = least.size - 1
-  largest = if @rooms.are_equal() { min(whole, pool.sum() - @fewest_inputs(pool)) } else { whole }
-  costs = List.filled_by(largest + 1, own => @cost_on(own, pool))
+  largest = if @rooms.are_equal() { min(whole, given.sum() - @fewest_inputs(given)) } else { whole }
+  costs = List.filled_by(largest + 1, own => @cost_on(own, given))
 
   earlier = replace(edit least, List.filled(whole + 1, none))
   var parts = List.filled(whole + 1, Share(0))
@@ -77,27 +77,27 @@ fn Divider.add_pool(self, edit least: List<Cost?>, pool: Groups) -> List<Share> 
   parts
 }
 
-fn Divider.cost_on(self, share: Share, pool: Groups) -> Cost? {
-  groups = try @groups_on(share, pool)
-  Cost { fuses: @fuses(groups), changes: if groups == pool { 0 } else { 1 } }
+fn Divider.cost_on(self, share: Share, given: GroupSizes) -> Cost? {
+  sizes = try @sizes_on(share, given)
+  Cost { fuses: @fuses(sizes), changes: if sizes == given { 0 } else { 1 } }
 }
 
-// A pool's best groups on just these inputs. It keeps the ones it has, if they do as well.
-fn Divider.groups_on(self, share: Share, pool: Groups) -> Groups? {
-  rooms = @rooms_in(share, pool)
-  afresh = try divided(pool.sum(), rooms, @most_unfused)
-  if pool.size != rooms.size or @fuses(afresh) < @fuses(pool) { return afresh }
-  for rank, strings in pool {
+// The best sizes for a pool's groups on just these inputs. The given ones stay if they do as well.
+fn Divider.sizes_on(self, share: Share, given: GroupSizes) -> GroupSizes? {
+  rooms = @rooms_in(share, given)
+  afresh = try divided(given.sum(), rooms, @most_unfused)
+  if given.size != rooms.size or @fuses(afresh) < @fuses(given) { return afresh }
+  for rank, strings in given {
     if strings > rooms[rank] { return afresh }
   }
 
-  pool
+  given
 }
 
 // The roomiest is first.
-fn Divider.rooms_in(self, share: Share, pool: Groups) -> List<Size> {
+fn Divider.rooms_in(self, share: Share, given: GroupSizes) -> List<Size> {
   if @rooms.are_equal() {
-    return List.filled(@fewest_inputs(pool) + share, Size(@rooms.roomiest))
+    return List.filled(@fewest_inputs(given) + share, Size(@rooms.roomiest))
   }
 
   var rooms = List<Size>()
@@ -108,25 +108,25 @@ fn Divider.rooms_in(self, share: Share, pool: Groups) -> List<Size> {
   rooms
 }
 
-fn Divider.fewest_inputs(self, pool: Groups) -> Int { pool.sum().ceil_div(@rooms.roomiest) }
+fn Divider.fewest_inputs(self, given: GroupSizes) -> Int { given.sum().ceil_div(@rooms.roomiest) }
 
-pub fn Divider.fuses(self, groups: Groups) -> Int {
-  groups.sum(strings => if strings > @most_unfused { strings } else { 0 })
+pub fn Divider.fuses(self, sizes: GroupSizes) -> Int {
+  sizes.sum(strings => if strings > @most_unfused { strings } else { 0 })
 }
 
 // Gives each input a string, and then as many as need no fuse. Any input that takes more needs
 // fuses for those too, so the rest go on as few as possible, which are the roomiest.
-fn divided(strings: Int, rooms: [Size], most_unfused: Size) -> Groups? {
-  var groups = List.filled(rooms.size, 1), left = strings - rooms.size
+fn divided(strings: Int, rooms: [Size], most_unfused: Size) -> GroupSizes? {
+  var sizes = List.filled(rooms.size, 1), left = strings - rooms.size
   if left < 0 { return none }
 
   for most in [most_unfused, strings] {
     for rank, room in rooms {
-      added = min(left, min(room, most) - groups[rank])
-      groups[rank] += added
+      added = min(left, min(room, most) - sizes[rank])
+      sizes[rank] += added
       left -= added
     }
   }
 
-  if left == 0 { groups } else { none }
+  if left == 0 { sizes } else { none }
 }

@@ -2,8 +2,8 @@ import random
 import ./samples
 
 // An input takes two strings without fuses.
-fn best_on(rooms: [Int], pools: [Groups]) -> List<Groups> {
-  Divider(samples.with_rooms(1, 1, rooms).rooms, 2).best_groups(pools)
+fn best_on(rooms: [Int], by_pool: [GroupSizes]) -> List<GroupSizes> {
+  Divider(samples.with_rooms(1, 1, rooms).rooms, 2).best_sizes(by_pool)
 }
 
 test "an even split is sometimes best, and sometimes not" {
@@ -39,24 +39,26 @@ test "pools get the fewest fuses that trying every way finds" {
     rooms =
       List.filled_by(rng.between(1, 5), _ => if round % 2 == 0 { usual } else { rng.below(7) })
     ranked = rooms.filter(room => room > 0).sorted()
-    pools = ranked
+    by_pool = ranked
       .map(room => (rng.below(3), rng.between(1, room)))
       .group_by(((pool, _)) => pool)
       .map((_, groups) => groups.map(((_, strings)) => strings).sorted().reversed())
 
     divider = Divider(samples.with_rooms(1, 1, rooms).rooms, most_unfused)
-    best = divider.best_groups(pools)
-    sizes = pools.map(pool => pool.sum())
-    expect best.map(pool => pool.sum()) == sizes and best.all(pool => pool.reversed().is_sorted())
+    best = divider.best_sizes(by_pool)
+    pool_sizes = by_pool.map(sizes => sizes.sum())
+    expect best.map(sizes => sizes.sum()) == pool_sizes
+      and best.all(sizes => sizes.reversed().is_sorted())
 
-    groups = best.flat_map(pool => pool).sorted()
-    expect groups.size == ranked.size
-    for rank, strings in groups { expect 1 <= strings <= ranked[rank] }
+    all_sizes = best.flat_map(sizes => sizes).sorted()
+    expect all_sizes.size == ranked.size
+    for rank, strings in all_sizes { expect 1 <= strings <= ranked[rank] }
 
-    expect (rooms, pools, samples.fewest_fuses(sizes, rooms, most_unfused))
-      == (rooms, pools, some(divider.fuses(groups)))
-    expect (best == pools) == (divider.fuses(groups) == pools.sum(pool => divider.fuses(pool)))
-    if best != pools { saved += 1 }
+    expect (rooms, by_pool, samples.fewest_fuses(pool_sizes, rooms, most_unfused))
+      == (rooms, by_pool, some(divider.fuses(all_sizes)))
+    expect (best == by_pool)
+      == (divider.fuses(all_sizes) == by_pool.sum(sizes => divider.fuses(sizes)))
+    if best != by_pool { saved += 1 }
   }
 
   expect saved > 200

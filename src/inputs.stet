@@ -2,7 +2,7 @@
 part fuse_saving
 
 import ./currents { Ratings }
-import ./fuses { Divider, Groups }
+import ./fuses { Divider, GroupSizes }
 import ./measure { Totals }
 import ./plan { PanelString, Plan }
 import ./roof { PanelIndex, Roof }
@@ -12,10 +12,13 @@ import ./rooms { Rooms }
 data Member { index: Int, length: Int, face: Int, shade: Int }
 
 // The strings on one input.
-type Bundle = List<Member>
+type Group = List<Member>
 
 // The strings of one face and length.
 type Lot = List<Member>
+
+// Strings that may share inputs with each other, and with no others.
+type Pool = List<Member>
 
 // An input tracks one operating point, so strings share only when they have to, and then with the
 // same face and like shade if they can. The inputs have to be able to hold the strings.
@@ -23,9 +26,9 @@ pub fn assign(layout: Roof, rooms: Rooms, strings: [List<PanelIndex>]) -> List<P
   members =
     members_of(layout, strings).sorted_by(member => (member.length, member.face, member.shade))
 
-  var bundles = pack(members, rooms)
-  spread(edit bundles, rooms)
-  numbered(bundles, rooms, strings)
+  var groups = pack(members, rooms)
+  spread(edit groups, rooms)
+  numbered(groups, rooms, strings)
 }
 
 fn members_of(layout: Roof, strings: [List<PanelIndex>]) -> List<Member> {
@@ -37,39 +40,39 @@ fn members_of(layout: Roof, strings: [List<PanelIndex>]) -> List<Member> {
   })
 }
 
-// Gives each bundle an input, starting with S1's.
+// Gives each group an input, starting with S1's.
 fn numbered(
-  take bundles: List<Bundle>,
+  take groups: List<Group>,
   rooms: Rooms,
   strings: [List<PanelIndex>],
 ) -> List<PanelString> {
-  bundles.sort_by(bundle => bundle.map(member => member.index).sorted())
+  groups.sort_by(group => group.map(member => member.index).sorted())
 
   var assigned = strings.map(panels => PanelString { input: 0, panels })
-  for index, input in lowest_inputs(bundles.map(bundle => Int(bundle.size)), rooms) {
-    for member in bundles[index] { assigned[member.index].input = input }
+  for index, input in lowest_inputs(groups.map(group => Int(group.size)), rooms) {
+    for member in groups[index] { assigned[member.index].input = input }
   }
 
   assigned
 }
 
-// Fills the fewest inputs that it can without mixing faces needlessly. The largest bundle is first.
-fn pack(members: [Member], rooms: Rooms) -> List<Bundle> {
+// Fills the fewest inputs that it can without mixing faces needlessly. The largest group is first.
+fn pack(members: [Member], rooms: Rooms) -> List<Group> {
   pools = pools_of(members, rooms)
-  shares = rooms.share_out(pools.map(lots => lots.sum(lot => Int(lot.size))))
-    else panic("the inputs can hold the strings")
+  shares =
+    rooms.share_out(pools.map(pool => Int(pool.size))) else panic("the inputs can hold the strings")
 
-  var bundles = List<Bundle>()
-  for index, lots in pools {
-    bundles.extend(fill(lots, shares[index].map(input => rooms.room(input))))
+  var groups = List<Group>()
+  for index, pool in pools {
+    groups.extend(fill(pool, shares[index].map(input => rooms.room(input))))
   }
 
-  bundles.sorted_by(bundle => -bundle.size)
+  groups.sorted_by(group => -group.size)
 }
 
-// Groups the lots that share inputs. This starts with all those of one length mixed, and takes out
+// Decides which lots share inputs. This starts with all those of one length mixed, and takes out
 // each one that the inputs leave room for, starting with those that would fill an input best.
-fn pools_of(members: [Member], rooms: Rooms) -> List<List<Lot>> {
+fn pools_of(members: [Member], rooms: Rooms) -> List<Pool> {
   lots: List<Lot> = members.chunks_by(member => (member.length, member.face)).map(lot => copy lot)
   var together = Map<Int, Int>()
   var alone = List<Lot>()
@@ -89,45 +92,46 @@ fn pools_of(members: [Member], rooms: Rooms) -> List<List<Lot>> {
   }
 
   alone.sort_by(lot => (lot[0].length, lot[0].face))
-  alone.map(lot => List.filled(1, lot)) + mixed.group_by(lot => lot[0].length).values()
+  alone + mixed.flat_map(lot => lot).group_by(member => member.length).values()
 }
 
 // Divides a pool among inputs with these rooms. Each is filled from one lot if any has enough.
-fn fill(take lots: List<Lot>, rooms: [Size]) -> List<Bundle> {
-  var bundles = List<Bundle>(), unfilled = List<Size>()
+fn fill(pool: Pool, rooms: [Size]) -> List<Group> {
+  var lots = pool.group_by(member => member.face).values()
+  var groups = List<Group>(), unfilled = List<Size>()
   for room in rooms.sorted().reversed() {
     if edit lots.first_where(lot => lot.size >= room) is some(lot) {
-      bundles.push(remove_first(edit lot, room))
+      groups.push(remove_first(edit lot, room))
     } else {
       unfilled.push(room)
     }
   }
 
   var rest = lots.flat_map(lot => lot)
-  for room in unfilled { bundles.push(remove_first(edit rest, min(room, rest.size))) }
-  bundles
+  for room in unfilled { groups.push(remove_first(edit rest, min(room, rest.size))) }
+  groups
 }
 
-fn remove_first(edit members: List<Member>, count: Size) -> Bundle {
+fn remove_first(edit members: List<Member>, count: Size) -> Group {
   later = members.split_off(count)
   replace(edit members, later)
 }
 
-// Uses up spare inputs by halving the largest bundles, or taking as much as the input has room for.
-fn spread(edit bundles: List<Bundle>, rooms: Rooms) {
-  // The bundles fit on the roomiest inputs, so it's the next roomiest that's spare.
+// Uses up spare inputs by halving the largest groups, or taking as much as the input has room for.
+fn spread(edit groups: List<Group>, rooms: Rooms) {
+  // The groups fit on the roomiest inputs, so it's the next roomiest that's spare.
   ranked = rooms.listed.sorted().reversed()
-  while bundles.size < rooms.usable() {
-    largest = bundles.find_max_by(bundle => bundle.size) else return
-    size = bundles[largest].size
+  while groups.size < rooms.usable() {
+    largest = groups.find_max_by(group => group.size) else return
+    size = groups[largest].size
     if size == 1 { return }
-    room = ranked.get(bundles.size) else rooms.roomiest
-    half = bundles[largest].split_off(max(size / 2, size - room))
-    bundles.push(half)
+    room = ranked.get(groups.size) else rooms.roomiest
+    half = groups[largest].split_off(max(size / 2, size - room))
+    groups.push(half)
   }
 }
 
-// Gives bundles of these sizes, in turn, the lowest input that leaves room for those after them.
+// Gives groups of these sizes, in turn, the lowest input that leaves room for those after them.
 fn lowest_inputs(sizes: [Int], rooms: Rooms) -> List<Size> {
   if rooms.are_equal() { return List.filled_by(sizes.size, input => Size(input)) }
 
@@ -136,7 +140,7 @@ fn lowest_inputs(sizes: [Int], rooms: Rooms) -> List<Size> {
     lowest = free.find_where(input => {
       others = free.filter(other => other != input).map(other => rooms.room(other))
       size <= rooms.room(input) and have_an_input_each(sizes[index + 1..], others)
-    }) else panic("the bundles fit the inputs")
+    }) else panic("the groups fit the inputs")
 
     chosen.push(free.remove(lowest))
   }

@@ -232,8 +232,8 @@ test "moved strings keep the rules, and get the fewest fuses that trying every w
       (rng.below(faces), if rng.chance(0.15) { 1 } else { 2 }, roof.Shade(rng.below(4)))
     })
 
-    pools = samples.pools_of(shapes.map(((_, length, _)) => length))
-    if samples.fewest_to_hold(pools, rooms) is none { continue }
+    pool_sizes = samples.pool_sizes_of(shapes.map(((_, length, _)) => length))
+    if samples.fewest_to_hold(pool_sizes, rooms) is none { continue }
 
     draft = draft_of(rooms, shapes, max_fuse: Amps.units(most_unfused * 1000 - 500))
     moved = save_fuses(draft)
@@ -276,36 +276,36 @@ fn take_least_shaded(edit left: List<Member>, face: Int?) -> Member {
 }
 
 // README.md's two ways to divide a pool, one string at a time.
-fn dealt_out(take left: List<Member>, groups: Groups, faces_first: Bool) -> Pool {
-  var bundles = List.filled(groups.size, Bundle())
-  for rank, size in groups {
+fn dealt_out(take left: List<Member>, sizes: GroupSizes, faces_first: Bool) -> Division {
+  var groups = List.filled(sizes.size, Group())
+  for rank, size in sizes {
     if size < 2 or not faces_first { continue }
     face = [0, 1, 2, 3, 4].first_where(face => left.count(member => member.face == face) >= size)
       else continue
-    for _ in 0..size { bundles[rank].push(take_least_shaded(edit left, face)) }
+    for _ in 0..size { groups[rank].push(take_least_shaded(edit left, face)) }
   }
 
-  for rank, size in groups {
-    while bundles[rank].size < size { bundles[rank].push(take_least_shaded(edit left, none)) }
+  for rank, size in sizes {
+    while groups[rank].size < size { groups[rank].push(take_least_shaded(edit left, none)) }
   }
 
-  bundles
+  groups
 }
 
-fn with_several_faces(pool: Pool) -> Int {
-  pool.count(bundle => Set.of(bundle.map(member => member.face)).size > 1)
+fn with_several_faces(division: Division) -> Int {
+  division.count(group => Set.of(group.map(member => member.face)).size > 1)
 }
 
-fn numbers_in(pool: Pool) -> List<List<Int>> {
-  pool.map(bundle => bundle.map(member => member.index).sorted()).sorted()
+fn numbers_in(division: Division) -> List<List<Int>> {
+  division.map(group => group.map(member => member.index).sorted()).sorted()
 }
 
 test "a pool is divided with faces first just when that mixes fewer inputs than shade alone" {
   var rng = random.new(1), fewer = 0, as_many = 0
   for _ in 0..5000 {
-    groups = List.filled_by(rng.between(2, 5), _ => rng.between(1, 4)).sorted().reversed()
+    sizes = List.filled_by(rng.between(2, 5), _ => rng.between(1, 4)).sorted().reversed()
     faces = rng.between(1, 5)
-    var members = List.filled_by(groups.sum(), index => Member {
+    var members = List.filled_by(sizes.sum(), index => Member {
       index,
       length: 2,
       face: rng.below(faces),
@@ -314,13 +314,13 @@ test "a pool is divided with faces first just when that mixes fewer inputs than 
 
     rng.shuffle(edit members)
 
-    shade_alone = dealt_out(members, groups, faces_first: false)
-    faces_first = dealt_out(members, groups, faces_first: true)
+    shade_alone = dealt_out(members, sizes, faces_first: false)
+    faces_first = dealt_out(members, sizes, faces_first: true)
     saved = with_several_faces(shade_alone) - with_several_faces(faces_first)
-    divided = divided_into([members], groups)
+    divided = divided_into([members], sizes)
 
     // The groups' sizes decide the fuses.
-    expect groups_in(divided) == groups
+    expect sizes_of(divided) == sizes
     expect with_several_faces(divided) <= with_several_faces(shade_alone)
     expect numbers_in(divided) == numbers_in(if saved > 0 { faces_first } else { shade_alone })
 

@@ -189,9 +189,9 @@ test "small roofs with currents get the best plan, and are refused only if there
     rooms = best_plan.rooms_of(limits.equipment)
 
     // The old plan is on the fewest inputs, if its strings fit at all.
-    old_pools = samples.pools_of(before.strings.map(string => Int(string.panels.size)))
+    old_pool_sizes = samples.pool_sizes_of(before.strings.map(string => Int(string.panels.size)))
     old_inputs: Int = Set.of(before.strings.map(string => string.input)).size
-    expect samples.fewest_to_hold(old_pools, rooms)
+    expect samples.fewest_to_hold(old_pool_sizes, rooms)
       == if before.fits_inverter() { some(old_inputs) } else { none }
 
     after = make(before, 0.25) catch reason {

@@ -56,18 +56,18 @@ pub fn Rooms.usable(self) -> Int { @count - @listed.count(room => room == 0) }
 
 // A pool is some strings that may share inputs with each other, and with no others. This is given
 // the number of strings in each, which is never 0.
-pub fn Rooms.can_hold(self, pools: [Int]) -> Bool {
-  pools.sum(strings => strings.ceil_div(@roomiest)) <= @usable()
-    and (@are_equal() or share_out_unequal(@listed, pools) is not none)
+pub fn Rooms.can_hold(self, pool_sizes: [Int]) -> Bool {
+  pool_sizes.sum(strings => strings.ceil_div(@roomiest)) <= @usable()
+    and (@are_equal() or share_out_unequal(@listed, pool_sizes) is not none)
 }
 
 // Returns the inputs for each pool, with as few as possible in all, or none if they can't be held.
-pub fn Rooms.share_out(self, pools: [Int]) -> List<List<Size>>? {
-  if not @are_equal() { return share_out_unequal(@listed, pools) }
-  if not @can_hold(pools) { return none }
+pub fn Rooms.share_out(self, pool_sizes: [Int]) -> List<List<Size>>? {
+  if not @are_equal() { return share_out_unequal(@listed, pool_sizes) }
+  if not @can_hold(pool_sizes) { return none }
 
   var shares = List<List<Size>>(), used = 0
-  for strings in pools {
+  for strings in pool_sizes {
     needed = strings.ceil_div(@roomiest)
     shares.push(List.filled_by(needed, offset => Size(used + offset)))
     used += needed
@@ -82,28 +82,28 @@ data Progress { pool: Int, placed: Int, last: Int }
 // Getting further never hurts, so this only keeps the furthest that each set of inputs can get.
 // Sets are bit masks with the roomiest input lowest, so the first that holds every pool is a
 // smallest.
-fn share_out_unequal(rooms: [Size], pools: [Int]) -> List<List<Size>>? {
+fn share_out_unequal(rooms: [Size], pool_sizes: [Int]) -> List<List<Size>>? {
   ranked = List
     .filled_by(rooms.size, input => Size(input))
     .filter(input => rooms[input] > 0)
     .sorted_by(input => -rooms[input])
 
   var furthest: List<Progress> = [Progress { pool: 0, placed: 0, last: 0 }]
-  while furthest[furthest.size - 1].pool < pools.size {
+  while furthest[furthest.size - 1].pool < pool_sizes.size {
     set = furthest.size
     if set == 1 << ranked.size { return none }
 
     var best = furthest[0]
     for rank, input in ranked {
       if (set >> rank) % 2 == 0 { continue }
-      next = furthest[set - (1 << rank)].after(rank, rooms[input], pools)
+      next = furthest[set - (1 << rank)].after(rank, rooms[input], pool_sizes)
       if (next.pool, next.placed) >= (best.pool, best.placed) { best = next }
     }
 
     furthest.push(best)
   }
 
-  var shares = List.filled(pools.size, List<Size>()), left = furthest.size - 1
+  var shares = List.filled(pool_sizes.size, List<Size>()), left = furthest.size - 1
   while left > 0 {
     rank = furthest[left].last
     left -= 1 << rank
@@ -113,8 +113,8 @@ fn share_out_unequal(rooms: [Size], pools: [Int]) -> List<List<Size>>? {
   shares
 }
 
-fn Progress.after(self, rank: Int, room: Int, pools: [Int]) -> Progress {
-  if @placed + room < pools[@pool] {
+fn Progress.after(self, rank: Int, room: Int, pool_sizes: [Int]) -> Progress {
+  if @placed + room < pool_sizes[@pool] {
     Progress { pool: @pool, placed: @placed + room, last: rank }
   } else {
     Progress { pool: @pool + 1, placed: 0, last: rank }

@@ -23,16 +23,16 @@ test "pools get the fewest inputs that trying every way finds" {
   var rng = random.new(1), held = 0
   for _ in 0..1000 {
     rooms = List.filled_by(rng.between(1, 6), _ => rng.below(5))
-    pools = List.filled_by(rng.below(4), _ => rng.between(1, 6))
-    found = having(rooms).share_out(pools)
-    expect (rooms, pools, found.map(shares => shares.sum(share => Int(share.size))))
-      == (rooms, pools, samples.fewest_to_hold(pools, rooms))
-    expect having(rooms).can_hold(pools) == (found is not none)
+    pool_sizes = List.filled_by(rng.below(4), _ => rng.between(1, 6))
+    found = having(rooms).share_out(pool_sizes)
+    expect (rooms, pool_sizes, found.map(shares => shares.sum(share => Int(share.size))))
+      == (rooms, pool_sizes, samples.fewest_to_hold(pool_sizes, rooms))
+    expect having(rooms).can_hold(pool_sizes) == (found is not none)
 
     shares = found else continue
     used = shares.flat_map(share => share)
     expect Set.of(used).size == used.size
-    for pool, share in shares { expect share.sum(input => rooms[input]) >= pools[pool] }
+    for pool, share in shares { expect share.sum(input => rooms[input]) >= pool_sizes[pool] }
     held += 1
   }
 

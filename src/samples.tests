@@ -75,20 +75,20 @@ pub fn fewest_strings(size: Int, shortest: Int, longest: Int, rooms: [Int]) -> I
 }
 
 // The number of strings of each length.
-pub fn pools_of(lengths: [Int]) -> List<Int> {
+pub fn pool_sizes_of(lengths: [Int]) -> List<Int> {
   Set.of(lengths).map(length => Int(lengths.count(other => other == length)))
 }
 
 // The fewest inputs that hold these numbers of strings with no two pools on one input, or none if
 // they can't. It tries each input on every pool, and on none.
-pub fn fewest_to_hold(pools: [Int], rooms: [Int]) -> Int? {
-  if pools.all(strings => strings <= 0) { return 0 }
+pub fn fewest_to_hold(pool_sizes: [Int], rooms: [Int]) -> Int? {
+  if pool_sizes.all(strings => strings <= 0) { return 0 }
   room = try rooms.first()
 
-  var counts: List<Int?> = [fewest_to_hold(pools, rooms[1..])]
-  for pool, strings in pools {
+  var counts: List<Int?> = [fewest_to_hold(pool_sizes, rooms[1..])]
+  for pool, strings in pool_sizes {
     if strings <= 0 { continue }
-    var left = copy pools
+    var left = copy pool_sizes
     left[pool] -= room
     counts.push(fewest_to_hold(left, rooms[1..]).map(count => count + 1))
   }
@@ -98,14 +98,14 @@ pub fn fewest_to_hold(pools: [Int], rooms: [Int]) -> Int? {
 
 // The fewest fuses for these numbers of strings with no two pools on one input, or none if the
 // inputs can't hold them. It tries each input with every number of strings from every pool.
-pub fn fewest_fuses(pools: [Int], rooms: [Int], most_unfused: Int) -> Int? {
-  if pools.sum() > rooms.sum() { return none }
+pub fn fewest_fuses(pool_sizes: [Int], rooms: [Int], most_unfused: Int) -> Int? {
+  if pool_sizes.sum() > rooms.sum() { return none }
   room = rooms.first() else return 0
 
-  var counts: List<Int?> = [fewest_fuses(pools, rooms[1..], most_unfused)]
-  for pool, strings in pools {
+  var counts: List<Int?> = [fewest_fuses(pool_sizes, rooms[1..], most_unfused)]
+  for pool, strings in pool_sizes {
     for taken in 1..=min(room, strings) {
-      var left = copy pools
+      var left = copy pool_sizes
       left[pool] -= taken
       fuses = if taken > most_unfused { taken } else { 0 }
       counts.push(fewest_fuses(left, rooms[1..], most_unfused).map(count => count + fuses))

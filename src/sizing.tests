@@ -71,7 +71,7 @@ test "lengths suit each input's own room" {
 }
 
 fn can_hold(lengths: [Int], rooms: [Int]) -> Bool {
-  samples.fewest_to_hold(samples.pools_of(lengths), rooms) is not none
+  samples.fewest_to_hold(samples.pool_sizes_of(lengths), rooms) is not none
 }
 
 // Tries every way to cut every face, with each one's strings from `longest` down.
