@@ -1,8 +1,13 @@
-// Moves strings to other inputs, where that saves fuses.
-part of inputs
+// Moves strings to other inputs, where that saves fuses. This chooses the pools, and which strings
+// go together. fuses.stet works out the sizes of their groups.
+import ./currents { Ratings }
+import ./fuses { Divider, GroupSizes }
+import ./groups { Division, Group, Member, Pool, members_of, on_inputs, remove_first }
+import ./measure { Totals }
+import ./plan { Plan }
 
-// Returns the same strings with the fewest fuses. The plan has to be as `assign` left it, so that
-// if any strings share an input, every input with room is in use.
+// Returns the same strings with the fewest fuses. The plan has to be as `inputs.assign` left it,
+// so that if any strings share an input, every input with room is in use.
 pub fn save_fuses(draft: Plan) -> Plan {
   claim result == draft or plan.fuses_needed(result) < plan.fuses_needed(draft)
   claim if draft.limits.equipment.panel.isc is none { result == draft }
@@ -36,7 +41,7 @@ pub fn save_fuses(draft: Plan) -> Plan {
     divided.extend(divided_into(divisions[index], sizes))
   }
 
-  assigned = numbered(divided, draft.limits.rooms, strings)
+  assigned = on_inputs(divided, draft.limits.rooms, strings)
   moved = Plan.checked(draft.roof, draft.limits, assigned) catch _ {
     panic("moving strings broke a rule")
   }
@@ -44,18 +49,15 @@ pub fn save_fuses(draft: Plan) -> Plan {
   if moved.fuse_count() < draft.fuse_count() { moved } else { draft }
 }
 
-// The groups that one pool is divided into.
-type Division = List<Group>
-
 data LotId { length: Int, face: Int }
 
-fn Member.lot(self) -> LotId { LotId { length: @length, face: @face } }
+fn LotId.of(member: Member) -> LotId { LotId { length: member.length, face: member.face } }
 
 // The lots that share no input with another, and the number of strings in each.
 fn unmixed_lots(groups: [Group]) -> Map<LotId, Int> {
   var sizes = Map<LotId, Int>(), mixed = Set<LotId>()
   for group in groups {
-    lots = group.map(member => member.lot())
+    lots = group.map(LotId.of)
     for lot in lots { sizes.increment(lot) }
     if lots.any(lot => lot != lots[0]) { mixed.extend(lots) }
   }
@@ -91,7 +93,7 @@ fn by_pool(groups: [Group], alone: [LotId]) -> List<Division> {
   separate = Set.of(alone)
   groups
     .group_by(group => {
-      lot = group[0].lot()
+      lot = LotId.of(group[0])
       (lot.length, if separate.has(lot) { some(lot.face) } else { none })
     })
     .values()

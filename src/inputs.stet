@@ -1,24 +1,8 @@
-// Decides which strings share an inverter input.
-part fuse_saving
-
-import ./currents { Ratings }
-import ./fuses { Divider, GroupSizes }
-import ./measure { Totals }
-import ./plan { PanelString, Plan }
+// Decides which of the new plan's strings share an inverter input, without counting fuses.
+import ./groups { Division, Group, Lot, Member, Pool, members_of, on_inputs, remove_first }
+import ./plan { PanelString }
 import ./roof { PanelIndex, Roof }
 import ./rooms { Rooms }
-
-// What matters about a string when choosing its partners.
-data Member { index: Int, length: Int, face: Int, shade: Int }
-
-// The strings on one input.
-type Group = List<Member>
-
-// The strings of one face and length.
-type Lot = List<Member>
-
-// Strings that may share inputs with each other, and with no others.
-type Pool = List<Member>
 
 // An input tracks one operating point, so strings share only when they have to, and then with the
 // same face and like shade if they can. The inputs have to be able to hold the strings.
@@ -28,32 +12,7 @@ pub fn assign(layout: Roof, rooms: Rooms, strings: [List<PanelIndex>]) -> List<P
 
   var groups = pack(members, rooms)
   spread(edit groups, rooms)
-  numbered(groups, rooms, strings)
-}
-
-fn members_of(layout: Roof, strings: [List<PanelIndex>]) -> List<Member> {
-  List.filled_by(strings.size, index => Member {
-    index,
-    length: strings[index].size,
-    face: layout.panels[strings[index][0]].face,
-    shade: measure.worst_shade(layout, strings[index]),
-  })
-}
-
-// Gives each group an input, starting with S1's.
-fn numbered(
-  take groups: List<Group>,
-  rooms: Rooms,
-  strings: [List<PanelIndex>],
-) -> List<PanelString> {
-  groups.sort_by(group => group.map(member => member.index).sorted())
-
-  var assigned = strings.map(panels => PanelString { input: 0, panels })
-  for index, input in lowest_inputs(groups.map(group => Int(group.size)), rooms) {
-    for member in groups[index] { assigned[member.index].input = input }
-  }
-
-  assigned
+  on_inputs(groups, rooms, strings)
 }
 
 // Fills the fewest inputs that it can without mixing faces needlessly. The largest group is first.
@@ -96,7 +55,7 @@ fn pools_of(members: [Member], rooms: Rooms) -> List<Pool> {
 }
 
 // Divides a pool among inputs with these rooms. Each is filled from one lot if any has enough.
-fn fill(pool: Pool, rooms: [Size]) -> List<Group> {
+fn fill(pool: Pool, rooms: [Size]) -> Division {
   var lots = pool.group_by(member => member.face).values()
   var groups = List<Group>(), unfilled = List<Size>()
   for room in rooms.sorted().reversed() {
@@ -112,11 +71,6 @@ fn fill(pool: Pool, rooms: [Size]) -> List<Group> {
   groups
 }
 
-fn remove_first(edit members: List<Member>, count: Size) -> Group {
-  later = members.split_off(count)
-  replace(edit members, later)
-}
-
 // Uses up spare inputs by halving the largest groups, or taking as much as the input has room for.
 fn spread(edit groups: List<Group>, rooms: Rooms) {
   // The groups fit on the roomiest inputs, so it's the next roomiest that's spare.
@@ -129,25 +83,4 @@ fn spread(edit groups: List<Group>, rooms: Rooms) {
     half = groups[largest].split_off(max(size / 2, size - room))
     groups.push(half)
   }
-}
-
-// Gives groups of these sizes, in turn, the lowest input that leaves room for those after them.
-fn lowest_inputs(sizes: [Int], rooms: Rooms) -> List<Size> {
-  if rooms.are_equal() { return List.filled_by(sizes.size, input => Size(input)) }
-
-  var free = List.filled_by(rooms.count, input => Size(input)), chosen = List<Size>()
-  for index, size in sizes {
-    lowest = free.find_where(input => {
-      others = free.filter(other => other != input).map(other => rooms.room(other))
-      size <= rooms.room(input) and have_an_input_each(sizes[index + 1..], others)
-    }) else panic("the groups fit the inputs")
-
-    chosen.push(free.remove(lowest))
-  }
-
-  chosen
-}
-
-fn have_an_input_each(sizes: [Int], rooms: [Size]) -> Bool {
-  sizes.all(size => sizes.count(other => other >= size) <= rooms.count(room => room >= size))
 }

@@ -1,6 +1,7 @@
 // Makes the new plan, within the old one's limits.
 import ./apart
 import ./demand { Sharing }
+import ./fuse_saving
 import ./inputs
 import ./measure { ShadeWeight, Totals }
 import ./plan { Plan }
@@ -35,8 +36,8 @@ pub fn make(
   }
 
   // Saving fuses is the last step, so what it claims holds for the plan that's shown.
-  claim if succeeds { inputs.save_fuses returned result }
-  claim before inputs.save_fuses(given) { inputs.assign returned given.strings }
+  claim if succeeds { fuse_saving.save_fuses returned result }
+  claim before fuse_saving.save_fuses(given) { inputs.assign returned given.strings }
 
   can_keep_apart = apart.fewest_inputs(before) <= before.limits.rooms.count
   (sharing, start) = if can_keep_apart {
@@ -59,7 +60,7 @@ pub fn make(
     panic("the new plan breaks a rule")
   }
 
-  after = inputs.save_fuses(draft)
+  after = fuse_saving.save_fuses(draft)
   if not after.fits_inverter() { panic("the new plan doesn't fit the inverter") }
   if after.keeps_faces_apart() != can_keep_apart {
     panic("the new plan doesn't keep the faces apart just when that's possible")

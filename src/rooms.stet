@@ -76,6 +76,27 @@ pub fn Rooms.share_out(self, pool_sizes: [Int]) -> List<List<Size>>? {
   shares
 }
 
+// Gives groups of these sizes, in turn, the lowest input that leaves room for those after them.
+pub fn Rooms.lowest_inputs(self, sizes: [Int]) -> List<Size> {
+  if @are_equal() { return List.filled_by(sizes.size, input => Size(input)) }
+
+  var free = List.filled_by(@count, input => Size(input)), chosen = List<Size>()
+  for index, size in sizes {
+    lowest = free.find_where(input => {
+      others = free.filter(other => other != input).map(other => @room(other))
+      size <= @room(input) and have_an_input_each(sizes[index + 1..], others)
+    }) else panic("the groups fit the inputs")
+
+    chosen.push(free.remove(lowest))
+  }
+
+  chosen
+}
+
+fn have_an_input_each(sizes: [Int], rooms: [Size]) -> Bool {
+  sizes.all(size => sizes.count(other => other >= size) <= rooms.count(room => room >= size))
+}
+
 // How far some inputs get through the pools, taken in order, and the rank of the one that's last.
 data Progress { pool: Int, placed: Int, last: Int }
 

@@ -115,6 +115,17 @@ pub fn fewest_fuses(pool_sizes: [Int], rooms: [Int], most_unfused: Int) -> Int? 
   counts.filter_map(count => count).min()
 }
 
+// Tries the inputs in order for each group in turn, so the first way that it finds is the lowest.
+pub fn first_numbering(sizes: [Int], rooms: [Int], chosen: [Int]) -> List<Int>? {
+  size = sizes.get(chosen.size) else return chosen
+  for input, room in rooms {
+    if room < size or chosen.has(input) { continue }
+    return first_numbering(sizes, rooms, chosen + [input]) else continue
+  }
+
+  none
+}
+
 // Each face is given as its panels' shades. The panels are a meter square, in rows of `columns`.
 pub fn grid_roof(faces: [List<Shade>], columns: Int = 4) -> Roof {
   var layout = Roof { faces: [], panels: [] }
