@@ -2,7 +2,7 @@
 // go together. fuses.stet works out the sizes of their groups.
 import ./currents { Ratings }
 import ./fuses { Divider, GroupSizes }
-import ./groups { Division, Group, Member, Pool, members_of, on_inputs, remove_first }
+import ./groups { Division, Group, Member, Pool, fill_unmixed, members_of, on_inputs, remove_first }
 import ./measure { Totals }
 import ./plan { Plan }
 
@@ -142,18 +142,7 @@ fn by_shade(pool: Pool, sizes: GroupSizes) -> Division {
 fn by_face(pool: Pool, sizes: GroupSizes) -> Division {
   claim has_sizes(result, sizes)
 
-  var lots = pool
-    .sorted_by(member => (member.face, member.shade, member.index))
-    .group_by(member => member.face)
-    .values()
-  var groups = Division(), unfilled = GroupSizes()
-  for size in sizes {
-    if size >= 2 and lots.find_where(lot => lot.size >= size) is some(first) {
-      groups.push(remove_first(edit lots[first], size))
-    } else {
-      unfilled.push(size)
-    }
-  }
-
-  groups + by_shade(lots.flat_map(lot => lot), unfilled)
+  in_order = pool.sorted_by(member => (member.face, member.shade, member.index))
+  partial = fill_unmixed(in_order, sizes, smallest: 2)
+  partial.groups + by_shade(partial.rest, partial.unfilled)
 }

@@ -45,6 +45,25 @@ pub fn on_inputs(
   assigned
 }
 
+// A pool that's partly divided: the groups so far, the sizes still to fill, and the strings left.
+pub data Partial { groups: Division, unfilled: List<Int>, rest: Pool }
+
+// Fills each size in turn from the pool's first lot that has enough strings left, if any has, in
+// the pool's order. Sizes below `smallest` stay unfilled.
+pub fn fill_unmixed(pool: Pool, sizes: [Int], smallest: Int) -> Partial {
+  var lots = pool.group_by(member => member.face).values()
+  var groups = Division(), unfilled = List<Int>()
+  for size in sizes {
+    if size >= smallest and lots.find_where(lot => lot.size >= size) is some(first) {
+      groups.push(remove_first(edit lots[first], size))
+    } else {
+      unfilled.push(size)
+    }
+  }
+
+  Partial { groups, unfilled, rest: lots.flat_map(lot => lot) }
+}
+
 pub fn remove_first(edit members: List<Member>, count: Size) -> Group {
   later = members.split_off(count)
   replace(edit members, later)

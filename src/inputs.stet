@@ -1,5 +1,7 @@
 // Decides which of the new plan's strings share an inverter input, without counting fuses.
-import ./groups { Division, Group, Lot, Member, Pool, members_of, on_inputs, remove_first }
+import ./groups {
+  Division, Group, Lot, Member, Pool, fill_unmixed, members_of, on_inputs, remove_first,
+}
 import ./plan { PanelString }
 import ./roof { PanelIndex, Roof }
 import ./rooms { Rooms }
@@ -23,7 +25,7 @@ fn pack(members: [Member], rooms: Rooms) -> List<Group> {
 
   var groups = List<Group>()
   for index, pool in pools {
-    groups.extend(fill(pool, shares[index].map(input => rooms.room(input))))
+    groups.extend(fill(pool, shares[index].map(input => Int(rooms.room(input)))))
   }
 
   groups.sorted_by(group => -group.size)
@@ -54,21 +56,15 @@ fn pools_of(members: [Member], rooms: Rooms) -> List<Pool> {
   alone + mixed.flat_map(lot => lot).group_by(member => member.length).values()
 }
 
-// Divides a pool among inputs with these rooms. Each is filled from one lot if any has enough.
-fn fill(pool: Pool, rooms: [Size]) -> Division {
-  var lots = pool.group_by(member => member.face).values()
-  var groups = List<Group>(), unfilled = List<Size>()
-  for room in rooms.sorted().reversed() {
-    if edit lots.first_where(lot => lot.size >= room) is some(lot) {
-      groups.push(remove_first(edit lot, room))
-    } else {
-      unfilled.push(room)
-    }
+// Divides a pool among inputs with these rooms. Each is filled from one lot if any has enough. The
+// other strings go lot by lot, and may not fill the last input.
+fn fill(pool: Pool, rooms: [Int]) -> Division {
+  var partial = fill_unmixed(pool, rooms.sorted().reversed(), smallest: 1)
+  for room in partial.unfilled {
+    partial.groups.push(remove_first(edit partial.rest, min(room, partial.rest.size)))
   }
 
-  var rest = lots.flat_map(lot => lot)
-  for room in unfilled { groups.push(remove_first(edit rest, min(room, rest.size))) }
-  groups
+  partial.groups
 }
 
 // Uses up spare inputs by halving the largest groups, or taking as much as the input has room for.
