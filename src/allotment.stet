@@ -1,6 +1,6 @@
-// Divides the listed inputs among the faces, so that they need the fewest extra inputs like the
-// roomiest. A set of listed inputs is a bit mask, and there are at most 12 of them. Equal inputs
-// aren't listed, so then the only set is the empty one, and every input is an extra.
+// Divides the unequal inputs among the faces, so that they need the fewest extra inputs like the
+// roomiest. A set of unequal inputs is a bit mask, and there are at most 12 of them. If the inputs
+// are all equal, the only set is the empty one, and every input is an extra.
 part of apart
 
 // Two sets that have no input in common.
@@ -13,10 +13,10 @@ type Allotment {
   extras: List<List<Int>>,  // extras[set][panels] is the fewest that one face needs beside a set
   totals: List<List<Int>>,  // totals[faces][set] is the fewest that the first faces need beside one
 }
-  claim are_extras(@extras, @limits.rooms.listed.size, @limits)
+  claim are_extras(@extras, @limits.rooms.unequal.size, @limits)
   claim @totals.size == @sizes.size + 1 and @totals[0] == List.filled(@extras.size, 0)
   claim every face, size in @sizes {
-    adds_face(@totals[face + 1], @totals[face], @extras, size, @limits.rooms.listed.size)
+    adds_face(@totals[face + 1], @totals[face], @extras, size, @limits.rooms.unequal.size)
   }
 
 fn Allotment.of(wiring: Plan) -> Allotment {
@@ -24,14 +24,14 @@ fn Allotment.of(wiring: Plan) -> Allotment {
 
   limits = wiring.limits
   sizes = List.filled_by(wiring.roof.faces.size, face => Size(wiring.roof.panels_on(face).size))
-  splits = all_splits(limits.rooms.listed.size)
+  splits = all_splits(limits.rooms.unequal.size)
   extras = extras_by_set(sizes.max() else 0, limits)
 
   var totals: List<List<Int>> = [List.filled(extras.size, 0)]
   for face, size in sizes {
     invariant totals.size == face + 1 and totals[0] == List.filled(extras.size, 0)
     invariant every done in 0..face {
-      adds_face(totals[done + 1], totals[done], extras, sizes[done], limits.rooms.listed.size)
+      adds_face(totals[done + 1], totals[done], extras, sizes[done], limits.rooms.unequal.size)
     }
 
     totals.push(with_face(totals[face], extras.map(by_size => by_size[size]), splits))
@@ -60,7 +60,7 @@ fn all_splits(input_count: Size) -> List<Split> {
 }
 
 fn extras_by_set(largest: Size, limits: Limits) -> List<List<Int>> {
-  claim are_extras(result, limits.rooms.listed.size, limits)
+  claim are_extras(result, limits.rooms.unequal.size, limits)
 
   known = best_by_size(largest, limits)
 
@@ -75,7 +75,7 @@ fn extras_by_set(largest: Size, limits: Limits) -> List<List<Int>> {
     no_loads_are_fewer(loads, size, known, limits)
   }
 
-  for input, room in limits.rooms.listed {
+  for input, room in limits.rooms.unequal {
     // The rows so far are the sets of the inputs below this one.
     invariant are_extras(extras, input, limits)
     invariant every by_size in extras { by_size.size == largest + 1 }
@@ -163,7 +163,7 @@ fn Allotment.loads_by_face(self) -> List<List<Load>> {
 // One face's loads, on a set of inputs and the fewest extras. Longer strings win, to save cable.
 fn Allotment.loads_on(self, set: Size, size: Size) -> List<Load> {
   var loads = List<Load>(), others = Int(set), left = Int(size)
-  for input, room in reverse @limits.rooms.listed {
+  for input, room in reverse @limits.rooms.unequal {
     if others < 1 << input { continue }
     others -= 1 << input
     load = loads_within(room, left, @limits).last_where(

@@ -1,6 +1,6 @@
 // The fewest inputs that keep the roof's faces apart. Faces that share no input only affect each
 // other through which inputs they take, so this is worked out exactly, and never gives up.
-part allotment, proofs/fewest_extras, proofs/fewest_inputs, proofs/fewest_loads
+part allotment, proofs/fewest_extras, proofs/plan_as_loads, proofs/fewest_loads
 
 import ./plan { Limits, PanelString, Plan }
 
@@ -102,9 +102,10 @@ pub spec fn is_apart_for_job(other: Plan, wiring: Plan) -> Bool {
   other.roof == wiring.roof and other.limits == wiring.limits and plan.fits_apart(other)
 }
 
-// The inputs that keep the faces apart, with any allowed strings and not just the plan's. That's
-// all the listed ones, and the fewest more that are like the roomiest.
-pub fn fewest_inputs(wiring: Plan) -> Int {
+// A number of inputs that keeps the faces apart, with any allowed strings and not just the plan's.
+// If the inputs are equal, it's the fewest. Otherwise it counts all of them, however few are
+// needed, and the fewest more that are like the roomiest.
+pub fn sufficient_inputs(wiring: Plan) -> Int {
   claim every other: Plan {
     if is_apart_for_job(other, wiring) { result <= wiring.limits.rooms.count }
   }
@@ -113,18 +114,18 @@ pub fn fewest_inputs(wiring: Plan) -> Int {
   extras = allotment.fewest_extras()
   prove every other: Plan {
     if is_apart_for_job(other, wiring) {
-      wiring.limits.rooms.listed.size + extras <= wiring.limits.rooms.count
+      wiring.limits.rooms.unequal.size + extras <= wiring.limits.rooms.count
     }
   } by {
     no_plan_has_fewer_extras(other, allotment)
   }
 
-  wiring.limits.rooms.listed.size + extras
+  wiring.limits.rooms.unequal.size + extras
 }
 
 fn lengths_by_face(wiring: Plan) -> List<List<Int>> {
   var lengths = List.filled(wiring.roof.faces.size, List<Int>())
-  for string in wiring.strings { lengths[wiring.face_of(string)].push(string.panels.size) }
+  for string in wiring.strings { lengths[wiring.face_index(string)].push(string.panels.size) }
   lengths
 }
 
@@ -152,7 +153,7 @@ pub fn fitting_lengths(wiring: Plan) -> List<List<Int>> {
   recuts.sort_by(((face, lengths)) => lengths.size - chosen[face].size)
   for (face, lengths) in recuts {
     // Among unequal inputs, it can also help to move to smaller ones.
-    saved = pool_sizes[face].sum(strings => strings.ceil_div(rooms.roomiest)) - loads[face].size
+    saved = pool_sizes[face].sum(strings => rooms.inputs_for(strings)) - loads[face].size
     if rooms.are_equal() and saved <= 0 { continue }
     if rooms.can_hold(pool_sizes.flat_map(of_face => of_face)) { break }
     chosen[face] = lengths

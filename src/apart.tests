@@ -14,7 +14,7 @@ test "more strings can take fewer inputs" {
 test "a face with no panels takes no input" {
   var work = shed()
   work.roof.faces.push(work.roof.faces[0])
-  expect fewest_inputs(old_plan.make(work)) == 2
+  expect sufficient_inputs(old_plan.make(work)) == 2
 }
 
 // On one input, the large face would need 31 strings of 7, where 20 longer ones do on two.
@@ -64,7 +64,7 @@ fn can_place_apart(wiring: Plan, placed: [Int]) -> Bool {
 
     is_alike = partners.all(
       other => other.panels.size == string.panels.size
-        and wiring.face_of(other) == wiring.face_of(string)
+        and wiring.face_index(other) == wiring.face_index(string)
     )
     has_room = partners.size < inverter.strings_per_input
     if is_alike and has_room and can_place_apart(wiring, placed + [input]) { return true }
@@ -98,13 +98,13 @@ fn old_plan_for(sizes: [Int], limits: Limits) -> Plan {
 
 test "a face is recut to suit unequal inputs" {
   before = old_plan_for([10], samples.with_rooms(1, 3, [3, 1]))
-  expect not can_separate(before) and fewest_inputs(before) == 2
+  expect not can_separate(before) and sufficient_inputs(before) == 2
   expect fitting_lengths(before)[0].sorted() == [1, 3, 3, 3]
 }
 
 test "the count has all the inverter's inputs, and extra ones like its roomiest" {
-  expect fewest_inputs(old_plan_for([4, 4, 8], samples.with_rooms(4, 4, [0, 1, 2]))) == 4
-  expect fewest_inputs(old_plan_for([8, 8, 8], samples.with_rooms(4, 4, [1, 2]))) == 4
+  expect sufficient_inputs(old_plan_for([4, 4, 8], samples.with_rooms(4, 4, [0, 1, 2]))) == 4
+  expect sufficient_inputs(old_plan_for([8, 8, 8], samples.with_rooms(4, 4, [1, 2]))) == 4
 }
 
 // Tries each input with every load on every face, and with none. `left` has the faces' panels.
@@ -140,7 +140,7 @@ test "unequal inputs keep the faces apart just when trying every load finds a wa
 
     var enough = copy rooms
     while not can_wire_apart(sizes, enough, limits) { enough.push(limits.rooms.roomiest) }
-    expect (sizes, rooms, max(fewest_inputs(before), rooms.size)) == (sizes, rooms, enough.size)
+    expect (sizes, rooms, max(sufficient_inputs(before), rooms.size)) == (sizes, rooms, enough.size)
     if enough.size > rooms.size {
       short_of_inputs += 1
       continue

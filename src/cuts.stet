@@ -21,7 +21,7 @@ pub fn of_face(size: Size, limits: Limits) -> List<Cut> {
   per_input = limits.rooms.roomiest
   (fewest, most) = (size.ceil_div(limits.longest), size / limits.shortest)
   var listing = Listing { limits }
-  for input_count in fewest.ceil_div(per_input)..=min(most, limits.rooms.usable()) {
+  for input_count in limits.rooms.inputs_for(fewest)..=min(most, limits.rooms.usable()) {
     for strings in max(fewest, input_count)..=min(most, input_count * per_input) {
       if listing.is_full() { return listing.found }
       listing.finish([], Demand(limits.rooms), Rest { panels: size, strings, inputs: input_count })
@@ -55,7 +55,7 @@ fn Listing.finish(edit self, cut: [Int], demand: Demand, rest: Rest) {
       next = Rest {
         panels: rest.panels - count * length,
         strings: rest.strings - count,
-        inputs: rest.inputs - count.ceil_div(per_input),
+        inputs: rest.inputs - @limits.rooms.inputs_for(count),
       }
 
       if next.panels > next.strings * (length - 1) { break }

@@ -44,6 +44,6 @@ pub fn Demand.footprint(self) -> Footprint {
 
 pub fn Demand.change(edit self, length: Int, difference: Int) {
   edit count = @by_length.get_or_insert(length, 0)
-  @inputs += (count + difference).ceil_div(@rooms.roomiest) - count.ceil_div(@rooms.roomiest)
+  @inputs += @rooms.inputs_for(count + difference) - @rooms.inputs_for(count)
   count += difference
 }

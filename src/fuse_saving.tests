@@ -70,7 +70,7 @@ test "where faces have to share, one stays alone if joining them would save no m
 }
 
 fn lot_of(wiring: Plan, string: PanelString) -> LotId {
-  LotId { length: string.panels.size, face: wiring.face_of(string) }
+  LotId { length: string.panels.size, face: wiring.face_index(string) }
 }
 
 fn mixed_lots(wiring: Plan) -> Set<LotId> {

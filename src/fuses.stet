@@ -21,7 +21,11 @@ pub type Divider {
 }
 
 pub fn Divider.new(rooms: Rooms, most_unfused: Size) -> Divider {
-  Divider { rooms, ranked: rooms.listed.filter(room => room > 0).sorted().reversed(), most_unfused }
+  Divider {
+    rooms,
+    ranked: rooms.unequal.filter(room => room > 0).sorted().reversed(),
+    most_unfused,
+  }
 }
 
 // Returns the sizes for each pool's groups that need the fewest fuses in all, and changes the
@@ -29,7 +33,7 @@ pub fn Divider.new(rooms: Rooms, most_unfused: Size) -> Divider {
 // do the new.
 pub fn Divider.best_sizes(self, by_pool: [GroupSizes]) -> List<GroupSizes> {
   whole = if @rooms.are_equal() {
-    @rooms.count - by_pool.sum(given => @fewest_inputs(given))
+    @rooms.count - by_pool.sum(given => @rooms.inputs_for(given.sum()))
   } else {
     (1 << @ranked.size) - 1
   }
@@ -53,7 +57,12 @@ pub fn Divider.best_sizes(self, by_pool: [GroupSizes]) -> List<GroupSizes> {
 // Brings the least costs up to date with one more pool, and returns its part of each share.
 fn Divider.add_pool(self, edit least: List<Cost?>, given: GroupSizes) -> List<Share> {
   whole = least.size - 1
-  largest = if @rooms.are_equal() { min(whole, given.sum() - @fewest_inputs(given)) } else { whole }
+  largest = if @rooms.are_equal() {
+    min(whole, given.sum() - @rooms.inputs_for(given.sum()))
+  } else {
+    whole
+  }
+
   costs = List.filled_by(largest + 1, own => @cost_on(own, given))
 
   earlier = replace(edit least, List.filled(whole + 1, none))
@@ -97,7 +106,7 @@ fn Divider.sizes_on(self, share: Share, given: GroupSizes) -> GroupSizes? {
 // The roomiest is first.
 fn Divider.rooms_in(self, share: Share, given: GroupSizes) -> List<Size> {
   if @rooms.are_equal() {
-    return List.filled(@fewest_inputs(given) + share, Size(@rooms.roomiest))
+    return List.filled(@rooms.inputs_for(given.sum()) + share, Size(@rooms.roomiest))
   }
 
   var rooms = List<Size>()
@@ -107,8 +116,6 @@ fn Divider.rooms_in(self, share: Share, given: GroupSizes) -> List<Size> {
 
   rooms
 }
-
-fn Divider.fewest_inputs(self, given: GroupSizes) -> Int { given.sum().ceil_div(@rooms.roomiest) }
 
 pub fn Divider.fuses(self, sizes: GroupSizes) -> Int {
   sizes.sum(strings => if strings > @most_unfused { strings } else { 0 })

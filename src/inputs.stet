@@ -70,7 +70,7 @@ fn fill(pool: Pool, rooms: [Int]) -> Division {
 // Uses up spare inputs by halving the largest groups, or taking as much as the input has room for.
 fn spread(edit groups: List<Group>, rooms: Rooms) {
   // The groups fit on the roomiest inputs, so it's the next roomiest that's spare.
-  ranked = rooms.listed.sorted().reversed()
+  ranked = rooms.unequal.sorted().reversed()
   while groups.size < rooms.usable() {
     largest = groups.find_max_by(group => group.size) else return
     size = groups[largest].size

@@ -26,7 +26,7 @@ pub fn make(
   }
 
   // A job whose faces can be kept apart is never refused, and gets a plan that keeps them apart.
-  spec has_enough_inputs = apart.fewest_inputs(before) <= before.limits.rooms.count
+  spec has_enough_inputs = apart.sufficient_inputs(before) <= before.limits.rooms.count
   claim if has_enough_inputs { succeeds }
   claim if succeeds { result.keeps_faces_apart() == has_enough_inputs }
 
@@ -39,7 +39,7 @@ pub fn make(
   claim if succeeds { fuse_saving.save_fuses returned result }
   claim before fuse_saving.save_fuses(given) { inputs.assign returned given.strings }
 
-  can_keep_apart = apart.fewest_inputs(before) <= before.limits.rooms.count
+  can_keep_apart = apart.sufficient_inputs(before) <= before.limits.rooms.count
   (sharing, start) = if can_keep_apart {
     (Sharing.within_faces, chains_kept_apart(before))
   } else {
@@ -103,7 +103,7 @@ fn chains_that_share(before: Plan, budget: Int = sizing.default_budget) -> List<
 // Cuts the old plan's snake on each face into these lengths.
 fn cut_snakes(before: Plan, lengths: [List<Int>]) -> List<Chain> {
   var snakes = List.filled(before.roof.faces.size, Chain())
-  for string in before.strings { snakes[before.face_of(string)].extend(string.panels) }
+  for string in before.strings { snakes[before.face_index(string)].extend(string.panels) }
 
   var chains = List<Chain>()
   for face, edit snake in snakes {

@@ -141,7 +141,8 @@ fn separable_roof(edit rng: random.Rng, face_count: Int, largest: Int, spare: In
   faces = List.filled_by(face_count, _ => random_shades(edit rng, rng.between(3, largest)))
   shortest = rng.between(2, 3)
   (longest, per_input) = (2 * shortest + rng.between(-1, 1), rng.between(1, 4))
-  fewest = apart.fewest_inputs(old_plan_for(faces, samples.limits(shortest, longest, 1, per_input)))
+  fewest =
+    apart.sufficient_inputs(old_plan_for(faces, samples.limits(shortest, longest, 1, per_input)))
   old_plan_for(faces, samples.limits(shortest, longest, fewest + spare, per_input))
 }
 

@@ -188,7 +188,7 @@ pub fn Plan.mixed_inputs(self) -> List<Size> {
 
   var mixed = List<Size>()
   for a in @strings {
-    if @strings.any(b => a.input == b.input and @face_of(a) != @face_of(b)) {
+    if @strings.any(b => a.input == b.input and @face_index(a) != @face_index(b)) {
       mixed.push_unique(a.input)
     }
   }
@@ -238,7 +238,7 @@ pub fn Plan.strings_on(self, input: Int) -> List<Int> {
   found
 }
 
-pub fn Plan.face_of(self, string: PanelString) -> Size { @roof.panels[string.panels[0]].face }
+pub fn Plan.face_index(self, string: PanelString) -> Size { @roof.panels[string.panels[0]].face }
 
 // No string can damage the inverter on the coldest day, or stall it on the hottest.
 pub proof fn every_string_is_safe(wiring: Plan) {

@@ -65,7 +65,7 @@ fn mixing_notes(wiring: Plan) -> List<Text> {
   if wiring.keeps_faces_apart() { return [] }
 
   var notes = wiring.mixed_inputs().map(input => mixed_input_note(wiring, input))
-  notes.push("Keeping the faces apart would take {apart.fewest_inputs(wiring)} inputs.")
+  notes.push("Keeping the faces apart would take {apart.sufficient_inputs(wiring)} inputs.")
   notes
 }
 

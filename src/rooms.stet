@@ -2,16 +2,16 @@
 import ./currents
 import ./equipment { Count, Equipment }
 
-// Only the first `count` inputs matter. Those beyond the list are all like the roomiest.
+// Only the first `count` inputs matter. Those beyond `unequal` are all like the roomiest.
 pub type Rooms {
-  pub readonly listed: List<Size>,  // every input's room, or none of them if they're all equal
+  pub readonly unequal: List<Size>,  // every input's room, or none of them if they're all equal
   pub readonly count: Size,
   pub readonly roomiest: Count,
 }
-  claim @listed.size <= @count
+  claim @unequal.size <= @count
 
 pub spec fn has_room(rooms: Rooms, input: Int, strings: Int) -> Bool {
-  input < rooms.count and strings <= (rooms.listed.get(input) else rooms.roomiest)
+  input < rooms.count and strings <= (rooms.unequal.get(input) else rooms.roomiest)
 }
 
 // The rooms allow just what the job's figures do.
@@ -28,14 +28,18 @@ pub spec fn are_for(rooms: Rooms, figures: Equipment) -> Bool {
 pub fn Rooms.of(figures: Equipment) -> Rooms {
   claim are_for(result, figures)
 
-  listed = for_each_figure(figures)
-  roomiest = listed.max() else panic("an inverter has an input")
+  each_room = for_each_figure(figures)
+  roomiest = each_room.max() else panic("an inverter has an input")
 
   // An inverter with no room at all counts as one with no inputs, so that nothing divides by zero.
-  if roomiest == 0 { return Rooms { listed: [], count: 0, roomiest: 1 } }
+  if roomiest == 0 { return Rooms { unequal: [], count: 0, roomiest: 1 } }
 
-  are_equal = listed.all(room => room == roomiest)
-  Rooms { listed: if are_equal { [] } else { listed }, count: figures.inverter.inputs, roomiest }
+  are_equal = each_room.all(room => room == roomiest)
+  Rooms {
+    unequal: if are_equal { [] } else { each_room },
+    count: figures.inverter.inputs,
+    roomiest,
+  }
 }
 
 // A room for each figure in `max_amps`, which is just one if that's for every input, or isn't
@@ -45,30 +49,33 @@ pub fn for_each_figure(figures: Equipment) -> List<Size> {
   List.filled_by(count, input => currents.room(figures, input))
 }
 
-pub fn Rooms.are_equal(self) -> Bool { @listed.is_empty() }
+pub fn Rooms.are_equal(self) -> Bool { @unequal.is_empty() }
 
 pub fn Rooms.room(self, input: Size) -> Size {
-  if input >= @count { 0 } else { @listed.get(input) else @roomiest }
+  if input >= @count { 0 } else { @unequal.get(input) else @roomiest }
 }
 
 // The number of inputs that have room for a string.
-pub fn Rooms.usable(self) -> Int { @count - @listed.count(room => room == 0) }
+pub fn Rooms.usable(self) -> Int { @count - @unequal.count(room => room == 0) }
+
+// The inputs that this many equal strings take, if each is like the roomiest.
+pub fn Rooms.inputs_for(self, strings: Int) -> Int { strings.ceil_div(@roomiest) }
 
 // A pool is some strings that may share inputs with each other, and with no others. This is given
 // the number of strings in each, which is never 0.
 pub fn Rooms.can_hold(self, pool_sizes: [Int]) -> Bool {
-  pool_sizes.sum(strings => strings.ceil_div(@roomiest)) <= @usable()
-    and (@are_equal() or share_out_unequal(@listed, pool_sizes) is not none)
+  pool_sizes.sum(strings => @inputs_for(strings)) <= @usable()
+    and (@are_equal() or share_out_unequal(@unequal, pool_sizes) is not none)
 }
 
 // Returns the inputs for each pool, with as few as possible in all, or none if they can't be held.
 pub fn Rooms.share_out(self, pool_sizes: [Int]) -> List<List<Size>>? {
-  if not @are_equal() { return share_out_unequal(@listed, pool_sizes) }
+  if not @are_equal() { return share_out_unequal(@unequal, pool_sizes) }
   if not @can_hold(pool_sizes) { return none }
 
   var shares = List<List<Size>>(), used = 0
   for strings in pool_sizes {
-    needed = strings.ceil_div(@roomiest)
+    needed = @inputs_for(strings)
     shares.push(List.filled_by(needed, offset => Size(used + offset)))
     used += needed
   }

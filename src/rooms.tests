@@ -3,8 +3,8 @@ import ./samples
 
 fn having(rooms: [Int]) -> Rooms { Rooms.of(samples.with_rooms(1, 1, rooms).equipment) }
 
-test "inputs are only listed if their rooms differ" {
-  expect having([2, 0, 1]) == Rooms { listed: [2, 0, 1], count: 3, roomiest: 2 }
+test "each input's room is only kept if they differ" {
+  expect having([2, 0, 1]) == Rooms { unequal: [2, 0, 1], count: 3, roomiest: 2 }
   expect having([2, 2]) == Rooms.of(samples.limits(1, 1, inputs: 2, strings_per_input: 2).equipment)
   expect having([2, 0, 1]).usable() == 2 and having([0, 0]).usable() == 0
 }

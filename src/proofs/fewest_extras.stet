@@ -1,5 +1,5 @@
 // Why no plan keeps the faces apart with fewer extra inputs than an Allotment finds. Such a plan
-// gives each face its own set of the listed inputs, and every load on them was tried.
+// gives each face its own set of the unequal inputs, and every load on them was tried.
 part of apart
 
 spec fn has_sizes(wiring: Plan, sizes: [Size]) -> Bool {
@@ -38,7 +38,7 @@ spec fn are_extras(extras: [List<Int>], input_count: Int, limits: Limits) -> Boo
   }
 
   half = extras.size / 2
-  room = limits.rooms.listed.get(input_count - 1) else return false
+  room = limits.rooms.unequal.get(input_count - 1) else return false
   extras.size == 2 * half
     and half == pow2(input_count - 1)
     and are_extras(extras[..half], input_count - 1, limits)
@@ -46,10 +46,10 @@ spec fn are_extras(extras: [List<Int>], input_count: Int, limits: Limits) -> Boo
 }
 
 proof fn one_more_row_each(extras: [List<Int>], added: [List<Int>], input: Int, limits: Limits) {
-  require 0 <= input < limits.rooms.listed.size, are_extras(extras, input, limits)
+  require 0 <= input < limits.rooms.unequal.size, are_extras(extras, input, limits)
   require added.size == extras.size
   require every set in 0..extras.size {
-    adds_input(added[set], extras[set], limits.rooms.listed[input], limits)
+    adds_input(added[set], extras[set], limits.rooms.unequal[input], limits)
   }
 
   claim are_extras(extras + added, input + 1, limits)
@@ -127,17 +127,17 @@ proof fn faces_split_the_inputs(wiring: Plan, face: Int, end: Int) {
 
 proof fn a_face_needs_no_more(wiring: Plan, face: Int, extras: [List<Int>], end: Int) {
   spec rooms = wiring.limits.rooms
-  spec unlisted = loads_between(wiring, face, rooms.listed.size, rooms.count)
+  spec on_extras = loads_between(wiring, face, rooms.unequal.size, rooms.count)
   spec size = panels_between(wiring, face, 0, end)
-    + panels_between(wiring, face, rooms.listed.size, rooms.count)
+    + panels_between(wiring, face, rooms.unequal.size, rooms.count)
 
   require plan.fits_apart(wiring), are_extras(extras, end, wiring.limits), end >= 0
 
   claim extras.size == pow2(end) and size >= 0
-  claim if extras[own_set(wiring, face, end)].get(size) is some(found) { found <= unlisted.size }
+  claim if extras[own_set(wiring, face, end)].get(size) is some(found) { found <= on_extras.size }
 
   if end == 0 {
-    loads_take_their_panels(wiring, face, rooms.listed.size, rooms.count)
+    loads_take_their_panels(wiring, face, rooms.unequal.size, rooms.count)
   } else {
     a_face_needs_no_more(wiring, face, extras[..extras.size / 2], end - 1)
     an_input_is_a_load(wiring, face, end - 1)
@@ -153,15 +153,15 @@ proof fn faces_need_no_more(wiring: Plan, allotment: Allotment, face_count: Int)
     has_sizes(wiring, allotment.sizes)
   require 0 <= face_count <= allotment.sizes.size
 
-  claim allotment.totals[face_count].get(earlier_set(wiring, face_count, rooms.listed.size))
+  claim allotment.totals[face_count].get(earlier_set(wiring, face_count, rooms.unequal.size))
       is some(total)
-    and total <= load_count(wiring, face_count, rooms.listed.size, rooms.count)
+    and total <= load_count(wiring, face_count, rooms.unequal.size, rooms.count)
 
   if face_count > 0 {
     spec face = face_count - 1
     faces_need_no_more(wiring, allotment, face)
-    faces_split_the_inputs(wiring, face, rooms.listed.size)
-    a_face_needs_no_more(wiring, face, allotment.extras, rooms.listed.size)
+    faces_split_the_inputs(wiring, face, rooms.unequal.size)
+    a_face_needs_no_more(wiring, face, allotment.extras, rooms.unequal.size)
     inputs_take_the_face(wiring, face)
   }
 }
@@ -174,9 +174,9 @@ proof fn no_plan_has_fewer_extras(wiring: Plan, allotment: Allotment) {
     has_sizes(wiring, allotment.sizes)
 
   claim any total in allotment.totals[allotment.sizes.size] {
-    total <= rooms.count - rooms.listed.size
+    total <= rooms.count - rooms.unequal.size
   }
 
   faces_need_no_more(wiring, allotment, allotment.sizes.size)
-  loads_fit_the_inputs(wiring, allotment.sizes.size, rooms.listed.size, rooms.count)
+  loads_fit_the_inputs(wiring, allotment.sizes.size, rooms.unequal.size, rooms.count)
 }

@@ -61,7 +61,7 @@ proof fn an_input_is_a_load(wiring: Plan, face: Int, input: Int) {
   claim if serves(wiring, input, face) {
     is_allowed_within(
       load,
-      wiring.limits.rooms.listed.get(input) else wiring.limits.rooms.roomiest,
+      wiring.limits.rooms.unequal.get(input) else wiring.limits.rooms.roomiest,
       wiring.limits,
     ) and panels_between(wiring, face, input, input + 1) == load.strings * load.length
   } else {
@@ -79,9 +79,9 @@ proof fn one_more_input(wiring: Plan, face: Int, start: Int, input: Int) {
     == panels_between(wiring, face, start, input) + panels_between(wiring, face, input, input + 1)
 }
 
-// Beyond the listed inputs, all are like the roomiest.
+// Beyond the unequal inputs, all are like the roomiest.
 proof fn loads_take_their_panels(wiring: Plan, face: Int, start: Int, end: Int) {
-  require plan.fits_apart(wiring), start == wiring.limits.rooms.listed.size
+  require plan.fits_apart(wiring), start == wiring.limits.rooms.unequal.size
   claim can_take(
     loads_between(wiring, face, start, end),
     panels_between(wiring, face, start, end),
@@ -161,8 +161,8 @@ proof fn inputs_take_the_face(wiring: Plan, face: Int) {
   require plan.fits_apart(wiring)
 
   claim wiring.roof.panels.count(panel => panel.face == face)
-    == panels_between(wiring, face, 0, rooms.listed.size)
-      + panels_between(wiring, face, rooms.listed.size, rooms.count)
+    == panels_between(wiring, face, 0, rooms.unequal.size)
+      + panels_between(wiring, face, rooms.unequal.size, rooms.count)
 
   panels_count_once(wiring, face, wiring.roof.panels.size)
   prove every string in wiring.strings {
