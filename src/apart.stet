@@ -152,9 +152,8 @@ pub fn fitting_lengths(wiring: Plan) -> List<List<Int>> {
 
   recuts.sort_by(((face, lengths)) => lengths.size - chosen[face].size)
   for (face, lengths) in recuts {
-    // Among unequal inputs, it can also help to move to smaller ones.
     saved = pool_sizes[face].sum(strings => rooms.inputs_for(strings)) - loads[face].size
-    if rooms.are_equal() and saved <= 0 { continue }
+    if not rooms.may_fit_better(inputs_saved: saved) { continue }
     if rooms.can_hold(pool_sizes.flat_map(of_face => of_face)) { break }
     chosen[face] = lengths
     pool_sizes[face] = pool_sizes_of(lengths)

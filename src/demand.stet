@@ -8,7 +8,7 @@ pub type Sharing = within_faces | across_faces
 pub type Demand {
   rooms: Rooms,
   by_length: Map<Int, Int> = Map(),
-  closed: List<Int> = [],        // the sizes of earlier pools, sorted, if the inputs are unequal
+  closed: List<Int> = [],        // the sizes of earlier pools, as far as they matter
   pub readonly inputs: Int = 0,  // if they were all like the roomiest
 }
 
@@ -20,24 +20,22 @@ pub fn Demand.remove(edit self, length: Int) { @change(length, -1) }
 pub fn Demand.pool_sizes(self) -> List<Int> { @by_length.values().filter(count => count > 0) }
 
 pub fn Demand.fits(self) -> Bool {
-  @inputs <= @rooms.usable() and (@rooms.are_equal() or @rooms.can_hold(@pool_sizes() + @closed))
+  @rooms.can_hold_counted(@inputs, () => @pool_sizes() + @closed)
 }
 
 // Keeps later strings off the inputs that are counted so far.
 pub fn Demand.close_inputs(edit self) {
-  if not @rooms.are_equal() { @closed = (@pool_sizes() + @closed).sorted() }
+  @closed = @rooms.sizes_that_matter(() => @pool_sizes() + @closed)
   @by_length.clear()
 }
 
 // All that matters to later strings about the earlier ones. `open` has each length that they may
-// join, in order, with its strings. Among equal inputs, those on a full input don't count.
+// join, in order, with those of its strings that matter.
 pub data Footprint { inputs: Int, closed: List<Int>, open: List<(Int, Int)> }
 
 pub fn Demand.footprint(self) -> Footprint {
   open = @by_length
-    .map(
-      (length, count) => (length, if @rooms.are_equal() { count % @rooms.roomiest } else { count })
-    )
+    .map((length, count) => (length, @rooms.strings_that_matter(count)))
     .filter(((_, taken)) => taken > 0)
   Footprint { inputs: @inputs, closed: @closed, open: open.sorted() }
 }

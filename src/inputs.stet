@@ -69,14 +69,13 @@ fn fill(pool: Pool, rooms: [Int]) -> Division {
 
 // Uses up spare inputs by halving the largest groups, or taking as much as the input has room for.
 fn spread(edit groups: List<Group>, rooms: Rooms) {
-  // The groups fit on the roomiest inputs, so it's the next roomiest that's spare.
-  ranked = rooms.unequal.sorted().reversed()
-  while groups.size < rooms.usable() {
+  // The groups fit on the roomiest inputs, so it's the next roomiest that's spare. No more are of
+  // use than one for each string.
+  ranked = rooms.ranked(most: groups.sum(group => group.size))
+  while groups.size < ranked.size {
     largest = groups.find_max_by(group => group.size) else return
     size = groups[largest].size
-    if size == 1 { return }
-    room = ranked.get(groups.size) else rooms.roomiest
-    half = groups[largest].split_off(max(size / 2, size - room))
+    half = groups[largest].split_off(max(size / 2, size - ranked[groups.size]))
     groups.push(half)
   }
 }

@@ -139,7 +139,7 @@ type Annealer {
   chains: List<Chain>,
   owners: List<Int>,      // the index of each panel's chain
   demands: List<Demand>,  // one for each face, or if they share, the first for them all
-  spare_inputs: Int,      // if they were all like the roomiest
+  inputs: Int,            // that the demands add up to
   keeps_lengths: Bool = false,
 }
 
@@ -163,7 +163,7 @@ fn Annealer.new(
     chains: [],
     owners: List.filled(layout.panels.size, 0),
     demands: List.filled(layout.faces.size, Demand(limits.rooms)),
-    spare_inputs: limits.rooms.usable(),
+    inputs: 0,
   }
 
   for chain in start { annealer.add(chain) }
@@ -179,9 +179,9 @@ fn Annealer.demand_index(self, chain: Chain) -> Int {
 
 fn Annealer.change_demand(edit self, chain: Chain, difference: Int) {
   edit demand = @demands[@demand_index(chain)]
-  @spare_inputs += demand.inputs
+  @inputs -= demand.inputs
   demand.change(chain.size, difference)
-  @spare_inputs -= demand.inputs
+  @inputs += demand.inputs
 }
 
 fn Annealer.add(edit self, take chain: Chain) {
@@ -232,8 +232,12 @@ fn Annealer.best_possible_cost(self, chain: Chain) -> Meters {
   Totals { cable, shade_penalty: measure.shade_penalty(@layout, chain) }.cost(@weight)
 }
 
+// Both sides have the same panels, so if each added length matches, no removed one is left over.
 fn Annealer.has_same_lengths(self, change: Change) -> Bool {
-  lengths_of(change.added) == change.removed.map(index => Int(@chains[index].size)).sorted()
+  change.added.all(chain => {
+    change.added.count(other => other.size == chain.size)
+      == change.removed.count(index => @chains[index].size == chain.size)
+  })
 }
 
 fn Annealer.demand_after(self, change: Change) -> Demand {
@@ -243,22 +247,30 @@ fn Annealer.demand_after(self, change: Change) -> Demand {
   demand
 }
 
-fn Annealer.is_allowed(self, change: Change) -> Bool {
-  if @keeps_lengths { return @has_same_lengths(change) }
-  if not change.added.all(chain => @limits.allows(chain.size)) { return false }
-  @demand_after(change).inputs - @demands[@demand_index(change.added[0])].inputs <= @spare_inputs
+fn Annealer.inputs_after(self, change: Change) -> Int {
+  @inputs + @demand_after(change).inputs - @demands[@demand_index(change.added[0])].inputs
 }
 
-// Counting inputs isn't enough if they're unequal. This is slower, so it's asked last.
-fn Annealer.suits_each_room(self, change: Change) -> Bool {
-  if @limits.rooms.are_equal() or @has_same_lengths(change) { return true }
-
+fn Annealer.pool_sizes_after(self, change: Change) -> List<Int> {
   var pool_sizes = @demand_after(change).pool_sizes()
   for index, demand in @demands {
     if index != @demand_index(change.added[0]) { pool_sizes.extend(demand.pool_sizes()) }
   }
 
-  @limits.rooms.can_hold(pool_sizes)
+  pool_sizes
+}
+
+fn Annealer.is_allowed(self, change: Change) -> Bool {
+  if @has_same_lengths(change) { return true }
+  not @keeps_lengths
+    and change.added.all(chain => @limits.allows(chain.size))
+    and @inputs_after(change) <= @limits.rooms.usable()
+}
+
+// This can be much slower than counting the inputs, so it's asked last.
+fn Annealer.suits_each_room(self, change: Change) -> Bool {
+  @has_same_lengths(change)
+    or @limits.rooms.can_hold_counted(@inputs_after(change), () => @pool_sizes_after(change))
 }
 
 fn Annealer.propose(edit self, panel: PanelIndex, partners: [PanelIndex]) -> Change? {

@@ -1,6 +1,10 @@
 // The room on each of the inverter's inputs, and which strings that lets them hold.
+//
+// Equal inputs only have to be counted, and there may be a million. With unequal ones, it also
+// matters which strings get which. The methods here answer for both, so that callers needn't ask.
 import ./currents
 import ./equipment { Count, Equipment }
+import ./unequal_rooms
 
 // Only the first `count` inputs matter. Those beyond `unequal` are all like the roomiest.
 pub type Rooms {
@@ -58,19 +62,35 @@ pub fn Rooms.room(self, input: Size) -> Size {
 // The number of inputs that have room for a string.
 pub fn Rooms.usable(self) -> Int { @count - @unequal.count(room => room == 0) }
 
+// The rooms of at most this many usable inputs, from the roomiest down.
+pub fn Rooms.ranked(self, most: Size) -> List<Size> {
+  if @are_equal() { return List.filled(min(most, @count), Size(@roomiest)) }
+  unequal_rooms.by_room(@unequal).first_items(most).map(input => @unequal[input])
+}
+
+// The rooms of the usable inputs that aren't like the roomiest, from the smallest up.
+pub fn Rooms.smaller(self) -> List<Size> {
+  @ranked(@unequal.size).filter(room => room < @roomiest).reversed()
+}
+
 // The inputs that this many equal strings take, if each is like the roomiest.
 pub fn Rooms.inputs_for(self, strings: Int) -> Int { strings.ceil_div(@roomiest) }
 
-// A pool is some strings that may share inputs with each other, and with no others. This is given
-// the number of strings in each, which is never 0.
+// Whether the inputs hold pools of these sizes, which are never 0, with no two on one input.
 pub fn Rooms.can_hold(self, pool_sizes: [Int]) -> Bool {
   pool_sizes.sum(strings => @inputs_for(strings)) <= @usable()
-    and (@are_equal() or share_out_unequal(@unequal, pool_sizes) is not none)
+    and (@are_equal() or unequal_rooms.share_out(@unequal, pool_sizes) is not none)
+}
+
+// The same, for a caller that has counted `inputs` for the pools. That may settle it, so their
+// sizes are only asked for if they're needed.
+pub fn Rooms.can_hold_counted(self, inputs: Int, pool_sizes: fn() -> List<Int>) -> Bool {
+  inputs <= @usable() and (@are_equal() or @can_hold(pool_sizes()))
 }
 
 // Returns the inputs for each pool, with as few as possible in all, or none if they can't be held.
 pub fn Rooms.share_out(self, pool_sizes: [Int]) -> List<List<Size>>? {
-  if not @are_equal() { return share_out_unequal(@unequal, pool_sizes) }
+  if not @are_equal() { return unequal_rooms.share_out(@unequal, pool_sizes) }
   if not @can_hold(pool_sizes) { return none }
 
   var shares = List<List<Size>>(), used = 0
@@ -86,65 +106,22 @@ pub fn Rooms.share_out(self, pool_sizes: [Int]) -> List<List<Size>>? {
 // Gives groups of these sizes, in turn, the lowest input that leaves room for those after them.
 pub fn Rooms.lowest_inputs(self, sizes: [Int]) -> List<Size> {
   if @are_equal() { return List.filled_by(sizes.size, input => Size(input)) }
-
-  var free = List.filled_by(@count, input => Size(input)), chosen = List<Size>()
-  for index, size in sizes {
-    lowest = free.find_where(input => {
-      others = free.filter(other => other != input).map(other => @room(other))
-      size <= @room(input) and have_an_input_each(sizes[index + 1..], others)
-    }) else panic("the groups fit the inputs")
-
-    chosen.push(free.remove(lowest))
-  }
-
-  chosen
+  unequal_rooms.lowest_inputs(@unequal, sizes)
 }
 
-fn have_an_input_each(sizes: [Int], rooms: [Size]) -> Bool {
-  sizes.all(size => sizes.count(other => other >= size) <= rooms.count(room => room >= size))
+// What has to be remembered of finished pools' sizes, besides the count of their inputs, to tell
+// what else fits.
+pub fn Rooms.sizes_that_matter(self, pool_sizes: fn() -> List<Int>) -> List<Int> {
+  if @are_equal() { [] } else { pool_sizes().sorted() }
 }
 
-// How far some inputs get through the pools, taken in order, and the rank of the one that's last.
-data Progress { pool: Int, placed: Int, last: Int }
-
-// Getting further never hurts, so this only keeps the furthest that each set of inputs can get.
-// Sets are bit masks with the roomiest input lowest, so the first that holds every pool is a
-// smallest.
-fn share_out_unequal(rooms: [Size], pool_sizes: [Int]) -> List<List<Size>>? {
-  ranked = List
-    .filled_by(rooms.size, input => Size(input))
-    .filter(input => rooms[input] > 0)
-    .sorted_by(input => -rooms[input])
-
-  var furthest: List<Progress> = [Progress { pool: 0, placed: 0, last: 0 }]
-  while furthest[furthest.size - 1].pool < pool_sizes.size {
-    set = furthest.size
-    if set == 1 << ranked.size { return none }
-
-    var best = furthest[0]
-    for rank, input in ranked {
-      if (set >> rank) % 2 == 0 { continue }
-      next = furthest[set - (1 << rank)].after(rank, rooms[input], pool_sizes)
-      if (next.pool, next.placed) >= (best.pool, best.placed) { best = next }
-    }
-
-    furthest.push(best)
-  }
-
-  var shares = List.filled(pool_sizes.size, List<Size>()), left = furthest.size - 1
-  while left > 0 {
-    rank = furthest[left].last
-    left -= 1 << rank
-    shares[furthest[left].pool].push(ranked[rank])
-  }
-
-  shares
+// The same for a pool that may still grow. Among equal inputs, strings on a full one don't matter.
+pub fn Rooms.strings_that_matter(self, strings: Int) -> Int {
+  if @are_equal() { strings % @roomiest } else { strings }
 }
 
-fn Progress.after(self, rank: Int, room: Int, pool_sizes: [Int]) -> Progress {
-  if @placed + room < pool_sizes[@pool] {
-    Progress { pool: @pool, placed: @placed + room, last: rank }
-  } else {
-    Progress { pool: @pool + 1, placed: 0, last: rank }
-  }
+// Whether new strings may fit where others don't, if they count as this many inputs fewer. Among
+// unequal inputs, it can also help to move to smaller ones.
+pub fn Rooms.may_fit_better(self, inputs_saved: Int) -> Bool {
+  inputs_saved > 0 or not @are_equal()
 }

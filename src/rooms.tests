@@ -9,6 +9,12 @@ test "each input's room is only kept if they differ" {
   expect having([2, 0, 1]).usable() == 2 and having([0, 0]).usable() == 0
 }
 
+test "rooms are ranked from the roomiest down, without those that are empty" {
+  expect having([1, 0, 3, 2]).ranked(9) == [3, 2, 1] and having([1, 0, 3, 2]).ranked(2) == [3, 2]
+  expect having([2, 2, 2]).ranked(9) == [2, 2, 2] and having([2, 2, 2]).ranked(2) == [2, 2]
+  expect having([2, 3, 0, 3, 1]).smaller() == [1, 2] and having([2, 2]).smaller().is_empty()
+}
+
 test "the largest pool doesn't always get the roomiest input" {
   expect having([2, 3, 2]).share_out([4, 3]).map(shares => shares.map(share => share.sorted()))
     == [[0, 2], [1]]

@@ -54,7 +54,7 @@ fn turns_for(face_sizes: [Size], limits: Limits) -> List<Turn> {
 fn Search.run(self, budget: Int) -> List<Choice> {
   first = @turns.first() else return []
   rooms = @limits.rooms
-  smaller = rooms.unequal.filter(room => 0 < room < rooms.roomiest).sorted()
+  smaller = rooms.smaller()
   var position = Position {
     turn: 0,
     unwired: first.size,
