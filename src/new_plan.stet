@@ -1,12 +1,14 @@
 // Makes the new plan, within the old one's limits.
 import ./apart
+import ./chains { Chain, cut_up }
 import ./demand { Sharing }
 import ./fuse_saving
 import ./inputs
 import ./measure { ShadeWeight, Totals }
 import ./plan { Plan }
+import ./problem { Problem }
 import ./refusal { Refusal }
-import ./regroup { Chain }
+import ./regroup
 import ./roof { Meters }
 import ./sizing
 
@@ -46,7 +48,8 @@ pub fn make(
     (Sharing.across_faces, chains_that_share(before))
   }
 
-  var chains = regroup.improved(before.roof, before.limits, sharing, weight, start, steps_per_panel)
+  problem = Problem(before.roof, before.limits, sharing, weight)
+  var chains = regroup.improved(problem, start, steps_per_panel)
   chains.sort_by(chain => chain.sorted())  // This numbers the strings in the job file's order.
 
   // A string costs the same in either direction, so its - end is the earlier in the job file.
@@ -106,9 +109,6 @@ fn cut_snakes(before: Plan, lengths: [List<Int>]) -> List<Chain> {
   for string in before.strings { snakes[before.face_index(string)].extend(string.panels) }
 
   var chains = List<Chain>()
-  for face, edit snake in snakes {
-    for length in lengths[face] { chains.push(snake.split_off(snake.size - length)) }
-  }
-
+  for face, snake in take snakes { chains.append(cut_up(snake, lengths[face])) }
   chains
 }
