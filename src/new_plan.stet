@@ -1,4 +1,13 @@
 // Makes the new plan, within the old one's limits.
+//
+// The search starts from strings that fit the inverter, and every change that it keeps fits too.
+// Their lengths come from these modules, in this order:
+// 1. apart says whether the faces can be kept apart. If they can, but not with the old strings, it
+//    gives lengths to start from. Its part allotment decides which face gets which inputs.
+// 2. sizing gives them instead, if the faces have to share and the old strings don't fit.
+// 3. cuts lists each face's other lengths for regroup's survey, if inputs are scarce. The first two
+//    only look for lengths that fit, and this picks those that cost the least.
+// 4. annealing then changes a few lengths at a time.
 import ./apart
 import ./chains { Chain, cut_up }
 import ./demand { Sharing }
@@ -41,45 +50,22 @@ pub fn make(
   claim if succeeds { fuse_saving.save_fuses returned result }
   claim before fuse_saving.save_fuses(given) { inputs.assign returned given.strings }
 
-  can_keep_apart = apart.sufficient_inputs(before) <= before.limits.rooms.count
-  (sharing, start) = if can_keep_apart {
-    (Sharing.within_faces, chains_kept_apart(before))
-  } else {
-    (Sharing.across_faces, chains_that_share(before))
+  sharing = least_sharing(before)
+  start = match sharing {
+    :within_faces => chains_kept_apart(before)
+    :across_faces => chains_that_share(before)
   }
 
   problem = Problem(before.roof, before.limits, sharing, weight)
-  var chains = regroup.improved(problem, start, steps_per_panel)
-  chains.sort_by(chain => chain.sorted())  // This numbers the strings in the job file's order.
-
-  // A string costs the same in either direction, so its - end is the earlier in the job file.
-  for edit chain in chains {
-    if chain[0] > chain[chain.size - 1] { chain.reverse() }
-  }
-
-  strings = inputs.assign(before.roof, before.limits.rooms, chains)
-
-  draft = Plan.checked(before.roof, before.limits, strings) catch _ {
-    panic("the new plan breaks a rule")
-  }
-
-  after = fuse_saving.save_fuses(draft)
-  if not after.fits_inverter() { panic("the new plan doesn't fit the inverter") }
-  if after.keeps_faces_apart() != can_keep_apart {
-    panic("the new plan doesn't keep the faces apart just when that's possible")
-  }
-
-  if before.fits_inverter()
-      and not apart.only_old_must_mix(before, after)
-      and cost(after, weight) > cost(before, weight) {
-    panic("the new plan is worse than the old one")
-  }
-
+  chains = in_sheet_order(regroup.improved(problem, start, steps_per_panel))
+  after = fuse_saving.save_fuses(put_on_inputs(before, chains))
+  check_result(before, after, sharing, weight)
   after
 }
 
-fn cost(wiring: Plan, weight: ShadeWeight) -> Meters {
-  Totals.of(wiring.roof, wiring.strings).cost(weight)
+fn least_sharing(before: Plan) -> Sharing {
+  can_keep_apart = apart.sufficient_inputs(before) <= before.limits.rooms.count
+  if can_keep_apart { :within_faces } else { :across_faces }
 }
 
 // The old strings, or if they can't be kept apart, others that can.
@@ -111,4 +97,38 @@ fn cut_snakes(before: Plan, lengths: [List<Int>]) -> List<Chain> {
   var chains = List<Chain>()
   for face, snake in take snakes { chains.append(cut_up(snake, lengths[face])) }
   chains
+}
+
+// Strings are numbered in the job file's order. One costs the same in either direction, so its -
+// end is the earlier in the job file.
+fn in_sheet_order(take chains: List<Chain>) -> List<Chain> {
+  chains.sort_by(chain => chain.sorted())
+  for edit chain in chains {
+    if chain[0] > chain[chain.size - 1] { chain.reverse() }
+  }
+
+  chains
+}
+
+fn put_on_inputs(before: Plan, chains: [Chain]) -> Plan {
+  strings = inputs.assign(before.roof, before.limits.rooms, chains)
+  Plan.checked(before.roof, before.limits, strings) catch _ { panic("the new plan breaks a rule") }
+}
+
+// The search isn't proved, so these checks are what `make`'s claims about its result rest on.
+fn check_result(before: Plan, after: Plan, sharing: Sharing, weight: ShadeWeight) {
+  if not after.fits_inverter() { panic("the new plan doesn't fit the inverter") }
+  if after.keeps_faces_apart() != (sharing is :within_faces) {
+    panic("the new plan doesn't keep the faces apart just when that's possible")
+  }
+
+  if before.fits_inverter()
+      and not apart.only_old_must_mix(before, after)
+      and cost(after, weight) > cost(before, weight) {
+    panic("the new plan is worse than the old one")
+  }
+}
+
+fn cost(wiring: Plan, weight: ShadeWeight) -> Meters {
+  Totals.of(wiring.roof, wiring.strings).cost(weight)
 }

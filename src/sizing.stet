@@ -1,4 +1,6 @@
-// Searches for string lengths that fit the inverter, for when the old module's don't.
+// Searches for any string lengths that fit the inverter, for the search to start from. It only runs
+// where the faces have to share inputs, and the old module's strings don't fit. Where they can be
+// kept apart, `apart.fitting_lengths` does this job.
 import ./plan { Limits }
 
 pub type NoFit = impossible | gave_up
