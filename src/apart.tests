@@ -1,8 +1,7 @@
 import random
-import ./job { Job }
 import ./old_plan
 import ./roof { Shade }
-import ./samples { shed }
+import ./samples { old_plan_for, shed, unshaded }
 
 test "more strings can take fewer inputs" {
   expect fewest_loads(9, samples.limits(3, 5, strings_per_input: 3))
@@ -19,10 +18,10 @@ test "a face with no panels takes no input" {
 
 // On one input, the large face would need 31 strings of 7, where 20 longer ones do on two.
 test "an input is saved on the face where that adds the fewest strings, and on no more" {
-  faces = [217, 21, 21].map(size => List.filled(size, Shade(0)))
+  faces = unshaded([217, 21, 21])
   limits = samples.limits(6, 11, inputs: 5, strings_per_input: 200)
-  work = Job { title: "Test", equipment: limits.equipment, roof: samples.grid_roof(faces) }
-  expect fitting_lengths(old_plan.make(work)).map(lengths => Int(lengths.size)) == [20, 3, 2]
+  expect fitting_lengths(old_plan_for(faces, limits)).map(lengths => Int(lengths.size))
+    == [20, 3, 2]
 }
 
 // Tries every way to cut what's left into strings, and returns none if there's no way.
@@ -78,12 +77,7 @@ test "an old plan's strings can be separated just when trying every input finds 
   for _ in 0..200 {
     faces = List.filled_by(rng.between(1, 3), _ => List.filled(rng.between(2, 12), Shade(0)))
     limits = samples.limits(2, rng.between(3, 5), rng.between(1, 5), rng.between(1, 3))
-    before = old_plan.make(Job {
-      title: "Test",
-      equipment: limits.equipment,
-      roof: samples.grid_roof(faces),
-    })
-
+    before = old_plan_for(faces, limits)
     expect can_separate(before) == can_place_apart(before, [])
     if can_separate(before) { separable += 1 }
   }
@@ -91,20 +85,16 @@ test "an old plan's strings can be separated just when trying every input finds 
   expect 50 < separable < 150
 }
 
-fn old_plan_for(sizes: [Int], limits: Limits) -> Plan {
-  layout = samples.grid_roof(sizes.map(size => List.filled(size, Shade(0))))
-  old_plan.make(Job { title: "Test", equipment: limits.equipment, roof: layout })
-}
-
 test "a face is recut to suit unequal inputs" {
-  before = old_plan_for([10], samples.with_rooms(1, 3, [3, 1]))
+  before = old_plan_for(unshaded([10]), samples.with_rooms(1, 3, [3, 1]))
   expect not can_separate(before) and sufficient_inputs(before) == 2
   expect fitting_lengths(before)[0].sorted() == [1, 3, 3, 3]
 }
 
 test "the count has all the inverter's inputs, and extra ones like its roomiest" {
-  expect sufficient_inputs(old_plan_for([4, 4, 8], samples.with_rooms(4, 4, [0, 1, 2]))) == 4
-  expect sufficient_inputs(old_plan_for([8, 8, 8], samples.with_rooms(4, 4, [1, 2]))) == 4
+  expect sufficient_inputs(old_plan_for(unshaded([4, 4, 8]), samples.with_rooms(4, 4, [0, 1, 2])))
+    == 4
+  expect sufficient_inputs(old_plan_for(unshaded([8, 8, 8]), samples.with_rooms(4, 4, [1, 2]))) == 4
 }
 
 // Tries each input with every load on every face, and with none. `left` has the faces' panels.
@@ -136,7 +126,7 @@ test "unequal inputs keep the faces apart just when trying every load finds a wa
       sizes[rng.below(sizes.size)] += room * rng.between(2, limits.longest)
     }
 
-    before = old_plan_for(sizes, limits)
+    before = old_plan_for(unshaded(sizes), limits)
 
     var enough = copy rooms
     while not can_wire_apart(sizes, enough, limits) { enough.push(limits.rooms.roomiest) }

@@ -8,6 +8,10 @@ test "a face's cuts are listed, with those that take fewer inputs first, and the
   expect of_face(7, samples.limits(4, 6)).is_empty()
 }
 
+test "a face's cuts suit each input's room" {
+  expect of_face(10, samples.with_rooms(1, 3, [3, 1])) == [[3, 3, 3, 1]]
+}
+
 test "a large face's cuts are limited, but it still gets some" {
   expect of_face(60, samples.limits(6, 11)).size == max_cuts
   expect of_face(each(250, 10_000), samples.limits(6, 11, inputs: 5000)).size == max_cuts
@@ -63,49 +67,13 @@ test "faces change their lengths together to share inputs" {
 type Few = Int where 1 <= it <= 3
 type Offers = List<([Few; 2], u8)> where it.size <= 4
 
-fn inputs_for(lengths: [Int], per_input: Int) -> Int {
-  [1, 2, 3].sum(length => lengths.count(other => other == length).ceil_div(per_input))
-}
-
-test "the cheapest choice is the one that trying them all finds" (
+// Tries every choice of one offer for each face. `can_hold` is given the sizes of a choice's pools.
+fn expect_cheapest(
   drawn: [Offers; 3],
-  input_count: Few,
-  per_input: Few,
+  limits: Limits,
   sharing: Sharing,
+  can_hold: fn([Int]) -> Bool,
 ) {
-  faces = drawn.map(offers => offers.map(((cut, cost)) => Offer {
-    cut: [cut[0], cut[1]],
-    cost: Meters(cost),
-  }))
-
-  var fitting = Map<List<Int>, Meters>()
-  for a, first in faces[0] {
-    for b, second in faces[1] {
-      for c, third in faces[2] {
-        needed = match sharing {
-          :within_faces => [first, second, third].sum(offer => inputs_for(offer.cut, per_input))
-          :across_faces => inputs_for(first.cut + second.cut + third.cut, per_input)
-        }
-
-        if needed <= input_count + 1 { fitting[[a, b, c]] = first.cost + second.cost + third.cost }
-      }
-    }
-  }
-
-  chosen = cheapest(faces, samples.limits(1, 3, input_count + 1, per_input), sharing)
-  expect chosen.map(choices => fitting[choices]) == fitting.values().min()
-}
-
-test "a face's cuts suit each input's room" {
-  expect of_face(10, samples.with_rooms(1, 3, [3, 1])) == [[3, 3, 3, 1]]
-}
-
-test "the cheapest choice for unequal inputs is the one that trying them all finds" (
-  drawn: [Offers; 3],
-  drawn_rooms: [Few; 4],
-  sharing: Sharing,
-) {
-  rooms = drawn_rooms.map(room => Int(room))
   faces = drawn.map(offers => offers.map(((cut, cost)) => Offer {
     cut: [cut[0], cut[1]],
     cost: Meters(cost),
@@ -121,13 +89,32 @@ test "the cheapest choice for unequal inputs is the one that trying them all fin
           :across_faces => samples.pool_sizes_of(first.cut + second.cut + third.cut)
         }
 
-        if samples.fewest_to_hold(pool_sizes, rooms) is not none {
-          fitting[[a, b, c]] = first.cost + second.cost + third.cost
-        }
+        if can_hold(pool_sizes) { fitting[[a, b, c]] = first.cost + second.cost + third.cost }
       }
     }
   }
 
-  chosen = cheapest(faces, samples.with_rooms(1, 3, rooms), sharing)
-  expect chosen.map(choices => fitting[choices]) == fitting.values().min()
+  expect cheapest(faces, limits, sharing).map(choices => fitting[choices]) == fitting.values().min()
+}
+
+test "the cheapest choice is the one that trying them all finds" (
+  drawn: [Offers; 3],
+  input_count: Few,
+  per_input: Few,
+  sharing: Sharing,
+) {
+  expect_cheapest(drawn, samples.limits(1, 3, input_count + 1, per_input), sharing, pool_sizes => {
+    pool_sizes.sum(strings => strings.ceil_div(per_input)) <= input_count + 1
+  })
+}
+
+test "the cheapest choice for unequal inputs is the one that trying them all finds" (
+  drawn: [Offers; 3],
+  drawn_rooms: [Few; 4],
+  sharing: Sharing,
+) {
+  rooms = drawn_rooms.map(room => Int(room))
+  expect_cheapest(drawn, samples.with_rooms(1, 3, rooms), sharing, pool_sizes => {
+    samples.fewest_to_hold(pool_sizes, rooms) is not none
+  })
 }

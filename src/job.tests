@@ -1,6 +1,5 @@
 import ./equipment { Amps }
-
-const shed: Str = embed "../examples/shed.json"
+import ./samples { shed_file, with_currents }
 
 fn complaint_about(contents: Str) -> Text {
   _ = Job.parse(contents) catch e { return "{e}" }
@@ -8,10 +7,10 @@ fn complaint_about(contents: Str) -> Text {
 }
 
 // Returns the message for the shed's job file with one change.
-fn complaint(from: Str, to: Str) -> Text { complaint_about(shed.replace(from, to)) }
+fn complaint(from: Str, to: Str) -> Text { complaint_about(shed_file.replace(from, to)) }
 
 test "each panel knows its face" {
-  job = Job.parse(shed)
+  job = Job.parse(shed_file)
   expect job.roof.faces.map(face => face.name) == ["Front", "Back"]
   expect job.roof.panels_on(1) == [6, 7]
   expect job.roof.panels[5]
@@ -26,16 +25,16 @@ test "names have to tell things apart" {
 }
 
 test "spaces that the diagram won't show don't tell names apart" {
-  expect Job.parse(shed.replace("B2", "B1 ")) fails Mistake.repeated_panel("B1 ")
-  expect Job.parse(shed.replace("Back", " Front")) fails Mistake.repeated_face(" Front")
-  expect Job.parse(shed.replace("B1", "B 1").replace("B2", "B  1")) fails Mistake.repeated_panel(
-    "B  1"
-  )
+  expect Job.parse(shed_file.replace("B2", "B1 ")) fails Mistake.repeated_panel("B1 ")
+  expect Job.parse(shed_file.replace("Back", " Front")) fails Mistake.repeated_face(" Front")
+  expect Job.parse(
+    shed_file.replace("B1", "B 1").replace("B2", "B  1")
+  ) fails Mistake.repeated_panel("B  1")
   expect complaint("B2", "B 1") == "accepted"
 }
 
 test "a pasted no-break space doesn't tell two ids apart" {
-  expect Job.parse(shed.replace("B2", "B1\u{a0}")) fails Mistake.repeated_panel(_)
+  expect Job.parse(shed_file.replace("B2", "B1\u{a0}")) fails Mistake.repeated_panel(_)
 }
 
 // Two ways to spell what a reader sees as one thing, as they'd be written in JSON.
@@ -59,8 +58,8 @@ table Twin         | plain: Str | odd: Str        | is_visible: Bool {
 test "names are told apart by just what a reader can see" (twins: List<Twin>) {
   plain = twins.map(twin => twin.plain).join("")
   odd = twins.map(twin => twin.odd).join("")
-  ids = shed.replace("B1", "B{plain}").replace("B2", "B{odd}")
-  faces = shed.replace("Front", "{plain}F").replace("Back", "{odd}F")
+  ids = shed_file.replace("B1", "B{plain}").replace("B2", "B{odd}")
+  faces = shed_file.replace("Front", "{plain}F").replace("Back", "{odd}F")
   expect Job.parse(ids) fails Mistake.repeated_panel(_)
   expect Job.parse(faces) fails Mistake.repeated_face(_)
 
@@ -115,19 +114,8 @@ test "vmp has to stay below voc in the heat too" {
 }
 
 test "a roof needs panels" {
-  (start, _) = shed.cut_text(`"faces"`)
+  (start, _) = shed_file.cut_text(`"faces"`)
   expect Job.parse(start + `"faces": []}`) fails Mistake.no_panels
-}
-
-// The shed's job file with currents. A field that's given as "" is left out.
-fn with_currents(isc: Str = "13.9", max_fuse: Str = "25", max_amps: Str = "[40, 20]") -> Text {
-  shed
-    .replace(`"voc":`, field("isc", isc) + field("max_fuse", max_fuse) + `"voc":`)
-    .replace(`"inputs":`, field("max_amps", max_amps) + `"inputs":`)
-}
-
-fn field(name: Str, value: Str) -> Text {
-  if value == "" { "" } else { "\"{name}\": {value}, " }
 }
 
 test "max_amps is one figure, or one for each input" {

@@ -1,6 +1,6 @@
 // These tests run the real main, and the real Python, on a simulated machine.
 import server/scenarios { CommandResult, check_all_or_nothing, read_file, run_command }
-import ./samples { shed_file }
+import ./samples { house_file, shed_file, with_currents }
 
 fn with_job(contents: Str, scene: fn()) {
   scenarios.run(main, autostart: false, files: [("job", contents)], scene)
@@ -70,8 +70,6 @@ test "bad input exits with 2" with scenarios {
     expect run_command("job plan.svg --shade-weight -1").stderr.contains("--shade-weight")
   })
 }
-
-const house_file: Str = embed "../examples/house.json"
 
 // These are the figures in README.md. A search that depended on the machine wouldn't keep to them.
 test "the house always gets the same plan" with scenarios {
@@ -383,16 +381,10 @@ test "faces that can neither be kept apart nor share are refused" with scenarios
   })
 }
 
-fn with_currents(contents: Str, isc: Str, max_fuse: Str, max_amps: Str) -> Text {
-  contents
-    .replace(`"voc":`, "\"isc\": {isc}, \"max_fuse\": {max_fuse}, \"voc\":")
-    .replace(`"inputs":`, "\"max_amps\": {max_amps}, \"inputs\":")
-}
-
 test "a face with two strings takes the stronger input, though it's the second" with scenarios {
   faces = [face("Front", [0, 0, 0, 0, 0, 0], columns: 6), face("Back", [0, 0, 0])]
   unrated = job_file(faces, volts: (60, 170), inputs: 2, per_input: 2)
-  contents = with_currents(unrated, isc: "13.9", max_fuse: "25", max_amps: "[20, 40]")
+  contents = with_currents(isc: "13.9", max_fuse: "25", max_amps: "[20, 40]", contents: unrated)
   expect_tables(contents, """
     Voltages
     String  Face   Input  Panels  Rated Voc  Voc at -10.0 °C  Rated Vmp  Vmp at 70.0 °C
@@ -426,7 +418,7 @@ test "a face with two strings takes the stronger input, though it's the second" 
 test "strings may land on both the input's limit and the largest fuse" with scenarios {
   faces = [face("Front", [0, 0, 0, 0, 0, 0], columns: 6)]
   unrated = job_file(faces, volts: (60, 120), inputs: 1, per_input: 3)
-  contents = with_currents(unrated, isc: "10", max_fuse: "25", max_amps: "37.5")
+  contents = with_currents(isc: "10", max_fuse: "25", max_amps: "37.5", contents: unrated)
   expect_tables(contents, """
     Voltages
     String  Face   Input  Panels  Rated Voc  Voc at -10.0 °C  Rated Vmp  Vmp at 70.0 °C
@@ -459,7 +451,7 @@ test "strings may land on both the input's limit and the largest fuse" with scen
 test "only the input with three strings has fuses" with scenarios {
   faces = [face("Front", [0, 0, 0, 0, 0, 0], columns: 6), face("Back", [0, 0, 0, 0])]
   unrated = job_file(faces, volts: (60, 120), inputs: 2, per_input: 4)
-  contents = with_currents(unrated, isc: "9.6", max_fuse: "20", max_amps: "60")
+  contents = with_currents(isc: "9.6", max_fuse: "20", max_amps: "60", contents: unrated)
   expect_tables(contents, """
     Voltages
     String  Face   Input  Panels  Rated Voc  Voc at -10.0 °C  Rated Vmp  Vmp at 70.0 °C
@@ -497,7 +489,8 @@ test "only the input with three strings has fuses" with scenarios {
 test "an input that's a fraction of an amp too weak stays empty" with scenarios {
   faces = [face("Front", [0, 0, 0, 20, 20, 20], columns: 6)]
   unrated = job_file(faces, volts: (60, 170), inputs: 3, per_input: 2)
-  contents = with_currents(unrated, isc: "11.41", max_fuse: "20", max_amps: "[14.26, 14.27, 20]")
+  contents =
+    with_currents(isc: "11.41", max_fuse: "20", max_amps: "[14.26, 14.27, 20]", contents: unrated)
   expect_tables(contents, """
     Voltages
     String  Face   Input  Panels  Rated Voc  Voc at -10.0 °C  Rated Vmp  Vmp at 70.0 °C
@@ -529,7 +522,7 @@ test "an input that's a fraction of an amp too weak stays empty" with scenarios 
 test "faces share the input that has the room" with scenarios {
   faces = [face("Front", [0, 0, 0, 0]), face("Back", [0, 0]), face("Garage", [0, 0, 0, 0])]
   unrated = job_file(faces, volts: (60, 230), inputs: 2, per_input: 3)
-  contents = with_currents(unrated, isc: "13.9", max_fuse: "25", max_amps: "[20, 40]")
+  contents = with_currents(isc: "13.9", max_fuse: "25", max_amps: "[20, 40]", contents: unrated)
   expect_tables(contents, """
     Voltages
     String  Face    Input  Panels  Rated Voc  Voc at -10.0 °C  Rated Vmp  Vmp at 70.0 °C
@@ -565,7 +558,7 @@ test "faces share the input that has the room" with scenarios {
 test "the comparison says when the old plan would overload an input" with scenarios {
   faces = [face("Front", [0, 0, 0, 0, 0, 0, 0, 0, 0, 0], columns: 10)]
   unrated = job_file(faces, volts: (30, 170), inputs: 2, per_input: 3)
-  contents = with_currents(unrated, isc: "13.9", max_fuse: "25", max_amps: "[60, 20]")
+  contents = with_currents(isc: "13.9", max_fuse: "25", max_amps: "[60, 20]", contents: unrated)
   expect_tables(contents, """
     Voltages
     String  Face   Input  Panels  Rated Voc  Voc at -10.0 °C  Rated Vmp  Vmp at 70.0 °C
@@ -602,7 +595,7 @@ test "the comparison says when the old plan would overload an input" with scenar
 test "an input's room is less if no fuse will do" with scenarios {
   faces = [face("Front", [0, 0, 0, 0, 0, 0], columns: 6)]
   unrated = job_file(faces, volts: (60, 120), inputs: 2, per_input: 3)
-  contents = with_currents(unrated, isc: "13.9", max_fuse: "20", max_amps: "[60, 15]")
+  contents = with_currents(isc: "13.9", max_fuse: "20", max_amps: "[60, 15]", contents: unrated)
   with_job(contents, () => {
     outcome = run_command("job plan.svg")
     expect outcome.exit_code == 1 and outcome.stdout == "" and read_file("plan.svg") is none
@@ -613,7 +606,7 @@ test "an input's room is less if no fuse will do" with scenarios {
 test "a list of limits needs one for each input" with scenarios {
   faces = [face("Front", [0, 0, 0])]
   unrated = job_file(faces, volts: (60, 170), inputs: 3, per_input: 2)
-  contents = with_currents(unrated, isc: "13.9", max_fuse: "25", max_amps: "[40, 20]")
+  contents = with_currents(isc: "13.9", max_fuse: "25", max_amps: "[40, 20]", contents: unrated)
   with_job(contents, () => {
     outcome = run_command("job plan.svg")
     expect outcome.exit_code == 2 and outcome.stdout == "" and read_file("plan.svg") is none
@@ -624,15 +617,18 @@ test "a list of limits needs one for each input" with scenarios {
 test "the diagram draws the inverter, with a fuse for each string that needs one" with scenarios {
   faces = [face("Front", [0, 0, 0, 0, 0, 0]), face("Back", [0, 0])]
   unrated = job_file(faces, volts: (60, 120), inputs: 3, per_input: 3)
-  with_job(with_currents(unrated, isc: "9.6", max_fuse: "20", max_amps: "[10, 20, 60]"), () => {
-    expect run_command("job plan.svg").exit_code == 0
-    (_, some(below)) =
-      (read_file("plan.svg") else "").cut_text(">Inverter<") else panic("no inverter")
-    (picture, _) = below.cut_text(">Voltages<")
-    expect ["Input 1", "Input 2", "Input 3", "S1", "S4", "15 A"].map(
-      words => picture.count(">{words}<")
-    ) == [0, 1, 1, 1, 1, 3]
-  })
+  with_job(
+    with_currents(isc: "9.6", max_fuse: "20", max_amps: "[10, 20, 60]", contents: unrated),
+    () => {
+      expect run_command("job plan.svg").exit_code == 0
+      (_, some(below)) =
+        (read_file("plan.svg") else "").cut_text(">Inverter<") else panic("no inverter")
+      (picture, _) = below.cut_text(">Voltages<")
+      expect ["Input 1", "Input 2", "Input 3", "S1", "S4", "15 A"].map(
+        words => picture.count(">{words}<")
+      ) == [0, 1, 1, 1, 1, 3]
+    },
+  )
 }
 
 test "without currents, the diagram has no inverter" with scenarios {
@@ -645,7 +641,7 @@ test "without currents, the diagram has no inverter" with scenarios {
 test "four strings go two and two, with no fuses" with scenarios {
   faces = [face("Front", [0, 0, 10, 10, 20, 20, 30, 30], columns: 2)]
   unrated = job_file(faces, volts: (60, 120), inputs: 2, per_input: 3)
-  contents = with_currents(unrated, isc: "13.9", max_fuse: "25", max_amps: "60")
+  contents = with_currents(isc: "13.9", max_fuse: "25", max_amps: "60", contents: unrated)
   expect_tables(contents, """
     Voltages
     String  Face   Input  Panels  Rated Voc  Voc at -10.0 °C  Rated Vmp  Vmp at 70.0 °C
@@ -681,7 +677,7 @@ test "four strings go two and two, with no fuses" with scenarios {
 test "moved strings go with like shade" with scenarios {
   faces = [face("Front", [40, 40, 0, 0, 30, 30, 10, 10], columns: 2)]
   unrated = job_file(faces, volts: (60, 120), inputs: 2, per_input: 3)
-  contents = with_currents(unrated, isc: "13.9", max_fuse: "25", max_amps: "[40, 60]")
+  contents = with_currents(isc: "13.9", max_fuse: "25", max_amps: "[40, 60]", contents: unrated)
   expect_tables(contents, """
     Voltages
     String  Face   Input  Panels  Rated Voc  Voc at -10.0 °C  Rated Vmp  Vmp at 70.0 °C
@@ -717,7 +713,7 @@ test "moved strings go with like shade" with scenarios {
 test "moved strings of equal shade go by number" with scenarios {
   faces = [face("Front", [10, 10, 10, 10, 10, 10, 0, 0], columns: 2)]
   unrated = job_file(faces, volts: (60, 120), inputs: 2, per_input: 3)
-  contents = with_currents(unrated, isc: "13.9", max_fuse: "25", max_amps: "60")
+  contents = with_currents(isc: "13.9", max_fuse: "25", max_amps: "60", contents: unrated)
   expect_tables(contents, """
     Voltages
     String  Face   Input  Panels  Rated Voc  Voc at -10.0 °C  Rated Vmp  Vmp at 70.0 °C
@@ -753,7 +749,7 @@ test "moved strings of equal shade go by number" with scenarios {
 test "strings are moved to save just one fuse" with scenarios {
   faces = [face("Front", [40, 40, 30, 30, 20, 20, 10, 10, 0, 0], columns: 2)]
   unrated = job_file(faces, volts: (60, 120), inputs: 2, per_input: 4)
-  contents = with_currents(unrated, isc: "13.9", max_fuse: "25", max_amps: "72")
+  contents = with_currents(isc: "13.9", max_fuse: "25", max_amps: "72", contents: unrated)
   expect_tables(contents, """
     Voltages
     String  Face   Input  Panels  Rated Voc  Voc at -10.0 °C  Rated Vmp  Vmp at 70.0 °C
@@ -791,7 +787,7 @@ test "strings are moved to save just one fuse" with scenarios {
 test "four and two take fewer fuses than three and three" with scenarios {
   faces = [face("Front", [0, 0, 10, 10, 20, 20, 30, 30, 40, 40, 50, 50], columns: 2)]
   unrated = job_file(faces, volts: (60, 120), inputs: 2, per_input: 6)
-  contents = with_currents(unrated, isc: "13.9", max_fuse: "25", max_amps: "110")
+  contents = with_currents(isc: "13.9", max_fuse: "25", max_amps: "110", contents: unrated)
   expect_tables(contents, """
     Voltages
     String  Face   Input  Panels  Rated Voc  Voc at -10.0 °C  Rated Vmp  Vmp at 70.0 °C
@@ -834,7 +830,7 @@ test "a face's strings are moved among its own inputs" with scenarios {
     face("Porch", [40, 40, 50, 50], columns: 2),
   ]
   unrated = job_file(faces, volts: (60, 120), inputs: 3, per_input: 3)
-  contents = with_currents(unrated, isc: "13.9", max_fuse: "25", max_amps: "60")
+  contents = with_currents(isc: "13.9", max_fuse: "25", max_amps: "60", contents: unrated)
   expect_tables(contents, """
     Voltages
     String  Face   Input  Panels  Rated Voc  Voc at -10.0 °C  Rated Vmp  Vmp at 70.0 °C
@@ -875,7 +871,7 @@ test "a face's strings are moved among its own inputs" with scenarios {
 test "strings stay where no fuse can be saved" with scenarios {
   faces = [face("Front", [0, 0, 10, 10, 20, 20, 30, 30, 40, 40, 50, 50], columns: 2)]
   unrated = job_file(faces, volts: (60, 120), inputs: 2, per_input: 4)
-  contents = with_currents(unrated, isc: "13.9", max_fuse: "25", max_amps: "72")
+  contents = with_currents(isc: "13.9", max_fuse: "25", max_amps: "72", contents: unrated)
   expect_tables(contents, """
     Voltages
     String  Face   Input  Panels  Rated Voc  Voc at -10.0 °C  Rated Vmp  Vmp at 70.0 °C
@@ -915,7 +911,7 @@ test "strings stay where no fuse can be saved" with scenarios {
 test "strings stay where none needs a fuse" with scenarios {
   faces = [face("Front", [0, 0, 10, 10, 20, 20, 30, 30], columns: 2)]
   unrated = job_file(faces, volts: (60, 120), inputs: 2, per_input: 3)
-  contents = with_currents(unrated, isc: "10", max_fuse: "25", max_amps: "60")
+  contents = with_currents(isc: "10", max_fuse: "25", max_amps: "60", contents: unrated)
   expect_tables(contents, """
     Voltages
     String  Face   Input  Panels  Rated Voc  Voc at -10.0 °C  Rated Vmp  Vmp at 70.0 °C
@@ -951,7 +947,7 @@ test "strings stay where none needs a fuse" with scenarios {
 test "a coldest temperature above freezing is planned for, with a warning" with scenarios {
   faces = [face("Front", [0, 0, 40, 40], columns: 2)]
   unrated = job_file(faces, volts: (60, 120), inputs: 2, per_input: 3)
-  contents = with_currents(unrated, isc: "15", max_fuse: "15", max_amps: "60")
+  contents = with_currents(isc: "15", max_fuse: "15", max_amps: "60", contents: unrated)
   expect_tables(contents.replace(`"coldest": -10`, `"coldest": 12`), """
     Voltages
     String  Face   Input  Panels  Rated Voc  Voc at 12.0 °C  Rated Vmp  Vmp at 70.0 °C
@@ -1012,7 +1008,7 @@ test "the warning starts just above freezing, and comes before the mixed inputs"
 test "there's no warning at freezing" with scenarios {
   faces = [face("Front", [0, 0, 40, 40], columns: 2)]
   unrated = job_file(faces, volts: (60, 120), inputs: 2, per_input: 3)
-  contents = with_currents(unrated, isc: "2.5", max_fuse: "20", max_amps: "20")
+  contents = with_currents(isc: "2.5", max_fuse: "20", max_amps: "20", contents: unrated)
   expect_tables(contents.replace(`"coldest": -10`, `"coldest": 0`), """
     Voltages
     String  Face   Input  Panels  Rated Voc  Voc at 0.0 °C  Rated Vmp  Vmp at 70.0 °C
@@ -1050,7 +1046,7 @@ test "a slip in isc or max_fuse gets no plan" with scenarios {
   )
   faces = [face("Front", [0, 0, 40, 40], columns: 2)]
   unrated = job_file(faces, volts: (60, 120), inputs: 2, per_input: 3)
-  with_job(with_currents(unrated, isc, max_fuse, max_amps), () => {
+  with_job(with_currents(isc, max_fuse, max_amps, contents: unrated), () => {
     outcome = run_command("job plan.svg")
     expect outcome.exit_code == 2 and outcome.stdout == "" and read_file("plan.svg") is none
     expect outcome.stderr.contains("max_fuse must be from 1 to 8 times isc")
@@ -1065,7 +1061,7 @@ test "moved strings go by face before shade, where that mixes fewer inputs" with
     face("Garage", [35, 35]),
   ]
   unrated = job_file(faces, volts: (60, 120), inputs: 3, per_input: 3)
-  contents = with_currents(unrated, isc: "13.9", max_fuse: "25", max_amps: "60")
+  contents = with_currents(isc: "13.9", max_fuse: "25", max_amps: "60", contents: unrated)
   expect_tables(contents, """
     Voltages
     String  Face    Input  Panels  Rated Voc  Voc at -10.0 °C  Rated Vmp  Vmp at 70.0 °C
@@ -1114,7 +1110,7 @@ test "moved strings go by shade alone, where that mixes as few inputs" with scen
     face("Garage", [55, 55]),
   ]
   unrated = job_file(faces, volts: (60, 120), inputs: 3, per_input: 3)
-  contents = with_currents(unrated, isc: "13.9", max_fuse: "25", max_amps: "60")
+  contents = with_currents(isc: "13.9", max_fuse: "25", max_amps: "60", contents: unrated)
   expect_tables(contents, """
     Voltages
     String  Face    Input  Panels  Rated Voc  Voc at -10.0 °C  Rated Vmp  Vmp at 70.0 °C

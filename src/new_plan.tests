@@ -5,11 +5,7 @@ import ./job { Job }
 import ./old_plan
 import ./plan { Limits }
 import ./roof { Shade }
-import ./samples { shed }
-
-fn old_plan_for(faces: [List<Shade>], limits: Limits) -> Plan {
-  old_plan.make(Job { title: "Test", equipment: limits.equipment, roof: samples.grid_roof(faces) })
-}
+import ./samples { old_plan_for, shed, unshaded }
 
 test "the shed's shaded column gets its own string" {
   after = make(old_plan.make(shed()), 0.25)
@@ -17,7 +13,7 @@ test "the shed's shaded column gets its own string" {
 }
 
 test "a plan is found where the old one needs too many inputs" {
-  faces = [8, 20, 12].map(size => List.filled(size, Shade(0)))
+  faces = unshaded([8, 20, 12])
   before = old_plan_for(faces, samples.limits(8, 12, inputs: 2))
   expect not before.fits_inverter()
   expect make(before, 0.25).strings.map(string => string.panels.size).sorted() == [8, 8, 12, 12]
@@ -30,14 +26,14 @@ test "a roof that can't fit the inverter is refused" {
 }
 
 test "a search that gives up doesn't say that there's no plan" {
-  faces = [8, 20, 12].map(size => List.filled(size, Shade(0)))
+  faces = unshaded([8, 20, 12])
   before = old_plan_for(faces, samples.limits(8, 12, inputs: 2))
   expect chains_that_share(before, budget: 1) fails Refusal.gave_up
   expect "{Refusal.gave_up}".contains("A plan may exist")
 }
 
 test "faces are kept apart, even if that's worse than an old plan that has to mix them" {
-  faces = [9, 4].map(size => List.filled(size, Shade(0)))
+  faces = unshaded([9, 4])
   before = old_plan_for(faces, samples.limits(3, 5, inputs: 2, strings_per_input: 3))
   after = make(before, 0.25)
   expect after.strings.map(string => Int(string.input)) == [0, 0, 0, 1]
@@ -242,7 +238,7 @@ test "a plain face whose old strings don't fit gets the fewest that do, if its b
     rooms = samples.tight_rooms(edit rng, size.ceil_div(longest), rng.between(2, 4))
     figures = samples.with_rooms(shortest, longest, rooms).equipment
 
-    var layout = samples.grid_roof([List.filled(size, Shade(0))], columns: 20)
+    var layout = samples.grid_roof(unshaded([size]), columns: 20)
     layout.faces[0].junction_box.y = -10_000
     before = old_plan.make(Job { title: "Test", equipment: figures, roof: layout })
     if before.fits_inverter() { continue }

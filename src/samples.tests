@@ -4,13 +4,31 @@ import ./equipment {
   Amps, CellTemperatures, Count, Equipment, Inverter, MaxAmps, PanelModel, Volts,
 }
 import ./job { Job }
-import ./plan { Limits }
+import ./old_plan
+import ./plan { Limits, Plan }
 import ./roof { Face, Meters, Panel, Point, Roof, Shade }
 
 pub const shed_file: Str = embed "../examples/shed.json"
+pub const house_file: Str = embed "../examples/house.json"
 
 // Its front has panels 0 to 5, in rows of two with the right one shaded. Its back has 6 and 7.
 pub fn shed() -> Job { Job.parse(shed_file) }
+
+// A job file with currents added. A field that's given as "" is left out.
+pub fn with_currents(
+  isc: Str = "13.9",
+  max_fuse: Str = "25",
+  max_amps: Str = "[40, 20]",
+  contents: Str = shed_file,
+) -> Text {
+  contents
+    .replace(`"voc":`, field("isc", isc) + field("max_fuse", max_fuse) + `"voc":`)
+    .replace(`"inputs":`, field("max_amps", max_amps) + `"inputs":`)
+}
+
+fn field(name: Str, value: Str) -> Text {
+  if value == "" { "" } else { "\"{name}\": {value}, " }
+}
 
 // The limits of some equipment that allows just these lengths.
 pub fn limits(
@@ -148,4 +166,13 @@ pub fn grid_roof(faces: [List<Shade>], columns: Int = 4) -> Roof {
   }
 
   layout
+}
+
+// Faces of these sizes, as `grid_roof` takes them.
+pub fn unshaded(sizes: [Int]) -> List<List<Shade>> {
+  sizes.map(size => List.filled(size, Shade(0)))
+}
+
+pub fn old_plan_for(faces: [List<Shade>], allowed: Limits) -> Plan {
+  old_plan.make(Job { title: "Test", equipment: allowed.equipment, roof: grid_roof(faces) })
 }
