@@ -1,9 +1,37 @@
 // These tests run the real main, and the real Python, on a simulated machine.
 import server/scenarios { CommandResult, check_all_or_nothing, read_file, run_command }
+import ./end_to_end/job_files { JobFile, face }
+import ./end_to_end/sheets { Sheet }
 import ./samples { house_file, shed_file, with_currents }
 
-fn with_job(contents: Str, scene: fn()) {
+pub fn with_job(contents: Str, scene: fn()) {
   scenarios.run(main, autostart: false, files: [("job", contents)], scene)
+}
+
+// The job prints just these tables, and their titles and notes are on the diagram too.
+fn expect_tables(contents: Str, tables: Str, options: Str = "") {
+  with_job(contents, () => {
+    expect run_command("job plan.svg {options}") == CommandResult { stdout: "{tables}\n" }
+    svg = read_file("plan.svg") else panic("no diagram was saved")
+    for line in tables.lines() {
+      if not line.is_empty() and not line.contains("  ") {
+        expect svg.contains(">{line.replace("'", "&#39;")}<")
+      }
+    }
+  })
+}
+
+pub fn expect_sheet(file: JobFile, sheet: Sheet, options: Str = "") {
+  expect_tables(file.contents(), sheet.printed_for(file), options)
+}
+
+// The job gets a message with these words, and no tables or diagram. Its file stays as it was.
+pub fn expect_no_plan(contents: Str, exit_code: u8, reason: Str) {
+  with_job(contents, () => {
+    outcome = run_command("job plan.svg")
+    expect outcome.exit_code == exit_code and outcome.stderr.contains(reason)
+    expect outcome.stdout == "" and read_file("plan.svg") is none and read_file("job") == contents
+  })
 }
 
 test "both plans are compared" with scenarios {
@@ -137,18 +165,6 @@ test "a crash never leaves part of a diagram" with scenarios {
   with_job(shed_file, () => check_all_or_nothing("job plan.svg"))
 }
 
-// Panels are 1 m by 2 m, in rows of `columns`. Their ids begin with the face's initial.
-fn face(name: Str, shades: [Int], columns: Int = 5) -> Text {
-  panels = List.filled_by(shades.size, at => """
-    \{"id": "{name.first_bytes(1)}{at + 1}", "x": {at % columns}.5, "y": {at / columns * 2 + 1}, "shade": {shades[at]}}
-    """)
-
-  """
-    \{"name": "{name}", "panel_width": 1, "panel_height": 2, "junction_box": \{"x": 0, "y": -0.5},
-    "panels": [{panels.join(", ")}]}
-    """
-}
-
 fn job_file(faces: [Text], volts: (Int, Int), inputs: Int, per_input: Int) -> Text {
   """
     \{"title": "Test", "faces": [{faces.join(", ")}], "equipment": \{
@@ -156,195 +172,6 @@ fn job_file(faces: [Text], volts: (Int, Int), inputs: Int, per_input: Int) -> Te
     "inverter": \{"min_volts": {volts.0}, "max_volts": {volts.1}, "inputs": {inputs}, "strings_per_input": {per_input}},
     "cell_temperatures": \{"coldest": -10, "hottest": 70}}}
     """
-}
-
-// The job prints just these tables, and their titles and notes are on the diagram too.
-fn expect_tables(contents: Str, tables: Str) {
-  with_job(contents, () => {
-    expect run_command("job plan.svg") == CommandResult { stdout: "{tables}\n" }
-    svg = read_file("plan.svg") else panic("no diagram was saved")
-    for line in tables.lines() {
-      if not line.is_empty() and not line.contains("  ") {
-        expect svg.contains(">{line.replace("'", "&#39;")}<")
-      }
-    }
-  })
-}
-
-test "faces are kept apart, though mixing them is cheaper" with scenarios {
-  faces = [face("Front", [0, 0, 0, 40, 40]), face("Back", [5, 5])]
-  expect_tables(job_file(faces, volts: (60, 280), inputs: 2, per_input: 2), """
-    Voltages
-    String  Face   Input  Panels  Rated Voc  Voc at -10.0 °C  Rated Vmp  Vmp at 70.0 °C
-    S1      Front      1       5   250.00 V         276.25 V   200.00 V        164.00 V
-    S2      Back       2       2   100.00 V         110.50 V    80.00 V         65.60 V
-    A panel's Voc is 50.00 V at 25 °C, and changes by -0.300 percent per °C.
-    A panel's Vmp is 40.00 V at 25 °C, and changes by -0.400 percent per °C.
-    The inverter takes 60.00 V to 280.00 V, which allows strings of 2 to 5 panels.
-
-    Wiring order
-    String    Cable  Shade penalty  Panels, from - to +
-    S1      12.00 m            120  F1, F2, F3, F4, F5
-    S2       6.00 m              0  B1, B2
-
-    Comparison
-    Plan              Strings  Inputs    Cable  Shade penalty
-    Old (row by row)        2       2  18.00 m            120
-    New                     2       2  18.00 m            120
-    A shade penalty of 100 is one panel's output, lost to shadier panels in series.
-    """)
-}
-
-test "a third input lets the shaded panels have their own string" with scenarios {
-  faces = [face("Front", [0, 0, 0, 40, 40]), face("Back", [5, 5])]
-  expect_tables(job_file(faces, volts: (60, 280), inputs: 3, per_input: 2), """
-    Voltages
-    String  Face   Input  Panels  Rated Voc  Voc at -10.0 °C  Rated Vmp  Vmp at 70.0 °C
-    S1      Front      1       3   150.00 V         165.75 V   120.00 V         98.40 V
-    S2      Front      2       2   100.00 V         110.50 V    80.00 V         65.60 V
-    S3      Back       3       2   100.00 V         110.50 V    80.00 V         65.60 V
-    A panel's Voc is 50.00 V at 25 °C, and changes by -0.300 percent per °C.
-    A panel's Vmp is 40.00 V at 25 °C, and changes by -0.400 percent per °C.
-    The inverter takes 60.00 V to 280.00 V, which allows strings of 2 to 5 panels.
-
-    Wiring order
-    String    Cable  Shade penalty  Panels, from - to +
-    S1       8.00 m              0  F1, F2, F3
-    S2      12.00 m              0  F4, F5
-    S3       6.00 m              0  B1, B2
-
-    Comparison
-    Plan              Strings  Inputs    Cable  Shade penalty
-    Old (row by row)        2       2  18.00 m            120
-    New                     3       3  26.00 m              0
-    A shade penalty of 100 is one panel's output, lost to shadier panels in series.
-    """)
-}
-
-test "the comparison says when only the old plan has to mix faces" with scenarios {
-  faces = [face("Front", [0, 0, 0, 2, 2, 2, 4, 4, 4], columns: 3), face("Back", [5, 5, 5, 5])]
-  expect_tables(job_file(faces, volts: (90, 280), inputs: 2, per_input: 3), """
-    Voltages
-    String  Face   Input  Panels  Rated Voc  Voc at -10.0 °C  Rated Vmp  Vmp at 70.0 °C
-    S1      Front      1       3   150.00 V         165.75 V   120.00 V         98.40 V
-    S2      Front      1       3   150.00 V         165.75 V   120.00 V         98.40 V
-    S3      Front      1       3   150.00 V         165.75 V   120.00 V         98.40 V
-    S4      Back       2       4   200.00 V         221.00 V   160.00 V        131.20 V
-    A panel's Voc is 50.00 V at 25 °C, and changes by -0.300 percent per °C.
-    A panel's Vmp is 40.00 V at 25 °C, and changes by -0.400 percent per °C.
-    The inverter takes 90.00 V to 280.00 V, which allows strings of 3 to 5 panels.
-
-    Wiring order
-    String    Cable  Shade penalty  Panels, from - to +
-    S1       8.00 m              0  F1, F2, F3
-    S2      12.00 m              0  F4, F5, F6
-    S3      16.00 m              0  F7, F8, F9
-    S4      10.00 m              0  B1, B2, B3, B4
-
-    Comparison
-    Plan              Strings  Inputs    Cable  Shade penalty
-    Old (row by row)        3       2  38.00 m              8
-    New                     4       2  46.00 m              0
-    A shade penalty of 100 is one panel's output, lost to shadier panels in series.
-    The old plan only fits by putting different faces on one input.
-    """)
-}
-
-test "an old plan that can't be built isn't said to fit by mixing" with scenarios {
-  faces = [
-    face("Front", [0, 0, 0, 2, 2, 2, 4, 4, 4], columns: 3),
-    face("Back", [5, 5, 5]),
-    face("North", []),
-  ]
-  expect_tables(job_file(faces, volts: (90, 280), inputs: 2, per_input: 3), """
-    Voltages
-    String  Face   Input  Panels  Rated Voc  Voc at -10.0 °C  Rated Vmp  Vmp at 70.0 °C
-    S1      Front      1       3   150.00 V         165.75 V   120.00 V         98.40 V
-    S2      Front      1       3   150.00 V         165.75 V   120.00 V         98.40 V
-    S3      Front      1       3   150.00 V         165.75 V   120.00 V         98.40 V
-    S4      Back       2       3   150.00 V         165.75 V   120.00 V         98.40 V
-    A panel's Voc is 50.00 V at 25 °C, and changes by -0.300 percent per °C.
-    A panel's Vmp is 40.00 V at 25 °C, and changes by -0.400 percent per °C.
-    The inverter takes 90.00 V to 280.00 V, which allows strings of 3 to 5 panels.
-
-    Wiring order
-    String    Cable  Shade penalty  Panels, from - to +
-    S1       8.00 m              0  F1, F2, F3
-    S2      12.00 m              0  F4, F5, F6
-    S3      16.00 m              0  F7, F8, F9
-    S4       8.00 m              0  B1, B2, B3
-
-    Comparison
-    Plan              Strings  Inputs    Cable  Shade penalty
-    Old (row by row)        3       3  36.00 m              8
-    New                     4       2  44.00 m              0
-    A shade penalty of 100 is one panel's output, lost to shadier panels in series.
-    The old plan can't be built, since the inverter has only 2 inputs.
-    """)
-}
-
-test "faces share the only input, and an empty face isn't counted" with scenarios {
-  faces = [face("Front", [0, 0]), face("Back", [10, 12]), face("North", [])]
-  expect_tables(job_file(faces, volts: (60, 200), inputs: 1, per_input: 2), """
-    Voltages
-    String  Face   Input  Panels  Rated Voc  Voc at -10.0 °C  Rated Vmp  Vmp at 70.0 °C
-    S1      Front      1       2   100.00 V         110.50 V    80.00 V         65.60 V
-    S2      Back       1       2   100.00 V         110.50 V    80.00 V         65.60 V
-    A panel's Voc is 50.00 V at 25 °C, and changes by -0.300 percent per °C.
-    A panel's Vmp is 40.00 V at 25 °C, and changes by -0.400 percent per °C.
-    The inverter takes 60.00 V to 200.00 V, which allows strings of 2 to 3 panels.
-    Input 1 has strings from different faces: S1, S2.
-    Keeping the faces apart would take 2 inputs.
-
-    Wiring order
-    String   Cable  Shade penalty  Panels, from - to +
-    S1      6.00 m              0  F1, F2
-    S2      6.00 m              2  B1, B2
-
-    Comparison
-    Plan              Strings  Inputs    Cable  Shade penalty
-    Old (row by row)        2       1  12.00 m              2
-    New                     2       1  12.00 m              2
-    A shade penalty of 100 is one panel's output, lost to shadier panels in series.
-    """)
-}
-
-test "each input that has several faces is named" with scenarios {
-  faces = [
-    face("Front", [0, 0, 0, 40, 40]),
-    face("Back", [5, 5]),
-    face("East", [1, 1, 1]),
-    face("West", [2, 2]),
-  ]
-  expect_tables(job_file(faces, volts: (60, 200), inputs: 2, per_input: 3), """
-    Voltages
-    String  Face   Input  Panels  Rated Voc  Voc at -10.0 °C  Rated Vmp  Vmp at 70.0 °C
-    S1      Front      1       3   150.00 V         165.75 V   120.00 V         98.40 V
-    S2      Front      2       2   100.00 V         110.50 V    80.00 V         65.60 V
-    S3      Back       2       2   100.00 V         110.50 V    80.00 V         65.60 V
-    S4      East       1       3   150.00 V         165.75 V   120.00 V         98.40 V
-    S5      West       2       2   100.00 V         110.50 V    80.00 V         65.60 V
-    A panel's Voc is 50.00 V at 25 °C, and changes by -0.300 percent per °C.
-    A panel's Vmp is 40.00 V at 25 °C, and changes by -0.400 percent per °C.
-    The inverter takes 60.00 V to 200.00 V, which allows strings of 2 to 3 panels.
-    Input 1 has strings from different faces: S1, S4.
-    Input 2 has strings from different faces: S2, S3, S5.
-    Keeping the faces apart would take 5 inputs.
-
-    Wiring order
-    String    Cable  Shade penalty  Panels, from - to +
-    S1       8.00 m              0  F1, F2, F3
-    S2      12.00 m              0  F4, F5
-    S3       6.00 m              0  B1, B2
-    S4       8.00 m              0  E1, E2, E3
-    S5       6.00 m              0  W1, W2
-
-    Comparison
-    Plan              Strings  Inputs    Cable  Shade penalty
-    Old (row by row)        5       2  40.00 m              0
-    New                     5       2  40.00 m              0
-    A shade penalty of 100 is one panel's output, lost to shadier panels in series.
-    """)
 }
 
 test "the sheet repeats the panel's figures" with scenarios {
@@ -371,14 +198,6 @@ test "the sheet repeats the panel's figures" with scenarios {
     New                     1       1  8.00 m              6
     A shade penalty of 100 is one panel's output, lost to shadier panels in series.
     """)
-}
-
-test "faces that can neither be kept apart nor share are refused" with scenarios {
-  faces = [face("Front", [0, 0, 0]), face("Back", [5, 5])]
-  with_job(job_file(faces, volts: (60, 200), inputs: 1, per_input: 2), () => {
-    outcome = run_command("job plan.svg")
-    expect outcome.exit_code == 1 and outcome.stdout == "" and outcome.stderr.contains("refused")
-  })
 }
 
 test "a face with two strings takes the stronger input, though it's the second" with scenarios {
