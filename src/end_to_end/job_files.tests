@@ -2,7 +2,7 @@
 import ../samples { with_currents }
 
 pub type Hundredths = Decimal(2)
-type Tenths = Decimal(1)
+pub type Tenths = Decimal(1)
 
 // By default a string counts as 17.375 A, and two on an input need no fuse.
 pub data Currents { isc: Hundredths = 13.9, max_fuse: Hundredths = 25, max_amps: Text }
