@@ -2,7 +2,7 @@
 // what's printed and saved. Each other subject has a file in end_to_end/, which uses these helpers.
 import server/scenarios { CommandResult, check_all_or_nothing, read_file, run_command }
 import ./end_to_end/job_files { JobFile, face }
-import ./end_to_end/sheets { Sheet }
+import ./end_to_end/sheets { PlanRow, Sheet, StringRow }
 import ./samples { shed_file }
 
 pub fn with_job(contents: Str, scene: fn()) {
@@ -61,6 +61,27 @@ test "the sheet repeats the panel's figures" with scenarios {
     """)
 }
 
+test "odd ids are quoted, on strings that land on both voltage limits" with scenarios {
+  file = JobFile {
+    faces: [face("Front", [0, 0, 0, 40, 40])],
+    volts: (65.6, 165.75),
+    inputs: 2,
+    per_input: 1,
+  }
+
+  contents = file.contents().replace("F2", "row 1, left").replace("F4", `F4 \"new\"`)
+  sheet = Sheet {
+    lengths: (2, 3),
+    strings: [
+      StringRow { face: "Front", panels: ["F1", `"row 1, left"`, "F3"], input: 1, cable: 8 },
+      StringRow { face: "Front", panels: [`"F4 ""new"""`, "F5"], input: 2, cable: 12 },
+    ],
+    old_plan: PlanRow { strings: 2, inputs: 2, cable: 20 },
+  }
+
+  expect_tables(contents, sheet.printed_for(file))
+}
+
 test "the diagram shows the new plan and the tables" with scenarios {
   with_job(shed_file, () => {
     expect run_command("job plan.svg").exit_code == 0
@@ -79,8 +100,12 @@ test "the diagram shows the new plan and the tables" with scenarios {
 }
 
 test "the diagram can't replace the job" with scenarios {
-  with_job(shed_file, () => {
-    expect run_command("job ./job").exit_code == 2 and read_file("job") == shed_file
+  pair = JobFile { faces: [face("Front", [0, 0])], volts: (60, 200), inputs: 2, per_input: 2 }
+  contents: Text = each(shed_file, pair.contents())
+  with_job(contents, () => {
+    outcome = run_command("job ./job")
+    expect outcome.exit_code == 2 and outcome.stdout == "" and read_file("job") == contents
+    expect outcome.stderr.contains("the diagram would replace the job file")
   })
 }
 

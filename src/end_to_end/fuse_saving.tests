@@ -101,6 +101,18 @@ test "a face's strings are moved among its own inputs" with scenarios {
   })
 }
 
+test "faces stay apart, though mixing them would save the fuses" with scenarios {
+  expect_groups(Case {
+    shades: [("Front", [0, 10, 20]), ("Back", [5])],
+    per_input: 3,
+    currents: Currents { max_amps: "60" },
+    groups: [
+      InputRow { input: 1, strings: "S1, S2, S3", amps: 52.13, limit: 60, fuse: 25 },
+      InputRow { input: 2, strings: "S4", amps: 17.38, limit: 60 },
+    ],
+  })
+}
+
 test "strings stay where no fuse can be saved" with scenarios {
   expect_groups(Case {
     shades: [("Front", [0, 10, 20, 30, 40, 50])],
