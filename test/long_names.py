@@ -4,7 +4,6 @@
 import json
 import os
 import random
-import subprocess
 import sys
 from pathlib import Path
 from xml.etree import ElementTree
@@ -13,8 +12,8 @@ sys.dont_write_bytecode = True
 
 from dejavu import find_fonts
 from diagram_audit import having, lines_of, shapes_in
+from jobs import DIAGRAM, example, run
 
-SHED = Path(__file__).resolve().parent.parent / "examples" / "shed.json"
 ASCII = [chr(code) for code in range(128)]
 FONTS = find_fonts()
 
@@ -27,9 +26,8 @@ def ends_of(text):
 
 def check_sheet(name, replacement):
     """Draws the shed with one of its names replaced."""
-    Path("job.json").write_text(SHED.read_text().replace(json.dumps(name), json.dumps(replacement)))
-    subprocess.check_output([os.environ["PROGRAM"], "job.json", "plan.svg"])
-    root = ElementTree.parse("plan.svg").getroot()
+    run(json.loads(json.dumps(example("shed")).replace(json.dumps(name), json.dumps(replacement))))
+    root = ElementTree.parse(DIAGRAM).getroot()
     _background, sheet = root
     texts = having(shapes_in(sheet), "text")
     for text in texts:

@@ -1,29 +1,19 @@
 #!/usr/bin/env python3
 """The longest list of limits, and the most inputs, are planned safely on a large roof."""
 
-import json
-import os
 import re
-import subprocess
-from pathlib import Path
+import sys
 
-HOUSE = Path(__file__).resolve().parent.parent / "examples" / "house.json"
+sys.dont_write_bytecode = True
+
+from jobs import add_currents, example, grid_face, run
 
 
-def currents_of(sizes, **inverter):
+def currents_of(sizes, max_amps, **inverter):
     """Plans faces of these sizes with strings of 10 A, and returns each input's current and limit."""
-    job = json.loads(HOUSE.read_text())
-    job["equipment"]["panel"].update(isc=8, max_fuse=20)
-    job["equipment"]["inverter"].update(strings_per_input=1_000_000, **inverter)
-    job["faces"] = [
-        {
-            "name": f"F{face}", "panel_width": 1, "panel_height": 2, "junction_box": {"x": 0, "y": -2},
-            "panels": [{"id": f"P{face}.{at}", "x": at % 20, "y": at // 20 * 2, "shade": at % 7} for at in range(size)],
-        }
-        for face, size in enumerate(sizes)
-    ]
-    Path("large.json").write_text(json.dumps(job))
-    sheet = subprocess.check_output([os.environ["PROGRAM"], "large.json", "plan.svg"], encoding="utf-8")
+    faces = [grid_face(f"F{face}", [at % 7 for at in range(size)], columns=20) for face, size in enumerate(sizes)]
+    job = example("house", faces, strings_per_input=1_000_000, **inverter)
+    sheet = run(add_currents(job, 8, 20, max_amps))
     assert "different faces" not in sheet
     return [(int(current), int(limit)) for current, limit in re.findall(r"(\d+)\.00 A +(\d+)\.00 A", sheet)]
 

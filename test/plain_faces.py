@@ -1,29 +1,17 @@
 #!/usr/bin/env python3
 """A plain face on two inputs comes within 2% of the cable that's known to do."""
 
-import json
-import os
 import re
-import subprocess
-from pathlib import Path
+import sys
 
-SHED = Path(__file__).resolve().parent.parent / "examples" / "shed.json"
+sys.dont_write_bytecode = True
+
+from jobs import example, grid_face, run
 
 
 def check_cable(known, rows, columns, box_y, **inverter):
-    job = json.loads(SHED.read_text())
-    job["equipment"]["inverter"].update(inputs=2, **inverter)
-    job["faces"] = [
-        {
-            "name": "Plain", "panel_width": 1, "panel_height": 2, "junction_box": {"x": 0, "y": box_y},
-            "panels": [
-                {"id": f"P{row}.{column}", "x": column + 0.5, "y": 2 * row + 1, "shade": 0}
-                for row in range(rows) for column in range(columns)
-            ],
-        }
-    ]
-    Path("plain.json").write_text(json.dumps(job))
-    sheet = subprocess.check_output([os.environ["PROGRAM"], "plain.json", "plan.svg"], encoding="utf-8")
+    face = grid_face("Plain", [0] * rows * columns, columns, box=(0, box_y), first=(0.5, 1))
+    sheet = run(example("shed", [face], inputs=2, **inverter))
     cable = float(re.search(r"^New .* ([\d.]+) m ", sheet, re.MULTILINE)[1])
     assert cable <= known * 1.02, f"{rows} rows of {columns} got {cable} m, where {known} m will do"
 
