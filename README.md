@@ -1,19 +1,34 @@
 # Stringer
-Groups rooftop solar panels into series strings with similar shade and short cable runs, and draws them for a permit.
+Stringer plans how to wire a roof's solar panels, and draws that plan for a permitting clerk. It puts panels with similar shade together, and keeps the cable short.
 
-An old Python module, legacy/rowwire.py, works out the allowed string lengths and wires the roof row by row. This command calls it in a sandbox, keeps its limits, and regroups and reorders the panels. It saves an SVG diagram, and prints the voltage table, the currents and fuses if the job gives their figures, the wiring order and a comparison of the two plans. Those tables are on the diagram too.
+- A **string** is a chain of panels that are wired in series. Their voltages add up, so the equipment only allows certain lengths. The most shaded panel holds back all the others in its string.
+- A **face** is one flat side of the roof. A string never leaves its face.
+- An **input** is a connection on the inverter, the device that turns the panels' output into household power. Several strings may share an input if they have the same number of panels. One input's strings are called a group.
+
+An old Python module, legacy/rowwire.py, works out the allowed string lengths and wires the roof row by row. Stringer calls it in a sandbox, keeps its limits, and regroups and reorders the panels. The module's wiring is called the old plan, and Stringer's the new plan.
+
+## Running it
+`stet build` makes the program, as tmp/main. Building needs Python 3.11 and a C compiler, and the program needs the folder main.foreign beside it. This is the full command line:
+
+    tmp/main JOB DIAGRAM [--shade-weight METERS]
+
+`JOB` is a JSON file that describes the equipment and the roof, and `DIAGRAM` is where to save the drawing, as SVG. `--shade-weight` is how much cable is worth laying to save one point of shade penalty, and is 0.25 m unless you give it.
+
+To plan the example house, run these from the project's top folder:
 
     stet build
     tmp/main examples/house.json tmp/house.svg
 
-Building needs Python 3.11 and a C compiler, and the program needs the folder main.foreign beside it. The output ends with:
+The program prints the voltage table, the currents and fuses if the job gives their figures, the wiring order and a comparison of the two plans. Those tables are on the diagram too, which makes it the clerk's whole sheet. For the house, the output ends with:
 
     Plan              Strings  Inputs     Cable  Shade penalty
     Old (row by row)        5       3  100.20 m            663
     New                     6       4   89.80 m            105
     A shade penalty of 100 is one panel's output, lost to shadier panels in series.
 
-It exits with 1 if the plan is refused, 2 for a bad job file or command line, and 3 if output couldn't be written. On four cores, a house takes a tenth of a second, 1,000 panels about 4 seconds, and 10,000 on one face about 90. Twelve unequal inputs can make that last nearly twice as slow, and take 500 MB.
+It exits with 1 if the plan is refused, 2 for a bad job file or command line, and 3 if output couldn't be written. A refused job prints no tables, and leaves any earlier diagram as it was. A diagram is replaced whole, and never replaces the job file.
+
+The same job and weight always give the same plan. On four cores, a house takes a tenth of a second, 1,000 panels about 4 seconds, and 10,000 on one face about 90. Twelve unequal inputs can make that last nearly twice as slow, and take 500 MB.
 
 ## The job file
 examples/shed.json is a small one to start from. Every field is required, except the three for currents, which are given all together or not at all.
@@ -76,50 +91,81 @@ An input tracks one operating point, so each face gets its own inputs whenever a
     Input 2 has strings from different faces: S2, S3, S5.
     Keeping the faces apart would take 5 inputs.
 
-The new plan is never worse than an old plan that fits the inverter, unless it keeps the faces apart and the old plan's strings couldn't be kept apart. The comparison then ends with "The old plan only fits by putting different faces on one input."
+Where faces must share, the strings are chosen by cable and shade alone. So **the plan may mix faces on every input, though other strings would mix just one.** For example, faces of 20, 20, 7 and 7 panels, on three inputs of two strings, can get a string of 8 and one of 12 on each large face. That mixes all three inputs, where strings of 10 would mix only the small faces' input. The comparison doesn't count what mixing loses.
+
+The new plan is never worse than an old plan that fits the inverter, unless it keeps the faces apart and the old plan's strings couldn't be kept apart. In just that case, whichever plan costs more, the comparison ends with "The old plan only fits by putting different faces on one input."
 
 ## What's proved, checked and tested
 All of this takes the job's figures on trust. They're only checked against the ranges above and in NOTES.md, so a slip that still passes can give wrong voltages, currents or fuses, with no warning.
 
-**Checked on every run, by checks that are proved** to accept exactly the plans that keep these rules. They apply to both plans, whatever Python or the search returns.
+### Proved
+These hold for every job.
+- A panel's voltage is exactly its rated one, changed by the coefficient for each degree from 25 °C.
+- Rounding a voltage up or down moves it that way, by less than 0.01 V. Rounding a current moves it up by less than 0.01 A.
+- The voltage table is given a note on the coldest temperature just when that's above 0.
+- If a job's equipment is accepted, it isn't also accepted with just `isc`, or just `max_fuse`, ten times larger or smaller.
+- An input's room is just the most strings that its limit, the fuses and `strings_per_input` allow. An input that's within its room carries no more current than its limit.
+- For each input in use, the program finds just its strings, their exact current and its own limit. It picks a fuse just when the strings need one, and that's the smallest size that will do, never above the panel's largest.
+- Saving fuses changes only the strings' inputs, and never their panels, order, numbers, cable or shade penalty. It changes nothing if it saves none, or the job gives no currents.
+- When strings are divided afresh, putting faces before shade keeps the groups' sizes, which decide the fuses.
+- If any allowed plan fits the inverter with its faces apart, the program finds that there are enough inputs, and doesn't refuse the job for lack of them.
+- The inputs that are found to have more than one face are just those that do, each once and in order.
+- One string's cable and shade penalty, and their weighted sum, are as defined above.
+- No diagram is saved, and no tables are printed, unless the new plan passed its checks. A run that succeeds has done both, from this job's old and new plans.
+- Before it saves the diagram, the program always checks that it won't replace the job file.
+
+### Checked on every run
+The Python module and the search aren't proved, so the program checks what they return.
+
+Both plans have to keep these rules. The checks are proved to accept exactly the plans that do.
 - Every panel is in exactly one string.
 - No string mixes roof faces, or falls outside the lengths that the old module gave.
 - Strings that share an input have the same number of panels.
 - Every string is within the inverter's voltages, both with its circuit open and at maximum power, at every cell temperature from the job's coldest to its hottest.
 
-**Also checked on every run,** for the new plan alone. If one of these fails, the program stops with no plan.
+The new plan has to keep these too, or the program stops with no plan.
 - Every input is within its own room.
 - The faces are kept apart if there are enough inputs for that.
 - It's no worse in cable and shade together than an old plan that fits, apart from the exception under "Faces and inputs".
 
-**Proved:**
-- If a job's equipment is accepted, it isn't also accepted with just `isc`, or just `max_fuse`, ten times larger or smaller. The range of 1 to 8 times, its message and the exit code are only tested.
-- The voltage table has a note on the coldest temperature just when that's above 0. Its full wording, and that it's printed and drawn, are only tested, though for every temperature that a job can give.
-- An input's room is just the most strings that its limit, the fuses and `strings_per_input` allow. So no input of the new plan carries more current than its own limit.
-- Each input in use is listed with its strings, its exact current and its own limit. It's given a fuse just when its strings need one, and that's the smallest size that will do, never above the panel's largest. Turning that list into the table and the drawing is only tested.
-- Saving fuses changes only the strings' inputs, and never their panels, order, numbers, cable or shade penalty. It changes nothing at all if it saves none, or the job gives no currents. It never adds a fuse, because every run counts them before and after, and only keeps a move that saves some.
-- When strings are divided afresh, putting faces before shade keeps the groups' sizes, which decide the fuses. It never mixes more of the groups than shade alone, because every run counts them both ways. That counting, and putting the groups on inputs, are only tested.
-- If any allowed plan fits the inverter with its faces apart, the program finds that there are enough inputs. So it never gives that job a plan that mixes faces, or refuses it for lack of inputs. That it does find a plan, and isn't stopped by one of the checks above, is only tested.
-- The inputs that are found to have more than one face are just those that do, each once and in order. Turning them into the sheet's lines is only tested.
-- A panel's voltage is exactly its rated one, changed by the coefficient for each degree from 25 °C.
-- Rounding a voltage up or down moves it that way, by less than 0.01 V, and rounding a current moves it up by less than 0.01 A. Which way each column is rounded is only tested.
-- One string's cable and shade penalty, and the weighted sum, are as defined above. Adding up a plan's strings is only tested.
-- No diagram is saved, and no tables are printed, unless the new plan passed its checks. A run that succeeds has done both, from this job's old and new plans. What they show is only tested.
-- Before it saves the diagram, the program always checks that it won't replace the job file.
+Two steps count their own results, and are dropped unless they help.
+- Strings are only moved if that leaves fewer fuses.
+- Faces only go before shade if that mixes fewer groups.
 
-**Only tested:**
-- The Python module, and reading the job.
-- What the tables and the diagram show. test/audit.py shares no code with the program. On eleven fixed roofs and 250 random ones, over half with currents, it checks the allowed lengths, the panel's and both plans' figures, the currents and fuses, which end of a string is its - end, and the lines about mixed faces against the job, and reads the diagram by position: headings, each panel's place, labels and shade, wires, - and + ends, junction boxes, tables, and each string's line through its fuse to its input. It checks that no wire touches the center of a panel that it only passes, that the labels on a face and on the inverter don't overlap, and that no line is cut off. It doesn't render the diagram, so it only estimates the size of text.
-- That ASCII names stay on the sheet. test/long_names.py measures them with DejaVu Sans's own files, and is skipped where that font isn't installed.
-- These, which are compared with trying every way:
-  - No more fuses can be saved.
-  - The number of inputs given for keeping the faces apart is the fewest.
-  - Each group of strings has the lowest input that it can.
-  - Whether the old plan fits, on how few inputs, and whether it has to mix faces.
-- That strings which are moved to save fuses go together by face and shade as described above, and use as many inputs as before.
-- That the search finds a plan, and a good one. On the tests' small roofs, of up to four faces of up to ten panels, it finds the best plan on all but one, where it lays 0.5 m too much. Three plain faces of 120 and 189 panels come within 2% of a known good plan. Drawn ones of 60 to 1,200 panels, whose old strings don't fit and whose junction box is far away, get the fewest strings that do. "How plans are measured" says where it can miss.
-- That a roof which is refused as impossible has no plan.
-- That the same job and weight give the same plan, on one core or several. The compiler also keeps the clock and outside randomness out of the search.
-- That strings share an input only when they have to.
-- That where faces must share, a face's strings of one length get their own inputs if there's room, unless mixing them saves a fuse.
-- That a crash never leaves part of a diagram.
+### Only tested
+The tests cover these parts of reading the job and writing the sheet:
+- The Python module gives the right lengths and wiring.
+- A job is read correctly, and a bad one gets the right message and exit code. That includes the range of 1 to 8 times `isc` for `max_fuse`.
+- The warning about the coldest temperature is worded as above, and is printed and drawn. Every temperature that a job can give is tried.
+- Each column is rounded the right way, and a plan's totals add up its strings.
+- The tables and the diagram show what the program worked out. test/audit.py shares no code with the program. On eleven fixed roofs and 250 random ones, over half with currents, it checks the allowed lengths, the panel's and both plans' figures, the currents and fuses, which end of a string is its - end, and the lines about mixed faces against the job, and reads the diagram by position: headings, each panel's place, labels and shade, wires, - and + ends, junction boxes, tables, and each string's line through its fuse to its input. It checks that no wire touches the center of a panel that it only passes, that the labels on a face and on the inverter don't overlap, and that no line is cut off. It doesn't render the diagram, so it only estimates the size of text.
+- ASCII names stay on the sheet. test/long_names.py measures them with DejaVu Sans's own files, and is skipped where that font isn't installed.
+- A crash never leaves part of a diagram.
+
+They cover these parts of choosing the strings:
+- The search finds a plan that passes the checks above, and a good one. On the tests' small roofs, of up to four faces of up to ten panels, it finds the best plan on all but one, where it lays 0.5 m too much. Three plain faces of 120 and 189 panels come within 2% of a known good plan. Drawn ones of 60 to 1,200 panels, whose old strings don't fit and whose junction box is far away, get the fewest strings that do. "How plans are measured" says where it can miss.
+- A roof that's refused as impossible has no plan.
+- The same job and weight give the same plan, on one core or several. The compiler also keeps the clock and outside randomness out of the search.
+
+They cover these parts of putting the strings on inputs, and compare the first four with trying every way:
+- No more fuses can be saved.
+- The number of inputs given for keeping the faces apart is the fewest.
+- Each group of strings has the lowest input that it can.
+- The sheet is right about whether the old plan fits, on how few inputs, and whether it has to mix faces.
+- Strings that are moved to save fuses go together by face and shade as described above, with their mixed groups counted correctly, and use as many inputs as before.
+- Strings share an input only when they have to.
+- Where faces must share, a face's strings of one length get their own inputs if there's room, unless mixing them saves a fuse.
+
+## Finding your way in the code
+src/main.stet takes a job through these steps.
+
+| Step | Where to start in src/ |
+|-|-|
+| Read the job | job.stet |
+| Get the old plan, and check it | old_plan.stet, and plan.stet for the rules of a plan |
+| Work out what the inputs can hold | currents.stet and rooms.stet |
+| Choose the new strings | new_plan.stet, which says which module chooses lengths when |
+| Put them on inputs, and save fuses | groups.stet for the terms, and then inputs.stet and fuse_saving.stet |
+| Print and draw | report.stet and diagram.stet |
+
+Each module's tests are beside it. Tests of the whole command are in src/main.tests and src/end_to_end/, and the scripts in test/ run the built program. `stet prove --thorough` and `stet test --thorough --scripts` check everything.
