@@ -24,13 +24,13 @@ const same_lengths_chance = 0.3
 const swap_chance = 0.6
 
 // Whether steps may change the chains' lengths.
-pub type Lengths = fixed | free
+pub type LengthRule = fixed | free
 
 // `start` has to keep the rules and fit the inverter. So does the result, though it may cost more.
 pub fn run(
   problem: Problem,
   start: [Chain],
-  lengths: Lengths,
+  lengths: LengthRule,
   steps: Int,
   seed: Int,
 ) -> List<Chain> {
@@ -49,7 +49,7 @@ pub fn run(
 
 type Annealer {
   problem: read Problem,
-  lengths: Lengths,
+  lengths: LengthRule,
   rng: Rng,
   chains: List<Chain> = [],
   owners: List<Int>,      // the index of each panel's chain

@@ -46,7 +46,7 @@ pub fn on_inputs(
 }
 
 // A pool that's partly divided: the groups so far, the sizes still to fill, and the strings left.
-pub data Partial { groups: Division, unfilled: List<Int>, rest: Pool }
+pub data Partial { groups: Division, unfilled: List<Int>, rest: List<Member> }
 
 // Fills each size in turn from the pool's first lot that has enough strings left, if any has, in
 // the pool's order. Sizes below `smallest` stay unfilled.

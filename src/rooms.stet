@@ -2,6 +2,7 @@
 //
 // Equal inputs only have to be counted, and there may be a million. With unequal ones, it also
 // matters which strings get which. The methods here answer for both, so that callers needn't ask.
+// A pool is some strings that may share inputs with each other, and with no others.
 import ./currents
 import ./equipment { Count, Equipment }
 import ./unequal_rooms
